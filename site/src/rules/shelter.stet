@@ -1,0 +1,74 @@
+// Each rider trails a wake downwind, and shelter is how deep in the others' wakes a rider sits.
+// This file is given only positions and the wind, and knows nothing of formations or places in the
+// line.
+import ./road { Millimeters, Vector }
+
+pub const wake_length = 12_000
+pub const wake_half_width = 850
+
+// The shelter at the very head of one rider's wake, and the most that any number of them give.
+const strongest_wake = 46
+pub const most_shelter = 55
+
+// The percentage of the air's drag that a rider is spared.
+pub type Shelter = Int where 0 <= it <= most_shelter
+
+// `air` points to where the wind that the rider feels is coming from. `riders` may include the
+// rider's own position, which gives nothing.
+pub fn shelter_at(position: Vector, riders: [Vector], air: Vector) -> Shelter {
+  // There's no shelter without somebody upwind.
+  claim if result > 0 {
+    any other in riders { is_upwind(other, position, air) }
+  }
+
+  // Nobody gets less than the best wake that they're in.
+  claim every other in riders { result >= wake_of(other, position, air) }
+
+  var best = 0, total = 0
+  for other in riders {
+    wake = wake_of(other, position, air)
+    best = max(best, wake)
+    total += wake
+  }
+
+  // The nearest wheel does most of the work, and the others add a little.
+  min(best + (total - best) / 5, most_shelter)
+}
+
+spec fn is_upwind(other: Vector, position: Vector, air: Vector) -> Bool {
+  (other.along - position.along) * air.along + (other.across - position.across) * air.across > 0
+}
+
+// The shelter that the rider at `other` gives at `position`.
+fn wake_of(other: Vector, position: Vector, air: Vector) -> Shelter {
+  claim if result > 0 { is_upwind(other, position, air) }
+
+  air_speed = (air.along * air.along + air.across * air.across).isqrt()
+  if air_speed == 0 { return 0 }
+
+  (along, across) = (other.along - position.along, other.across - position.across)
+  downwind = (along * air.along + across * air.across) / air_speed
+  aside = (along * air.across - across * air.along).abs() / air_speed
+  wake_strength(downwind, aside)
+}
+
+// A wake fades evenly along its length, and falls away quickly near its edges.
+fn wake_strength(downwind: Millimeters, aside: Millimeters) -> Shelter {
+  proved require aside >= 0
+  claim if result > 0 { 0 < downwind < wake_length and aside < wake_half_width }
+
+  if downwind <= 0 or downwind >= wake_length or aside >= wake_half_width { return 0 }
+  in_the_middle = strongest_wake * (wake_length - downwind) / wake_length
+  edge = wake_half_width * wake_half_width
+  in_the_middle * (edge - aside * aside) / edge
+}
+
+// With the wind from the other side, the shelter is on the other side.
+pub proof fn wakes_follow_the_wind(along: i16, across: i16, air_along: i16, air_across: i16) {
+  spec here = Vector { along: 0, across: 0 }
+  claim wake_of(Vector { along, across }, here, Vector { along: air_along, across: air_across })
+    == wake_of(Vector { along, across: -Int(across) }, here, Vector {
+      along: air_along,
+      across: -Int(air_across),
+    })
+}
