@@ -9,6 +9,8 @@ pub type Speed = Int
 // `along` points down the road, and `across` to the riders' left.
 pub data Vector { along: Int, across: Int }
 
+pub fn Vector.length(self) -> Int { (@along * @along + @across * @across).isqrt() }
+
 // Where the wind comes from, as a vector 1,000 long.
 pub table Quarter | label: Str                      | along: Int | across: Int {
   ahead           | "headwind"                      | 1000       | 0

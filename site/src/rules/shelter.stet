@@ -43,7 +43,7 @@ spec fn is_upwind(other: Vector, position: Vector, air: Vector) -> Bool {
 fn wake_of(other: Vector, position: Vector, air: Vector) -> Shelter {
   claim if result > 0 { is_upwind(other, position, air) }
 
-  air_speed = (air.along * air.along + air.across * air.across).isqrt()
+  air_speed = air.length()
   if air_speed == 0 { return 0 }
 
   (along, across) = (other.along - position.along, other.across - position.across)

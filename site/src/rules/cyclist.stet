@@ -1,0 +1,55 @@
+// One rider on the road, a second at a time.
+import ./legs { Legs }
+import ./physics { Conditions, power_to_reach, speed_after }
+import ./riders { Rider, Watts }
+import ./road { Millimeters, Speed, Vector }
+
+// Nobody goes slower than a walk, so everyone finishes.
+pub const walking_pace = 1000
+
+// How fast a rider moves across the road.
+const steering_speed = 550
+
+// `power` is what the rider gave in the last second.
+pub data Cyclist { legs: Legs, position: Vector, speed: Speed = walking_pace, power: Watts = 0 }
+
+pub fn Cyclist.rider(self) -> Rider { @legs.rider }
+
+pub fn Cyclist.can_reach(self, speed: Speed, conditions: Conditions) -> Bool {
+  power_to_reach(@rider(), conditions, @speed, speed) <= @legs.power_left()
+}
+
+// Rides a second at this power, or with all that's left if that's less.
+pub fn Cyclist.push(self, asked: Watts, conditions: Conditions) -> Cyclist {
+  claim result.power == min(asked, @legs.power_left())
+
+  power = min(asked, @legs.power_left())
+  @moved(speed_after(@rider(), conditions, @speed, power), power)
+}
+
+// Rides a second at this speed, or falls short of it with nothing held back.
+pub fn Cyclist.follow(self, wanted: Speed, conditions: Conditions) -> Cyclist {
+  claim if @can_reach(wanted, conditions) {
+    result.speed >= wanted
+  } else {
+    result.power == @legs.power_left()
+  }
+
+  if @can_reach(wanted, conditions) {
+    @moved(wanted, power_to_reach(@rider(), conditions, @speed, wanted))
+  } else {
+    @push(@legs.power_left(), conditions)
+  }
+}
+
+fn Cyclist.moved(self, reached: Speed, power: Watts) -> Cyclist {
+  proved require power <= @legs.power_left()
+
+  speed = max(reached, walking_pace)
+  position = Vector { ..@position, along: @position.along + speed }
+  Cyclist { legs: @legs.after(power), position, speed, power }
+}
+
+pub fn Cyclist.steer_toward(edit self, across: Millimeters) {
+  @position.across += (across - @position.across).clamp(-steering_speed, steering_speed)
+}

@@ -1,0 +1,45 @@
+// What it costs to ride a bicycle. Forces are in millinewtons.
+import ./riders { Rider, Watts }
+import ./road { Speed, Wind }
+import ./shelter { Shelter }
+
+const bike_kilograms = 8
+
+// The weight of a kilogram, and the rolling resistance that it causes.
+const gravity = 9810
+const rolling_resistance = 35
+
+// In grams a cubic meter.
+const air_density = 1200
+
+// Everything outside a rider that decides how hard the riding is.
+pub data Conditions { gradient: Int, wind: Wind, shelter: Shelter }
+
+fn mass(rider: Rider) -> Int { rider.kilograms + bike_kilograms }
+
+// The power that it takes to stay at this speed. It's negative if the rider would have to brake.
+pub fn power_to_hold(rider: Rider, conditions: Conditions, speed: Speed) -> Int {
+  climbing = mass(rider) * gravity * conditions.gradient / 100
+  rolling = mass(rider) * rolling_resistance
+  (drag(rider, conditions, speed) + climbing + rolling) * speed / 1_000_000
+}
+
+// A crosswind adds to the drag, since it's the whole speed of the air that counts.
+fn drag(rider: Rider, conditions: Conditions, speed: Speed) -> Int {
+  air = conditions.wind.felt_at(speed)
+  millipascals = air_density * air.length() * air.along / 2_000_000
+  in_the_open = millipascals * rider.drag_area / 10_000
+  in_the_open * (100 - conditions.shelter) / 100
+}
+
+// The power that it takes to go from one speed to another in a second. Braking is free.
+pub fn power_to_reach(rider: Rider, conditions: Conditions, from: Speed, to: Speed) -> Watts {
+  speeding_up = mass(rider) * (to * to - from * from) / 2_000_000
+  max(0, power_to_hold(rider, conditions, from) + speeding_up)
+}
+
+// The speed after a second at this power.
+pub fn speed_after(rider: Rider, conditions: Conditions, from: Speed, power: Watts) -> Speed {
+  surplus = power - power_to_hold(rider, conditions, from)
+  max(0, from * from + surplus * 2_000_000 / mass(rider)).isqrt()
+}

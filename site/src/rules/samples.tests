@@ -1,0 +1,22 @@
+// Roads and plans for the tests to share.
+import random
+import ./formation { Formation }
+import ./plan { Tactics }
+import ./riders { Rider }
+import ./road { Quarter, Road, Stretch, Width, Wind }
+
+pub const no_wind = Wind { from: :ahead, kmh: 0 }
+
+pub fn flat(meters: Int) -> Stretch { Stretch { name: "Flat", meters, wind: no_wind } }
+
+// Any tactics that the page's controls can make.
+pub fn random_tactics(seed: u64) -> Tactics {
+  var dice = random.new(seed), order: List<Rider> = Rider.all.map(rider => rider)
+  dice.shuffle(edit order)
+
+  var tactics = Tactics { ..Tactics(), order }
+  for rider in Rider.all { tactics.turns[Int(rider)] = max(0, dice.below(12) - 2) * 10 }
+  tactics.formation = Formation.all[dice.below(5)]
+  tactics.effort = 50 + dice.below(25) * 5
+  tactics
+}
