@@ -15,6 +15,9 @@ pub fn Rotation.new() -> Rotation {
 
 pub fn Rotation.leader(self) -> Rider { @line[0] }
 
+// The leader's place is 0. A dropped rider's is the one that they would rejoin in.
+pub fn Rotation.place_of(self, rider: Rider) -> Size { @line.find(rider) else @line.size }
+
 // The leader goes to the back, and everyone else moves up a place.
 pub fn Rotation.swing_off(edit self) {
   claim @line == old @line[1..] + [old @leader()]

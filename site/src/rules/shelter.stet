@@ -24,15 +24,11 @@ pub fn shelter_at(position: Vector, riders: [Vector], air: Vector) -> Shelter {
   // Nobody gets less than the best wake that they're in.
   claim every other in riders { result >= wake_of(other, position, air) }
 
-  var best = 0, total = 0
-  for other in riders {
-    wake = wake_of(other, position, air)
-    best = max(best, wake)
-    total += wake
-  }
+  wakes = riders.map(other => wake_of(other, position, air))
+  best = wakes.max() else 0
 
   // The nearest wheel does most of the work, and the others add a little.
-  min(best + (total - best) / 5, most_shelter)
+  min(best + (wakes.sum() - best) / 5, most_shelter)
 }
 
 spec fn is_upwind(other: Vector, position: Vector, air: Vector) -> Bool {

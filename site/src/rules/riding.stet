@@ -1,0 +1,114 @@
+// One second of the race: the team changes its order, rides, and sees who is still there.
+import ./following
+import ./plan { Tactics }
+import ./riders { Rider }
+import ./road { Road }
+import ./team { Team, duty }
+
+// A rider who is this far behind their spot has no shelter left to hold on to. One who has been
+// dropped has to come a good deal closer than that to be part of the line again.
+pub const dropping_gap = 10_000
+const rejoining_gap = 3000
+
+// The turn of a rider who was told to sit on, when nobody else is fit to lead.
+const emergency_turn = 20
+
+// Whoever is newly dropped in `after` needs more power to keep up than they have left.
+pub spec fn drops_fairly(before: Team, after: Team, road: Road) -> Bool {
+  every rider: Rider {
+    if after.is_dropped(rider) and not before.is_dropped(rider) {
+      after.power_to_keep_up(rider, road) > after.cyclist(rider).legs.power_left()
+    }
+  }
+}
+
+pub fn next_second(before: Team, road: Road, plan: [Tactics]) -> Team {
+  claim drops_fairly(before, result, road)
+
+  var team = before
+  enter_stretch(edit team, road, plan)
+  tactics = plan[team.stretch]
+  take_turns(edit team, tactics)
+  pedal(edit team, road, tactics)
+  steer(edit team, road, tactics)
+  regroup(team, road, tactics)
+}
+
+// When the leader reaches a new stretch, the team takes up its order.
+fn enter_stretch(edit team: Team, road: Road, plan: [Tactics]) {
+  reached = road.index_at(team.distance_of(team.leader()))
+  if reached <= team.stretch { return }
+  team.stretch = reached
+  team.turn_seconds = 0
+  team.rotation.arrange(rider => plan[reached].place_of(rider))
+}
+
+// A turn ends when its time is up, or sooner if somebody is fitter to lead.
+fn take_turns(edit team: Team, tactics: Tactics) {
+  leader = team.leader()
+  turn = if tactics.turn_of(leader) > 0 { tactics.turn_of(leader) } else { emergency_turn }
+  is_turn_over = team.turn_seconds >= turn
+  if is_turn_over { team.rotation.swing_off() }
+
+  duties = team.cyclists.map(cyclist => duty(cyclist.legs, tactics))
+  team.rotation.arrange(rider => Int(duties[Int(rider)]))
+  if is_turn_over or team.leader() != leader { team.turn_seconds = 0 }
+  team.turn_seconds += 1
+}
+
+// The leader sets the pace, the line follows it, and the dropped ride on at their threshold.
+fn pedal(edit team: Team, road: Road, tactics: Tactics) {
+  leader = team.leader()
+  leading = team.cyclist(leader).push(tactics.power_on_front(leader), team.conditions(leader, road))
+  team.cyclists = Rider.all.map(rider => {
+    if rider == leader {
+      leading
+    } else if team.is_dropped(rider) {
+      team.cyclist(rider).push(rider.threshold, team.conditions(rider, road))
+    } else {
+      behind = gap(team, rider, road, tactics)
+      conditions = team.conditions(rider, road)
+      following.hold_spot(team.cyclist(rider), conditions, behind, team.pace(), leading.speed)
+    }
+  })
+}
+
+fn gap(team: Team, rider: Rider, road: Road, tactics: Tactics) -> Int {
+  following.gap(team, rider, tactics.formation, road.stretches[team.stretch].width)
+}
+
+fn steer(edit team: Team, road: Road, tactics: Tactics) {
+  width = road.stretches[team.stretch].width
+  for (rider, across) in following.lines_to_take(team, tactics.formation, width) {
+    team.cyclists[Int(rider)].steer_toward(across)
+  }
+
+  // Each dropped rider keeps to a strip of their own, so that they don't ride through each other.
+  for rider in team.rotation.dropped {
+    team.cyclists[Int(rider)].steer_toward(Int(rider) * 560 - 1400)
+  }
+}
+
+fn regroup(team: Team, road: Road, tactics: Tactics) -> Team {
+  claim drops_fairly(team, result, road)
+
+  var rotation = team.rotation
+  for rider in Rider.all {
+    invariant rotation.leader() == team.leader()
+    invariant every other: Rider {
+      if rotation.dropped.has(other) {
+        team.is_dropped(other) or not can_keep_up(team, other, road)
+      }
+    }
+
+    behind = gap(team, rider, road, tactics)
+    if behind > dropping_gap and not can_keep_up(team, rider, road) { rotation.drop(rider) }
+    if behind < rejoining_gap { rotation.rejoin(rider) }
+  }
+
+  Team { ..team, rotation }
+}
+
+fn can_keep_up(team: Team, rider: Rider, road: Road) -> Bool {
+  team.power_to_keep_up(rider, road) <= team.cyclist(rider).legs.power_left()
+}

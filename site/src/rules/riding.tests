@@ -1,0 +1,96 @@
+import ./road { Stretch, Wind }
+import ./samples { flat }
+
+// The team at the start, and after each second.
+fn ride(take stretches: List<Stretch>, plan: [Tactics], seconds: Int) -> List<Team> {
+  road = Road { stretches }
+  var teams: List<Team> = [Team(road, plan[0])]
+  for second in 0..seconds { teams.push(next_second(teams[second], road, plan)) }
+  teams
+}
+
+// Each turn on the front, and how many seconds it lasted.
+fn turns(teams: [Team]) -> List<(Rider, Int)> {
+  var found = List<(Rider, Int)>()
+  for team in teams[1..] {
+    if found.last()?.0 != team.leader() { found.push((team.leader(), 0)) }
+    found[found.size - 1].1 += 1
+  }
+
+  found
+}
+
+test "riders lead in the planned order for the planned time, and skip those who sit on" {
+  tactics = Tactics {
+    order: [:finn, :camilo, :anders, :dario, :bastien, :eyob],
+    turns: [40, 10, 20, 0, 0, 0],
+    formation: :line,
+    effort: 90,
+  }
+
+  teams = ride([flat(9000)], [tactics], 90)
+  expect turns(teams) == [(:camilo, 20), (:anders, 40), (:bastien, 10), (:camilo, 20)]
+  expect teams.all(team => team.rotation.line[3..] == [:finn, :dario, :eyob])
+}
+
+test "if everyone is told to sit on, they take short turns anyway" {
+  teams = ride([flat(9000)], [Tactics { ..Tactics(), turns: [0, 0, 0, 0, 0, 0] }], 60)
+  expect turns(teams) == [(:anders, 20), (:bastien, 20), (:camilo, 20)]
+}
+
+test "the leader rides at the planned share of their own threshold" {
+  teams = ride([flat(9000)], [Tactics()], 40)
+  expect teams[20].cyclist(:anders).power == 528
+  expect teams[40].cyclist(:bastien).power == 468
+}
+
+test "a rider who swings off is in the wind until they're back on a wheel" {
+  road = Road { stretches: [flat(9000)] }
+  teams = ride(road.stretches, [Tactics()], 55)
+  expect [29, 35].all(second => teams[second].conditions(:anders, road).shelter == 0)
+  expect teams[55].conditions(:anders, road).shelter >= 45
+}
+
+test "a new stretch brings its own order and formation" {
+  order: List<Rider> = [:finn, :eyob, :dario, :camilo, :bastien, :anders]
+  reversed = Tactics {
+    order,
+    turns: [90, 90, 90, 90, 90, 90],
+    formation: :echelon_left,
+    effort: 90,
+  }
+
+  team = ride([flat(200), flat(9000)], [Tactics(), reversed], 90)[90]
+  expect team.rotation.line == order
+  for place in 1..6 {
+    (ahead, behind) = (team.cyclist(order[place - 1]).position, team.cyclist(order[place]).position)
+    expect (ahead.along - behind.along - 1250).abs() < 10
+    expect (behind.across - ahead.across - 700).abs() < 10
+  }
+}
+
+// At 170%, Finn is 234 W over his threshold, so his 17,000 J run out in the 73rd second.
+test "a leader who cracks swings off early" {
+  order: List<Rider> = [:finn, :anders, :bastien, :camilo, :dario, :eyob]
+  tactics = Tactics { order, turns: [90, 90, 90, 90, 90, 90], formation: :line, effort: 170 }
+  teams = ride([flat(9000)], [tactics], 120)
+  expect turns(teams)[0] == (:finn, 73)
+  expect not teams[74].is_dropped(:finn) and teams[120].is_dropped(:finn)
+}
+
+test "a crosswind drops a rider from a single line, but not from the right echelon" {
+  windy = Stretch { ..flat(9000), wind: Wind { from: :left, kmh: 30 } }
+  in_line = Tactics { ..Tactics(), turns: [30, 30, 30, 30, 30, 0] }
+  expect ride([windy], [in_line], 200)[200].is_dropped(:finn)
+
+  in_echelon = Tactics { ..in_line, formation: :echelon_right }
+  expect ride([windy], [in_echelon], 200).all(team => team.rotation.dropped.is_empty())
+}
+
+test "a dropped rider rejoins a team that eases off" {
+  hill = Stretch { ..flat(1200), gradient: 8 }
+  climbing = Tactics { ..Tactics(), turns: [0, 0, 60, 0, 60, 0], effort: 125 }
+  teams = ride([hill, flat(9000)], [climbing, Tactics { ..Tactics(), effort: 50 }], 500)
+  expect teams.any(team => team.is_dropped(:finn))
+  expect teams[500].rotation.dropped.is_empty()
+}

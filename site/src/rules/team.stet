@@ -1,0 +1,59 @@
+// The team at one moment of the race, and what can be seen from it.
+import ./cyclist { Cyclist }
+import ./legs { Legs }
+import ./physics { Conditions, power_to_hold }
+import ./plan { Tactics }
+import ./riders { PerRider, Rider }
+import ./road { Millimeters, Road, Speed }
+import ./rotation { Rotation }
+import ./shelter { shelter_at }
+
+// `stretch` is the one whose tactics the team is following, and `turn_seconds` is how long the
+// leader has been on the front.
+pub data Team { cyclists: PerRider<Cyclist>, rotation: Rotation, stretch: Size, turn_seconds: Int }
+
+// The team on the start line.
+pub fn Team.new(road: Road, tactics: Tactics) -> Team {
+  claim result.rotation.dropped.is_empty()
+
+  var rotation = Rotation()
+  rotation.arrange(rider => tactics.place_of(rider))
+  rotation.arrange(rider => Int(duty(Legs(rider), tactics)))
+  cyclists = Rider.all.map(rider => Cyclist {
+    legs: Legs(rider),
+    position: tactics.formation.spot(rotation.place_of(rider), road.stretches[0].width),
+  })
+
+  Team { cyclists, rotation, stretch: 0, turn_seconds: 0 }
+}
+
+// The line keeps itself in this order, so a rider who is sitting on leads only when no worker can.
+pub type Duty = working | sitting_on | cracked
+
+pub fn duty(legs: Legs, tactics: Tactics) -> Duty {
+  if legs.is_cracked { return :cracked }
+  if tactics.turn_of(legs.rider) == 0 { :sitting_on } else { :working }
+}
+
+pub fn Team.cyclist(self, rider: Rider) -> read Cyclist { @cyclists[Int(rider)] }
+
+pub fn Team.distance_of(self, rider: Rider) -> Millimeters { @cyclist(rider).position.along }
+
+pub fn Team.leader(self) -> Rider { @rotation.leader() }
+
+pub fn Team.pace(self) -> Speed { @cyclist(@leader()).speed }
+
+pub fn Team.is_dropped(self, rider: Rider) -> Bool { @rotation.dropped.has(rider) }
+
+// The slope and the wind where the rider is, and the shelter from where everyone else is.
+pub fn Team.conditions(self, rider: Rider, road: Road) -> Conditions {
+  cyclist = @cyclist(rider)
+  stretch = road.stretch_at(cyclist.position.along)
+  positions = @cyclists.map(other => other.position)
+  shelter = shelter_at(cyclist.position, positions, stretch.wind.felt_at(cyclist.speed))
+  Conditions { gradient: stretch.gradient, wind: stretch.wind, shelter }
+}
+
+pub fn Team.power_to_keep_up(self, rider: Rider, road: Road) -> Int {
+  power_to_hold(rider, @conditions(rider, road), @pace())
+}
