@@ -20,3 +20,15 @@ pub fn random_tactics(seed: u64) -> Tactics {
   tactics.effort = 50 + dice.below(25) * 5
   tactics
 }
+
+// A short stretch that may be steeper and windier than any of the page's own.
+pub fn random_stretch(seed: u64) -> Stretch {
+  var dice = random.new(seed)
+  Stretch {
+    name: "Anywhere",
+    meters: 300 + dice.below(700),
+    gradient: dice.below(25) - 10,
+    wind: Wind { from: Quarter.all[dice.below(8)], kmh: dice.below(50) },
+    width: Width.all[dice.below(2)],
+  }
+}

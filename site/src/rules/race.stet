@@ -1,0 +1,60 @@
+// A whole race. It's ridden at once, from the plan alone, and what the page shows is a replay.
+import ./plan { Tactics }
+import ./riders { PerRider, Rider }
+import ./riding { drops_fairly, next_second }
+import ./road { Millimeters, Road }
+import ./team { Team }
+import ./timing { Finish, Milliseconds, counting_finish }
+
+// `seconds` has the team at the start and after each second, until the last rider is home.
+// `counting` is the finish that stops the clock.
+pub type Race {
+  pub readonly road: Road,
+  pub readonly seconds: List<Team>,
+  pub readonly finishes: PerRider<Finish>,
+  pub readonly counting: Finish,
+}
+  claim is_fair(@seconds, @road)
+  claim @finishes.has(@counting)
+  claim @finishes.count(finish => finish.time <= @counting.time) >= 4
+  claim @finishes.count(finish => finish.time < @counting.time) <= 3
+
+// Nobody starts out dropped, and nobody is dropped who could keep up.
+spec fn is_fair(seconds: [Team], road: Road) -> Bool {
+  seconds.size >= 1
+    and seconds[0].rotation.dropped.is_empty()
+    and every second in 1..seconds.size { drops_fairly(seconds[second - 1], seconds[second], road) }
+}
+
+pub fn Race.new(road: Road, plan: [Tactics]) -> Race {
+  require plan.size == road.stretches.size
+
+  seconds = ride_to_the_finish(road, plan)
+  finishes = Rider.all.map(rider => {
+    Finish { rider, time: passing_time(seconds, rider, road.length()) }
+  })
+
+  Race { road, seconds, finishes, counting: counting_finish(finishes) }
+}
+
+fn ride_to_the_finish(road: Road, plan: [Tactics]) -> List<Team> {
+  claim is_fair(result, road)
+
+  var seconds: List<Team> = [Team(road, plan[0])]
+  loop {
+    invariant is_fair(seconds, road)
+
+    latest = seconds[seconds.size - 1]
+    if Rider.all.all(rider => latest.distance_of(rider) >= road.length()) { return seconds }
+    seconds.push(next_second(latest, road, plan))
+  }
+}
+
+pub fn Race.time(self) -> Milliseconds { @counting.time }
+
+// When the rider passed a point beyond the start.
+fn passing_time(seconds: [Team], rider: Rider, point: Millimeters) -> Milliseconds {
+  second = seconds.partition_point(team => team.distance_of(rider) < point) - 1
+  (before, after) = (seconds[second].distance_of(rider), seconds[second + 1].distance_of(rider))
+  second * 1000 + ((point - before) * 1000).ceil_div(after - before)
+}

@@ -1,0 +1,45 @@
+import ./formation { gutter }
+import ./road { Stretch }
+import ./samples { flat, random_stretch, random_tactics }
+
+test "the clock waits for the fourth rider, however soon the first are home" {
+  road = Road { stretches: [Stretch { ..flat(4000), gradient: 10 }] }
+  race = Race(road, [Tactics { ..Tactics(), turns: [0, 0, 90, 0, 0, 0], effort: 105 }])
+  order = timing.in_order(race.finishes)
+  expect order[0].rider == :camilo
+  expect race.counting == order[3]
+  expect order[2].time < race.time() < order[4].time
+}
+
+test "in a steady line, each rider finishes one wheel after the last" {
+  race = Race(Road { stretches: [flat(3000)] }, [
+    Tactics { ..Tactics(), turns: [90, 0, 0, 0, 0, 0], effort: 100 },
+  ])
+
+  // Anders's 440 W is 13.64 m/s, at which 2.1 m takes 154 ms.
+  for place in 1..6 {
+    expect (race.finishes[place].time - race.finishes[place - 1].time - 154).abs() <= 1
+  }
+
+  expect race.counting.rider == :dario
+}
+
+test "any plan on any road is ridden honestly" (seeds: [u64; 6]) {
+  set_time_limit(120s)
+  road = Road { stretches: seeds[..3].map(random_stretch) }
+  race = Race(road, seeds[3..].map(random_tactics))
+  for second in 1..race.seconds.size {
+    for rider in Rider.all {
+      (before, after) =
+        (race.seconds[second - 1].cyclist(rider), race.seconds[second].cyclist(rider))
+      expect after.rider() == rider
+      expect after.power <= before.legs.power_left()
+      expect after.legs.reserve <= before.legs.reserve + rider.threshold - after.power
+      expect after.position.along == before.position.along + after.speed
+      expect after.position.across.abs() <= gutter(:wide)
+    }
+
+    home = Rider.all.count(rider => race.seconds[second].distance_of(rider) >= road.length())
+    expect (home >= 4) == (second * 1000 >= race.time())
+  }
+}
