@@ -1,0 +1,85 @@
+// What happened to each rider in a race, for the chart, the radio and the results.
+import ./race { Race }
+import ./riders { Rider }
+import ./road { Millimeters }
+import ./team { Team }
+import ./timing { Milliseconds }
+
+pub table State | label: Str {
+  recovering    | "Recovering"
+  spending      | "Spending reserve"
+  cracked       | "Cracked"
+  dropped       | "Dropped"
+}
+
+pub fn state_of(team: Team, rider: Rider) -> State {
+  cyclist = team.cyclist(rider)
+  if team.is_dropped(rider) { return :dropped }
+  if cyclist.legs.is_cracked { return :cracked }
+  if cyclist.power > rider.threshold { :spending } else { :recovering }
+}
+
+pub type Change = cracked | recovered | lost_the_wheel(needed: Int, had: Int) | rejoined
+
+pub data Incident { second: Size, distance: Millimeters, rider: Rider, change: Change }
+
+// Riders pedal on until the last of them is home, but nothing counts once they're over the line.
+// This is the team after each whole second of one rider's own race.
+pub fn seconds_raced(race: Race, rider: Rider) -> [Team] {
+  race.seconds[1..=race.finishes[Int(rider)].time / 1000]
+}
+
+// Every incident of the race, earliest first.
+pub fn incidents(race: Race) -> List<Incident> {
+  var found = List<Incident>()
+  for rider in Rider.all {
+    for index, team in seconds_raced(race, rider) {
+      for change in changes(race, rider, race.seconds[index], team) {
+        found.push(Incident { second: index + 1, distance: team.distance_of(rider), rider, change })
+      }
+    }
+  }
+
+  found.sorted_by(incident => incident.second)
+}
+
+fn changes(race: Race, rider: Rider, before: Team, after: Team) -> List<Change> {
+  var found = List<Change>()
+  legs = after.cyclist(rider).legs
+  if legs.is_cracked != before.cyclist(rider).legs.is_cracked {
+    found.push(if legs.is_cracked { :cracked } else { :recovered })
+  }
+
+  if before.is_dropped(rider) and not after.is_dropped(rider) { found.push(:rejoined) }
+  if after.is_dropped(rider) and not before.is_dropped(rider) {
+    found.push(:lost_the_wheel(after.power_to_keep_up(rider, race.road), legs.power_left()))
+  }
+
+  found
+}
+
+// One rider's race in numbers. `shelter` is an average, and it and `reserve_left` are percentages.
+pub data Summary {
+  rider: Rider,
+  time: Milliseconds,
+  seconds_on_front: Int,
+  average_power: Int,
+  shelter: Int,
+  reserve_left: Int,
+}
+
+// Everyone's summary, in the order that they finished.
+pub fn summaries(race: Race) -> List<Summary> {
+  timing.in_order(race.finishes).map(finish => {
+    rider = finish.rider
+    seconds = seconds_raced(race, rider)
+    Summary {
+      rider,
+      time: finish.time,
+      seconds_on_front: seconds.count(team => team.leader() == rider),
+      average_power: seconds.sum(team => team.cyclist(rider).power) / seconds.size,
+      shelter: seconds.sum(team => team.conditions(rider, race.road).shelter) / seconds.size,
+      reserve_left: seconds[seconds.size - 1].cyclist(rider).legs.percent_left(),
+    }
+  })
+}
