@@ -43,3 +43,10 @@ pub fn speed_after(rider: Rider, conditions: Conditions, from: Speed, power: Wat
   surplus = power - power_to_hold(rider, conditions, from)
   max(0, from * from + surplus * 2_000_000 / mass(rider)).isqrt()
 }
+
+// The speed that a rider settles at with this power.
+pub fn cruising_speed(rider: Rider, conditions: Conditions, power: Watts) -> Speed {
+  var speed = 10_000
+  for _ in 0..120 { speed = speed_after(rider, conditions, speed, power) }
+  speed
+}

@@ -22,18 +22,13 @@ test "a headwind costs more than a crosswind, and a tailwind helps" {
   expect powers == [509, 227, 41]
 }
 
-fn cruising_speed(rider: Rider, gradient: Int) -> Speed {
-  var speed = 1000
-  for _ in 0..200 {
-    speed = speed_after(rider, Conditions { ..calm, gradient }, speed, rider.threshold)
-  }
-
-  speed
+fn threshold_speed(rider: Rider, gradient: Int) -> Speed {
+  cruising_speed(rider, Conditions { ..calm, gradient }, rider.threshold)
 }
 
 test "the heaviest rider is the fastest on the flat, and the lightest is uphill" {
-  expect Rider.all.max_by(rider => cruising_speed(rider, 0)) == :anders
-  expect Rider.all.max_by(rider => cruising_speed(rider, 8)) == :camilo
+  expect Rider.all.max_by(rider => threshold_speed(rider, 0)) == :anders
+  expect Rider.all.max_by(rider => threshold_speed(rider, 8)) == :camilo
 }
 
 test "reaching a speed takes the power that gave it" (rider: Rider, power: u8, extra_speed: u8) {

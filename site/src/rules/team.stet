@@ -1,10 +1,10 @@
 // The team at one moment of the race, and what can be seen from it.
 import ./cyclist { Cyclist }
 import ./legs { Legs }
-import ./physics { Conditions, power_to_hold }
+import ./physics { Conditions, cruising_speed, power_to_hold }
 import ./plan { Tactics }
 import ./riders { PerRider, Rider }
-import ./road { Millimeters, Road, Speed }
+import ./road { Millimeters, Road, Speed, Stretch }
 import ./rotation { Rotation }
 import ./shelter { shelter_at }
 
@@ -25,6 +25,16 @@ pub fn Team.new(road: Road, tactics: Tactics) -> Team {
   })
 
   Team { cyclists, rotation, stretch: 0, turn_seconds: 0 }
+}
+
+// A fresh team that's up to speed on one stretch, to show what some tactics will look like.
+pub fn rehearsal(stretch: Stretch, tactics: Tactics) -> Team {
+  road = Road { stretches: [stretch] }
+  var team = Team(road, tactics)
+  leader = team.leader()
+  pace = cruising_speed(leader, team.conditions(leader, road), tactics.power_on_front(leader))
+  for edit cyclist in team.cyclists { cyclist.speed = pace }
+  team
 }
 
 // The line keeps itself in this order, so a rider who is sitting on leads only when no worker can.

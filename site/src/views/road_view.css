@@ -1,0 +1,18 @@
+.road-view { position: relative; margin: 0; }
+
+canvas { display: block; width: 100%; height: clamp(250px, 41vh, 440px); border-radius: var(--radius); }
+
+figcaption { position: absolute; inset: 10px 10px auto; display: flex; flex-wrap: wrap; gap: 4px; justify-content: space-between; }
+
+figcaption p {
+  display: flex;
+  gap: 8px;
+  align-items: center;
+  margin: 0;
+  padding: 3px 10px;
+  border-radius: 6px;
+  background: rgb(18 22 29 / 0.85);
+  font-size: 0.85rem;
+}
+
+.wind-arrow { width: 16px; fill: none; stroke: var(--wind); stroke-width: 2.4; stroke-linecap: round; stroke-linejoin: round; }
