@@ -4,6 +4,7 @@ import math { tau }
 import ./bicycle { draw_cyclist }
 import ./colors { chalk, ink, jersey }
 import ./pen { Pen, Surface, label, line, rectangle, scatter }
+import ./scenery
 import ./shot { Figure, Shot, meters }
 import ../rules/shelter { wake_half_width, wake_length }
 
@@ -25,7 +26,9 @@ pub fn draw_scene(surface: Surface, shot: Shot) {
   // From here on, the units are meters from the middle of the road.
   pen.translate(surface.width / 2.0, surface.height * 0.68)
   pen.scale(scale, scale)
+  scenery.draw_distance(pen, shot, reach)
   pen.rotate(-(shot.gradient / 100.0 * exaggeration).atan())
+  scenery.draw_land(pen, shot, reach)
   draw_ground(pen, shot, reach)
 
   far_to_near = shot.figures.sorted_by(figure => -figure.across)
