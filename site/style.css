@@ -24,3 +24,22 @@ h1 { margin: 0; font: italic 700 1.8rem var(--font-heading); text-transform: upp
 h1 em { color: var(--yellow); }
 
 .course { display: grid; grid-template-columns: minmax(0, 1fr) 400px; grid-template-rows: auto 1fr; gap: 12px; align-items: start; padding: 0; }
+
+.panel { display: grid; grid-template-columns: minmax(0, 1fr); gap: 12px; padding: 14px; border-radius: var(--radius); background: var(--panel); }
+.panel > header { display: flex; flex-wrap: wrap; gap: 8px; align-items: center; justify-content: space-between; }
+.sidebar { grid-area: 1 / 2 / span 2; }
+
+h2 { margin: 0; font: italic 700 1.35rem var(--font-heading); text-transform: uppercase; }
+
+h3 { display: flex; flex-wrap: wrap; gap: 0 8px; align-items: baseline; justify-content: space-between; margin: 0 0 5px; font: 600 0.95rem var(--font-sans); }
+h3 small { color: var(--muted-foreground); font-size: 0.78rem; font-weight: 400; }
+
+input[type="range"] { width: 100%; min-width: 0; margin: 0; accent-color: var(--yellow); }
+
+.jersey { display: inline-grid; flex: none; place-items: center; width: 22px; height: 22px; border-radius: 50%; color: var(--ink); font-size: 0.8rem; font-weight: 700; }
+
+@media (max-width: 960px) {
+  .page { padding: 8px 8px 24px; }
+  .course { grid-template-columns: minmax(0, 1fr); grid-template-rows: none; }
+  .sidebar { grid-area: auto; }
+}

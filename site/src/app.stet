@@ -1,6 +1,7 @@
 import widgets/tabs
 import ./rules/courses { Course }
 import ./state/planner
+import ./views/plan_panel { PlanPanel }
 import ./views/road_view { RoadView }
 
 view Page() {
@@ -20,6 +21,7 @@ view Page() {
     <main>
       <tabs.Panel id="courses" class="course">
         <RoadView/>
+        <PlanPanel/>
       </tabs.Panel>
     </main>
   </div>

@@ -1,0 +1,59 @@
+import test_tabs { BrowserTab, css, open_tab }
+
+with test_tabs
+
+fn formation(tab: BrowserTab) -> List<Text> { tab.texts(css(".formations [aria-pressed=true]")) }
+
+test "each stretch of each course has its own tactics, which outlast a reload" {
+  tab = open_tab("/")
+  tab.click("Stretch 2")
+  tab.click("Echelon right")
+  tab.type("Effort", "150")
+  tab.type("Camilo's turn", "0")
+  tab.type("Dario's turn", "70")
+
+  tab.reload()
+  expect formation(tab) == ["Single line"]
+  expect tab.texts(css(".reading")) == ["120%", "30 s", "30 s", "30 s", "30 s", "30 s", "30 s"]
+  tab.click("Stretch 2")
+  expect formation(tab) == ["Echelon right"]
+  expect tab.texts(css(".reading")) == ["150%", "30 s", "30 s", "Sits on", "70 s", "30 s", "30 s"]
+  expect tab.texts(css(".turn small"))[..3]
+    == ["Leads at 660 W", "Leads at 585 W", "Stays at the back"]
+  expect tab.value("Effort") == "150" and tab.value("Dario's turn") == "70"
+
+  tab.click("The Polders")
+  tab.click("Stretch 2")
+  expect formation(tab) == ["Single line"]
+}
+
+test "a rider who is dragged up the order takes their turn with them" {
+  tab = open_tab("/")
+  tab.type("Dario's turn", "70")
+  tab.drag(css(".order li:nth-child(4) button"), css(".order li:nth-child(1) button"))
+  expect tab.texts(css(".turn strong")) == ["Dario", "Anders", "Bastien", "Camilo", "Eyob", "Finn"]
+  expect tab.texts(css(".turn .reading"))[0] == "70 s"
+}
+
+test "leaving the last stretch of a long course for a short course is safe" {
+  tab = open_tab("/")
+  tab.click("The Worlds")
+  tab.click("Stretch 7")
+  tab.click("Harbor Loop")
+  expect tab.texts(css(".sidebar h2")) == ["Quayside"]
+}
+
+test "a saved plan that's damaged gives way to the starting plan" {
+  tab = open_tab("/")
+  tab.store(:local, "turns-at-the-front", `{"plans":{"harbor":"line-150-A3B3C3D3E3F3"}}`)
+  tab.reload()
+  expect tab.value("Effort") == "120"
+}
+
+test "planning still works when the browser won't save" {
+  tab = open_tab("/")
+  tab.set_storage_full(true)
+  tab.click("Echelon right")
+  tab.type("Effort", "150")
+  expect formation(tab) == ["Echelon right"] and tab.texts(css(".reading"))[0] == "150%"
+}
