@@ -36,7 +36,9 @@ h3 small { color: var(--muted-foreground); font-size: 0.78rem; font-weight: 400;
 
 input[type="range"] { width: 100%; min-width: 0; margin: 0; accent-color: var(--yellow); }
 
-.jersey { display: inline-grid; flex: none; place-items: center; width: 22px; height: 22px; border-radius: 50%; color: var(--ink); font-size: 0.8rem; font-weight: 700; }
+p { margin: 0; }
+
+.go { min-height: 42px; font-size: 1rem; font-weight: 700; }
 
 @media (max-width: 960px) {
   .page { padding: 8px 8px 24px; }

@@ -1,8 +1,16 @@
 import widgets/tabs
 import ./rules/courses { Course }
 import ./state/planner
+import ./state/replay
 import ./views/plan_panel { PlanPanel }
+import ./views/ride_panel { RidePanel }
 import ./views/road_view { RoadView }
+
+fn open_course(course: Course) {
+  if course == planner.course { return }
+  replay.leave()
+  planner.choose_course(course)
+}
 
 view Page() {
   <div class="page dark">
@@ -13,7 +21,7 @@ view Page() {
         aria-label="Courses"
         items={Course.all}
         selected={planner.course}
-        on.select={planner.choose_course(value)}
+        on.select={open_course(value)}
       >
         view label(course) { {course.label} }
       </tabs.Tabs>
@@ -21,7 +29,7 @@ view Page() {
     <main>
       <tabs.Panel id="courses" class="course">
         <RoadView/>
-        <PlanPanel/>
+        if replay.watched is some(ride) { <RidePanel ride={ride}/> } else { <PlanPanel/> }
       </tabs.Panel>
     </main>
   </div>

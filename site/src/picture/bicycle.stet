@@ -12,6 +12,7 @@ const frame = "#e8ebf0"
 const wheel_radius = 0.34
 const rear_hub = (-0.5, 0.34)
 const front_hub = (0.5, 0.34)
+pub const front_of_wheel = front_hub.0 + wheel_radius
 const crank = (-0.08, 0.29)
 const hip = (-0.25, 1.02)
 const handlebar = (0.4, 0.88)

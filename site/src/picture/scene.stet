@@ -1,7 +1,7 @@
 // The team on the road, as a helicopter on its right would see it.
 import browser
 import math { tau }
-import ./bicycle { draw_cyclist }
+import ./bicycle { draw_cyclist, front_of_wheel }
 import ./colors { chalk, ink, jersey }
 import ./pen { Pen, Surface, label, line, rectangle, scatter }
 import ./scenery
@@ -24,6 +24,7 @@ pub fn draw_scene(surface: Surface, shot: Shot) {
   reach = surface.width / scale / 2.0 + 2.0
 
   // From here on, the units are meters from the middle of the road.
+  pen.save()
   pen.translate(surface.width / 2.0, surface.height * 0.68)
   pen.scale(scale, scale)
   scenery.draw_distance(pen, shot, reach)
@@ -34,12 +35,15 @@ pub fn draw_scene(surface: Surface, shot: Shot) {
   far_to_near = shot.figures.sorted_by(figure => -figure.across)
   for figure in far_to_near { draw_figure(pen, shot, figure) }
   for figure in far_to_near { draw_tag(pen, shot, figure, scale) }
+  pen.restore()
+  for side in [-1.0, 1.0] { draw_out_of_sight(surface, shot, side, scale) }
 }
 
 fn draw_ground(pen: Pen, shot: Shot, reach: F64) {
   pen.save()
   pen.scale(1, -foreshortening)
   draw_road(pen, shot, reach)
+  draw_finish(pen, shot, reach)
   for figure in shot.figures { draw_wake(pen, shot, figure) }
   draw_air(pen, shot, reach)
   pen.restore()
@@ -56,6 +60,22 @@ fn draw_road(pen: Pen, shot: Shot, reach: F64) {
   while x < reach {
     rectangle(pen, "#7d848f", (x, -0.05), 1.6, 0.1)
     x += 4.0
+  }
+}
+
+// A rider's position is the middle of their bike, so the line is drawn where the front wheel is
+// then.
+fn draw_finish(pen: Pen, shot: Shot, reach: F64) {
+  finish = shot.finish else return
+  x = finish - shot.camera + front_of_wheel
+  if x > reach { return }
+
+  square = shot.road_width / 14.0
+  for column in 0..3 {
+    for row in 0..14 {
+      corner = (x + F64(column) * 0.3, F64(row - 7) * square)
+      rectangle(pen, if (column + row) % 2 == 0 { chalk } else { ink }, corner, 0.3, square)
+    }
   }
 }
 
@@ -95,18 +115,36 @@ fn draw_figure(pen: Pen, shot: Shot, figure: Figure) {
   pen.scale(1, -1)
   line(pen, "rgb(0 0 0 / 0.25)", 0.14, [(-0.8, 0.0), (0.75, 0.0)])
   pedal_angle = (shot.scroll * 1.1 + F64(Int(figure.rider)) * 2.0).floor_mod(tau)
-  draw_cyclist(pen, jersey(figure.rider), pedal_angle, figure.state is :cracked | :dropped)
+  draw_cyclist(pen, jersey(figure.rider), pedal_angle, figure.is_spent())
   pen.restore()
 }
 
 // A tag has the rider's initial and their shelter, and is the same size at any scale.
 fn draw_tag(pen: Pen, shot: Shot, figure: Figure, scale: F64) {
+  height = if figure.is_spent() { 1.8 } else { 1.6 }
   pen.save()
-  pen.translate(figure.along - shot.camera, -figure.across * foreshortening - 1.65)
+  pen.translate(figure.along - shot.camera, -figure.across * foreshortening - height)
   pen.scale(1.0 / scale, 1.0 / scale)
-  line(pen, ink, 16.0, [(-15.0, -6.0), (17.0, -6.0)])
+  line(pen, if figure.is_spent() { "#b3222b" } else { ink }, 16.0, [(-15.0, -6.0), (17.0, -6.0)])
   line(pen, jersey(figure.rider), 16.0, [(-15.0, -6.0), (-14.9, -6.0)])
   label(pen, ink, (-15.0, -5.5), figure.rider.initial())
   label(pen, chalk, (8.0, -5.5), "{figure.shelter}%")
   pen.restore()
+}
+
+// Lists the riders who are off one side of the picture, which is 1 for those up the road.
+fn draw_out_of_sight(surface: Surface, shot: Shot, side: F64, scale: F64) {
+  middle = surface.width / 2.0
+  unseen = shot.figures.filter(figure => (figure.along - shot.camera) * side * scale > middle)
+  for row, figure in unseen.sorted_by(figure => figure.along) {
+    (x, y) = (middle + side * (middle - 68.0), surface.height - 18.0 - F64(row) * 21.0)
+    away = "{figure.rider.label} {(figure.along - shot.camera).abs().to_fixed(0)} m"
+    line(surface.pen, ink, 18.0, [(x - 50.0, y), (x + 50.0, y)])
+    label(
+      surface.pen,
+      jersey(figure.rider),
+      (x, y),
+      if side > 0.0 { "{away} ›" } else { "‹ {away}" },
+    )
+  }
 }

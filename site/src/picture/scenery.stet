@@ -48,7 +48,7 @@ pub fn draw_land(pen: Pen, shot: Shot, reach: F64) {
   for (number, x) in posts(shot.scroll * 0.7, 1.5, reach) {
     pen.save()
     pen.translate(x, horizon + 0.15 + 0.3 * scatter(number + 7))
-    draw_landmark(pen, shot, scatter(number))
+    draw_landmark(pen, shot, number)
     pen.restore()
   }
 }
@@ -60,11 +60,12 @@ fn posts(scroll: F64, spacing: F64, reach: F64) -> List<(Int, F64)> {
   List.filled_by(count, i => (first + i, F64(first + i) * spacing - scroll))
 }
 
-fn draw_landmark(pen: Pen, shot: Shot, chance: F64) {
+fn draw_landmark(pen: Pen, shot: Shot, number: Int) {
+  (chance, is_rare) = (scatter(number), number % 19 == 0)
   match shot.stretch.landscape {
     :town => if chance < 0.8 { draw_house(pen, chance) } else { draw_tree(pen) }
-    :coast => if chance < 0.07 { draw_lighthouse(pen) } else if chance > 0.8 { draw_rock(pen, 0.4) }
-    :fields => if chance < 0.07 {
+    :coast => if is_rare { draw_lighthouse(pen) } else if chance > 0.8 { draw_rock(pen, 0.4) }
+    :fields => if is_rare {
       draw_windmill(pen, shot.scroll / 4.0)
     } else if chance > 0.7 {
       draw_tree(pen)

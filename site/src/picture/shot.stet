@@ -15,6 +15,8 @@ pub data Figure {
   state: State,
 }
 
+pub fn Figure.is_spent(self) -> Bool { @state is :cracked | :dropped }
+
 // `camera` is the point of the road that's in the middle of the picture, and `scroll` is how far
 // the scenery has moved.
 pub data Shot {
@@ -23,13 +25,14 @@ pub data Shot {
   gradient: F64,
   road_width: F64,
   camera: F64,
-  scroll: F64,
+  scroll: F64 = 0.0,
+  finish: F64? = none,
 }
 
 pub fn meters(distance: Millimeters) -> F64 { F64(distance) / 1000.0 }
 
-// The team holding its formation on a stretch, `seconds` after the page opened.
-pub fn preview(stretch: Stretch, tactics: Tactics, seconds: F64) -> Shot {
+// The team holding its formation on a stretch.
+pub fn preview(stretch: Stretch, tactics: Tactics) -> Shot {
   team = rehearsal(stretch, tactics)
   figures = Rider.all.map(rider => figure_of(team, rider, Road { stretches: [stretch] }))
   Shot {
@@ -38,11 +41,10 @@ pub fn preview(stretch: Stretch, tactics: Tactics, seconds: F64) -> Shot {
     gradient: F64(stretch.gradient),
     road_width: meters(stretch.width.across),
     camera: figures.sum(figure => figure.along) / F64(figures.size),
-    scroll: seconds * 6.0,
   }
 }
 
-fn figure_of(team: Team, rider: Rider, road: Road) -> Figure {
+pub fn figure_of(team: Team, rider: Rider, road: Road) -> Figure {
   (cyclist, conditions) = (team.cyclist(rider), team.conditions(rider, road))
   air = conditions.wind.felt_at(cyclist.speed)
   Figure {

@@ -7,6 +7,7 @@ import ./riders { PerRider, Rider }
 import ./road { Millimeters, Road, Speed, Stretch }
 import ./rotation { Rotation }
 import ./shelter { shelter_at }
+import ./timing { counting_place }
 
 // `stretch` is the one whose tactics the team is following, and `turn_seconds` is how long the
 // leader has been on the front.
@@ -54,6 +55,10 @@ pub fn Team.leader(self) -> Rider { @rotation.leader() }
 pub fn Team.pace(self) -> Speed { @cyclist(@leader()).speed }
 
 pub fn Team.is_dropped(self, rider: Rider) -> Bool { @rotation.dropped.has(rider) }
+
+pub fn Team.fourth_on_the_road(self) -> Cyclist {
+  @cyclists.sorted_by(cyclist => -cyclist.position.along)[counting_place - 1]
+}
 
 // The slope and the wind where the rider is, and the shelter from where everyone else is.
 pub fn Team.conditions(self, rider: Rider, road: Road) -> Conditions {

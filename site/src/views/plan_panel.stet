@@ -6,6 +6,7 @@ import ../rules/formation { Formation }
 import ../rules/plan { easiest_effort, effort_step, hardest_effort, longest_turn, turn_step }
 import ../rules/riders { Rider }
 import ../state/planner
+import ../state/replay
 
 pub view PlanPanel() {
   live indexes: List<Size> = List.filled_by(planner.road.stretches.size, index => index)
@@ -29,6 +30,7 @@ pub view PlanPanel() {
       <EffortSlider/>
       <Turns/>
     </tabs.Panel>
+    <button id="start" class="primary go" on.click={replay.start()}>"Start the race"</button>
   </section>
 }
 

@@ -57,3 +57,14 @@ test "planning still works when the browser won't save" {
   tab.type("Effort", "150")
   expect formation(tab) == ["Echelon right"] and tab.texts(css(".reading"))[0] == "150%"
 }
+
+test "the picture shows the shelter that each formation gives in a crosswind" {
+  tab = open_tab("/")
+  tab.click("Stretch 2")
+  expect tab.attribute(css("#scene"), "aria-label")
+    == "The team's shelter: Anders 0%, Bastien 0%, Camilo 0%, Dario 0%, Eyob 0%, Finn 0%"
+  tab.click("Echelon right")
+  tab.type("Bastien's turn", "0")
+  expect tab.attribute(css("#scene"), "aria-label")
+    == "The team's shelter: Anders 0%, Bastien 55%, Camilo 39%, Dario 45%, Eyob 51%, Finn 55%"
+}

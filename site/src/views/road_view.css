@@ -15,4 +15,3 @@ figcaption p {
   font-size: 0.85rem;
 }
 
-.wind-arrow { width: 16px; fill: none; stroke: var(--wind); stroke-width: 2.4; stroke-linecap: round; stroke-linejoin: round; }

@@ -1,20 +1,32 @@
 // The picture of the team, with a caption that says where it is.
 import browser
+import ./badges { WindArrow }
 import ./words
+import ../picture/broadcast { shot_at }
 import ../picture/pen { surface_of }
 import ../picture/scene { draw_scene }
-import ../picture/shot
-import ../rules/road { Wind }
+import ../picture/shot { Shot, preview }
 import ../state/planner
+import ../state/replay
+
+// How fast the scenery slides by while the player plans, in meters a second.
+const idling_speed = 6.0
+
+live shown = if replay.watched is some(ride) {
+  shot_at(ride.race, F64(replay.clock) / 1000.0)
+} else {
+  preview(planner.stretch, planner.tactics)
+}
 
 pub view RoadView() {
-  live stretch = planner.stretch
+  live stretch = @shown.stretch
+  live shelters = @shown.figures.map(figure => "{figure.rider.label} {figure.shelter}%").join(", ")
 
   <figure class="road-view">
     <canvas
       id="scene"
       role="img"
-      aria-label="The team on {@stretch.name}"
+      aria-label="The team's shelter: {@shelters}"
       on.mount={await animate(element)}
     ></canvas>
     <figcaption>
@@ -24,22 +36,12 @@ pub view RoadView() {
   </figure>
 }
 
-// The arrow points the way that the wind blows across the picture, where the team rides to the
-// right.
-pub view WindArrow(wind: Wind) {
-  degrees = F64(wind.from.across).atan2(F64(-wind.from.along)).to_degrees().round()
-
-  <svg class="wind-arrow" viewBox="-10 -10 20 20" aria-hidden="true">
-    <path d="M-7 0H7M2 -5L7 0L2 5" transform="rotate({degrees})"/>
-  </svg>
-}
-
 fn animate(canvas: HTMLCanvasElement) {
   is_still = Window.matches_media("(prefers-reduced-motion: reduce)")
   loop {
     now = await Window.next_frame()
     surface = surface_of(canvas) else continue
-    seconds = if is_still { 0.0 } else { now / 1000.0 }
-    draw_scene(surface, shot.preview(planner.stretch, planner.tactics, seconds))
+    idled = if is_still or replay.watched is not none { 0.0 } else { now / 1000.0 * idling_speed }
+    draw_scene(surface, Shot { ..@shown, scroll: @shown.scroll + idled })
   }
 }

@@ -1,5 +1,7 @@
 // How the page writes its numbers and sentences.
-import ../rules/road { Millimeters, Stretch }
+import ../rules/road { Millimeters, Speed, Stretch }
+import ../rules/story { Incident }
+import ../rules/timing { Milliseconds }
 
 pub fn kilometers(distance: Millimeters) -> Text { "{(F64(distance) / 1e6).to_fixed(1)} km" }
 
@@ -13,3 +15,24 @@ pub fn terrain(stretch: Stretch) -> Text {
 }
 
 pub fn wind(stretch: Stretch) -> Text { "{stretch.wind.kmh} km/h {stretch.wind.from.label}" }
+
+pub fn speed(pace: Speed) -> Text { "{(F64(pace) * 0.0036).to_fixed(1)} km/h" }
+
+// Times are rounded up, so a time that misses a medal never looks as if it made it.
+pub fn tenths(time: Milliseconds) -> Int { time.ceil_div(100) }
+
+pub fn minutes(seconds: Int) -> Text { "{seconds / 60}:{(seconds % 60).zero_pad(2)}" }
+
+pub fn clock(time: Milliseconds) -> Text { "{minutes(tenths(time) / 10)}.{tenths(time) % 10}" }
+
+expect [0, 59_901, 620_000, 620_001].map(clock) == ["0:00.0", "1:00.0", "10:20.0", "10:20.1"]
+
+pub fn headline(incident: Incident) -> Text {
+  name = incident.rider.label
+  match incident.change {
+    :cracked => "{name} cracks."
+    :recovered => "{name} has recovered."
+    :lost_the_wheel(_, _) => "{name} loses the wheel."
+    :rejoined => "{name} is back in the line."
+  }
+}

@@ -1,0 +1,87 @@
+// The latest ride, and how far the replay of it has got.
+import ./planner
+import ../picture/broadcast { top_rate }
+import ../picture/shot { meters }
+import ../rules/courses { Course }
+import ../rules/plan { Plan }
+import ../rules/race { Race }
+import ../rules/story { Incident }
+import ../rules/team { Team }
+import ../rules/timing { Milliseconds }
+
+// How many times faster than life a replay can run.
+pub const rates = [4, 15, 60]
+
+pub data Ride { course: Course, plan: Plan, race: Race, incidents: List<Incident> }
+
+var latest: Frozen<Ride>? = none
+var is_watching = false
+
+pub var clock: Milliseconds = 0
+pub var is_playing = false
+pub var rate = 15
+
+// The latest ride, if it was on the course that's open.
+pub live ride = if @latest?.course == planner.course { @latest } else { none }
+
+// The same, unless the player has gone back to planning.
+pub live watched = if @is_watching { @ride } else { none }
+
+pub live is_over = @clock == @latest?.race.time()
+
+pub fn Ride.team_at(self, time: Milliseconds) -> read Team { @race.seconds[time / 1000] }
+
+pub fn start() {
+  race = Race(planner.road, planner.plan)
+  incidents = story.incidents(race)
+  @latest = Frozen.of(Ride { course: planner.course, plan: planner.plan, race, incidents })
+  @clock = 0
+  @is_watching = true
+  @is_playing = true
+}
+
+pub fn leave() {
+  skip_to_finish()
+  @is_watching = false
+}
+
+pub fn play_or_pause() {
+  if @is_over { @clock = 0 }
+  @is_playing = not @is_playing
+}
+
+pub fn set_rate(chosen: Int) { @rate = chosen }
+
+pub fn skip_to_finish() { seek(Int.max_value()) }
+
+pub fn pause_at(time: Milliseconds) {
+  @is_playing = false
+  seek(time)
+}
+
+fn seek(time: Milliseconds) {
+  finish = @latest?.race.time() else return
+  @clock = time.clamp(0, finish)
+  if @clock == finish { @is_playing = false }
+}
+
+task play {
+  run while @is_playing
+
+  var last_frame = await Window.next_frame()
+  loop {
+    now = await Window.next_frame()
+
+    // A hidden tab gets no frames, and shouldn't miss the race.
+    elapsed = min(now - last_frame, 250.0)
+    last_frame = now
+    seek(@clock + (elapsed * current_rate()).round().to_int_clamped())
+  }
+}
+
+fn current_rate() -> F64 {
+  shown = @watched else return 0.0
+  fourth = shown.team_at(@clock).cyclist(shown.race.counting.rider)
+  to_go = meters(shown.race.road.length() - fourth.position.along)
+  min(F64(@rate), top_rate(to_go, meters(fourth.speed)))
+}

@@ -1,0 +1,69 @@
+import test_tabs { BrowserTab, css, open_tab, role, wait }
+
+with test_tabs
+
+fn started() -> BrowserTab {
+  tab = open_tab("/")
+  tab.set_frame_rate(5)
+  tab.click("Start the race")
+  tab
+}
+
+fn clock(tab: BrowserTab) -> Text { tab.texts(role(:timer))[0] }
+
+fn seconds(tab: BrowserTab) -> Int { tab.value("Race time").to_int() else panic("not a number") }
+
+test "the replay runs at the speed that it says, and stands still when it's paused" {
+  tab = started()
+  wait(1s)
+  for rate in [15, 4, 60] {
+    tab.click("{rate}×")
+    before = seconds(tab)
+    wait(2s)
+    expect seconds(tab) - before == 2 * rate
+  }
+
+  tab.click("Pause")
+  paused_at = clock(tab)
+  wait(1s)
+  expect clock(tab) == paused_at
+}
+
+test "the team rides to the finish without help, and the plan can't be changed meanwhile" {
+  set_time_limit(120s)
+  tab = started()
+  tab.click("60×")
+  expect not tab.is_visible("Effort")
+  wait(20s)
+  expect clock(tab) == "11:14.6"
+  expect tab.is_visible("Camilo stopped the clock, fourth over the line.")
+
+  tab.click("Replay")
+  expect clock(tab) == "0:00.0" and tab.is_visible("All six are together.")
+  tab.click("Change the plan")
+  expect tab.is_visible("Effort") and tab.is_focused("Start the race")
+}
+
+test "the radio has only what has happened so far, and goes back to a moment" {
+  tab = started()
+  tab.type("Race time", "400")
+  expect clock(tab) == "6:40.0"
+  expect tab.is_visible("Fourth rider: 28.0 km/h, 3.1 km to go")
+  expect tab.texts(css("figcaption strong")) == ["Beacon Hill"]
+  expect tab.texts(css(".radio small"))
+    == ["Needs 447 W to keep up, and has 335 W.", "4.0 km", "3.8 km"]
+
+  tab.click(css(".radio button", showing: "Finn cracks."))
+  expect tab.texts(css(".radio .news")) == ["Finn cracks."]
+  expect tab.texts(css("figcaption strong")) == ["Sea Wall"]
+}
+
+test "opening another course in mid-race ends the replay, and the next race starts from nothing" {
+  tab = started()
+  wait(2s)
+  tab.click("Harbor Loop")
+  expect tab.is_visible("Pause")
+  tab.click("Col du Loup")
+  tab.click("Start the race")
+  expect clock(tab) == "0:00.0" and tab.has_text(css(".situation"), "9.5 km to go")
+}
