@@ -2,6 +2,7 @@ import widgets/tabs
 import ./rules/courses { Course }
 import ./state/planner
 import ./state/replay
+import ./views/chart { Chart }
 import ./views/plan_panel { PlanPanel }
 import ./views/ride_panel { RidePanel }
 import ./views/road_view { RoadView }
@@ -30,6 +31,7 @@ view Page() {
       <tabs.Panel id="courses" class="course">
         <RoadView/>
         if replay.watched is some(ride) { <RidePanel ride={ride}/> } else { <PlanPanel/> }
+        <Chart/>
       </tabs.Panel>
     </main>
   </div>

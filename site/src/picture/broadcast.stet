@@ -29,7 +29,7 @@ pub fn shot_at(race: Race, seconds: F64) -> Shot {
   finish = meters(race.road.length())
   Shot {
     figures,
-    stretch: stretch_at(race.road, camera),
+    stretch: race.road.stretch_at(race.seconds[second].fourth_on_the_road().position.along),
     gradient: blended(race.road, camera, stretch => F64(stretch.gradient)),
     road_width: blended(race.road, camera, stretch => meters(stretch.width.across)),
     camera,
@@ -52,14 +52,11 @@ fn middle_of_counting_group(figures: [Figure]) -> F64 {
   total / weights
 }
 
-fn stretch_at(road: Road, point: F64) -> read Stretch {
-  road.stretch_at((point * 1000.0).to_int_clamped())
-}
-
 // An average over the road nearby, so that the picture changes smoothly between stretches.
 fn blended(road: Road, point: F64, measure: fn(Stretch) -> F64) -> F64 {
+  middle = (point * 1000.0).to_int_clamped()
   var total = 0.0
-  for step in -10..10 { total += measure(stretch_at(road, point + F64(step) * 3.0)) }
+  for step in -10..10 { total += measure(road.stretch_at(middle + step * 3000)) }
   total / 20.0
 }
 

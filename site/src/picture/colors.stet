@@ -4,6 +4,7 @@ import ../rules/story { State }
 
 pub const ink = "#12161d"
 pub const chalk = "#f4f1e8"
+pub const yellow = "#ffd23f"
 
 pub table jersey(rider: Rider) -> Literal {
   :anders  => "#5fb2ff"

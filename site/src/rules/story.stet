@@ -5,12 +5,7 @@ import ./road { Millimeters }
 import ./team { Team }
 import ./timing { Milliseconds }
 
-pub table State | label: Str {
-  recovering    | "Recovering"
-  spending      | "Spending reserve"
-  cracked       | "Cracked"
-  dropped       | "Dropped"
-}
+pub type State = recovering | spending | cracked | dropped
 
 pub fn state_of(team: Team, rider: Rider) -> State {
   cyclist = team.cyclist(rider)

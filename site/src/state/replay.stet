@@ -5,6 +5,7 @@ import ../picture/shot { meters }
 import ../rules/courses { Course }
 import ../rules/plan { Plan }
 import ../rules/race { Race }
+import ../rules/road { Millimeters }
 import ../rules/story { Incident }
 import ../rules/team { Team }
 import ../rules/timing { Milliseconds }
@@ -21,6 +22,9 @@ pub var clock: Milliseconds = 0
 pub var is_playing = false
 pub var rate = 15
 
+// Until the replay has reached the finish once, the page gives nothing away.
+pub var has_seen_finish = false
+
 // The latest ride, if it was on the course that's open.
 pub live ride = if @latest?.course == planner.course { @latest } else { none }
 
@@ -29,13 +33,24 @@ pub live watched = if @is_watching { @ride } else { none }
 
 pub live is_over = @clock == @latest?.race.time()
 
+// The incidents that the player may know of.
+pub live incidents = (@ride?.incidents else []).filter(
+  incident => @has_seen_finish or incident.second * 1000 <= @clock
+)
+
 pub fn Ride.team_at(self, time: Milliseconds) -> read Team { @race.seconds[time / 1000] }
 
 pub fn start() {
   race = Race(planner.road, planner.plan)
-  incidents = story.incidents(race)
-  @latest = Frozen.of(Ride { course: planner.course, plan: planner.plan, race, incidents })
+  @latest = Frozen.of(Ride {
+    course: planner.course,
+    plan: planner.plan,
+    race,
+    incidents: story.incidents(race),
+  })
+
   @clock = 0
+  @has_seen_finish = false
   @is_watching = true
   @is_playing = true
 }
@@ -59,10 +74,21 @@ pub fn pause_at(time: Milliseconds) {
   seek(time)
 }
 
+// Opens the replay where the fourth rider reaches a point on the road.
+pub fn show_point(point: Millimeters) {
+  shown = @ride else return
+  second =
+    shown.race.seconds.partition_point(team => team.fourth_on_the_road().position.along < point)
+  @is_watching = true
+  pause_at(second * 1000)
+}
+
 fn seek(time: Milliseconds) {
   finish = @latest?.race.time() else return
   @clock = time.clamp(0, finish)
-  if @clock == finish { @is_playing = false }
+  if @clock < finish { return }
+  @is_playing = false
+  @has_seen_finish = true
 }
 
 task play {

@@ -11,7 +11,7 @@ pub view RidePanel(ride: Frozen<Ride>) {
     <button class="go" class.primary={replay.is_over} on.click={back_to_plan()}>
       "Change the plan"
     </button>
-    <Radio ride={ride}/>
+    <Radio/>
   </section>
 }
 
@@ -63,8 +63,8 @@ view Controls(ride: Frozen<Ride>) {
   </div>
 }
 
-view Radio(ride: Frozen<Ride>) {
-  live heard = ride.incidents.filter(incident => incident.second * 1000 <= replay.clock).reversed()
+view Radio() {
+  live heard = replay.incidents.reversed()
 
   <div>
     <h3>

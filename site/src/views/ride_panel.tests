@@ -33,13 +33,13 @@ test "the team rides to the finish without help, and the plan can't be changed m
   set_time_limit(120s)
   tab = started()
   tab.click("60×")
-  expect not tab.is_visible("Effort")
+  expect tab.is_visible("All six are together.") and not tab.is_visible("Effort")
   wait(20s)
   expect clock(tab) == "11:14.6"
   expect tab.is_visible("Camilo stopped the clock, fourth over the line.")
 
   tab.click("Replay")
-  expect clock(tab) == "0:00.0" and tab.is_visible("All six are together.")
+  expect clock(tab) == "0:00.0" and tab.count(css(".radio li")) == 11
   tab.click("Change the plan")
   expect tab.is_visible("Effort") and tab.is_focused("Start the race")
 }

@@ -1,0 +1,95 @@
+// These ride the starting plan round the 8 km of Harbor Loop. Anders leads for the first 0.3 km.
+// Finn sits in until 1.7 km, has no shelter after 2 km, cracks at 3.8 km and is dropped at 4 km.
+import test_tabs { BrowserTab, css, open_tab, wait }
+
+with test_tabs
+
+const green = "3fb97a"
+const amber = "f0a830"
+const red = "f0484f"
+const gray = "7c8698"
+const white = "f4f1e8"
+const blank = "141920"
+
+fn started() -> BrowserTab {
+  tab = open_tab("/")
+  tab.resize(1360, 900)
+  tab.set_frame_rate(5)
+  tab.click("Start the race")
+  tab
+}
+
+fn x_of(tab: BrowserTab, kilometers: F64) -> F64 {
+  tab.bounding_box(css("#profile")).width * kilometers / 8.0
+}
+
+fn color(tab: BrowserTab, canvas: Str, kilometers: F64, y: F64) -> Text {
+  pixel = tab.color_at(css(canvas), x_of(tab, kilometers), y)
+  "{pixel.r.hex(2)}{pixel.g.hex(2)}{pixel.b.hex(2)}"
+}
+
+// A strip is 42 pixels high. This reads its turn mark, a reserve of 80%, and its foot.
+fn strip(tab: BrowserTab, rider: Rider, kilometers: F64) -> List<Text> {
+  [4.0, 14.0, 38.0].map(y => color(tab, "#strips", kilometers, F64(Int(rider)) * 42.0 + y))
+}
+
+test "the strips show where each rider led, recovered, cracked and lost the wheel" {
+  tab = started()
+  tab.click("Finish")
+  expect strip(tab, :anders, 0.15) == [white, amber, amber]
+  expect strip(tab, :finn, 1.15) == [blank, green, green]
+  expect strip(tab, :finn, 1.85) == [white, amber, amber]
+  expect strip(tab, :finn, 3.1) == [blank, blank, amber]
+  expect strip(tab, :finn, 3.88) == [blank, blank, red]
+  expect strip(tab, :finn, 7.9) == [blank, blank, gray]
+  expect color(tab, "#strips", 3.77, 229.0) == red
+  expect color(tab, "#strips", 4.0, 228.0) == white
+}
+
+test "the chart gives nothing away before the replay gets there" {
+  tab = started()
+  tab.type("Race time", "400")
+  expect strip(tab, :anders, 3.05)[2] == amber
+  expect strip(tab, :anders, 5.1) == [blank, blank, blank]
+
+  // Anders has 3,917 J of his 20,000, and Bastien, who is leading, has 6,335 of 22,000.
+  expect tab.texts(css(".gauges small"))[..2] == ["390 W · 19% left", "468 W · 28% left"]
+}
+
+test "the last ride stays up while planning, until a new one replaces it" {
+  tab = started()
+  tab.click("Change the plan")
+  tab.type("Anders's turn", "0")
+  expect tab.is_visible("Your last ride") and strip(tab, :anders, 0.15)[0] == white
+
+  tab.click("Start the race")
+  tab.click("Finish")
+  expect strip(tab, :anders, 0.15)[0] == blank and strip(tab, :bastien, 0.15)[0] == white
+
+  tab.click("The Polders")
+  expect tab.count(css("#strips")) == 0
+}
+
+test "dragging along the chart moves the replay, until the pointer is let go" {
+  tab = started()
+  tab.point_at(css("#strips"), x_of(tab, 1.0), 50.0)
+  tab.pointer_down()
+  tab.point_at(css("#strips"), -60.0, 50.0)
+  expect tab.has_text(css(".situation"), "8.0 km to go")
+  tab.point_at(css("#strips"), x_of(tab, 5.0), 50.0)
+  tab.pointer_up()
+  tab.point_at(css("#strips"), x_of(tab, 7.0), 50.0)
+  expect tab.has_text(css(".situation"), "3.0 km to go")
+}
+
+test "the profile has the hill in its place, and picks a stretch to plan or to watch" {
+  tab = open_tab("/")
+  tab.click("Beacon Hill")
+  expect tab.texts(css(".sidebar h2")) == ["Beacon Hill"]
+  expect [3.0, 5.7, 7.0].map(at => color(tab, "#profile", at, 30.0))
+    == ["000000", "8a7429", "394354"]
+
+  tab.click("Start the race")
+  tab.click("Sea Wall")
+  expect tab.has_text(css(".situation"), "6.0 km to go")
+}
