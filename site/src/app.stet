@@ -1,7 +1,9 @@
 import widgets/tabs
 import ./rules/courses { Course }
+import ./state/notebook
 import ./state/planner
 import ./state/replay
+import ./views/badges { MedalIcon }
 import ./views/chart { Chart }
 import ./views/plan_panel { PlanPanel }
 import ./views/ride_panel { RidePanel }
@@ -24,7 +26,12 @@ view Page() {
         selected={planner.course}
         on.select={open_course(value)}
       >
-        view label(course) { {course.label} }
+        view label(course) {
+          {course.label}
+          if notebook.best_time(course) is some(best) and course.medal_for(best) is some(medal) {
+            <MedalIcon medal={medal}/>
+          }
+        }
       </tabs.Tabs>
     </header>
     <main>

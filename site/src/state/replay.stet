@@ -1,4 +1,5 @@
 // The latest ride, and how far the replay of it has got.
+import ./notebook
 import ./planner
 import ../picture/broadcast { top_rate }
 import ../picture/shot { meters }
@@ -13,7 +14,13 @@ import ../rules/timing { Milliseconds }
 // How many times faster than life a replay can run.
 pub const rates = [4, 15, 60]
 
-pub data Ride { course: Course, plan: Plan, race: Race, incidents: List<Incident> }
+pub data Ride {
+  course: Course,
+  plan: Plan,
+  race: Race,
+  incidents: List<Incident>,
+  best_before: Milliseconds?,
+}
 
 var latest: Frozen<Ride>? = none
 var is_watching = false
@@ -47,6 +54,7 @@ pub fn start() {
     plan: planner.plan,
     race,
     incidents: story.incidents(race),
+    best_before: notebook.best_time(planner.course),
   })
 
   @clock = 0
@@ -84,10 +92,12 @@ pub fn show_point(point: Millimeters) {
 }
 
 fn seek(time: Milliseconds) {
-  finish = @latest?.race.time() else return
+  shown = @latest else return
+  finish = shown.race.time()
   @clock = time.clamp(0, finish)
   if @clock < finish { return }
   @is_playing = false
+  if not @has_seen_finish { notebook.record(shown.course, shown.plan, finish) }
   @has_seen_finish = true
 }
 

@@ -1,5 +1,7 @@
 // Small pieces that several parts of the page show.
+import icons { Icon }
 import ../picture/colors { jersey }
+import ../rules/courses { Medal }
 import ../rules/riders { Rider }
 import ../rules/road { Wind }
 
@@ -16,4 +18,8 @@ pub view WindArrow(wind: Wind) {
   <svg class="wind-arrow" viewBox="-10 -10 20 20" aria-hidden="true">
     <path d="M-7 0H7M2 -5L7 0L2 5" transform="rotate({degrees})"/>
   </svg>
+}
+
+pub view MedalIcon(medal: Medal) {
+  <span class="medal medal-{medal.name}"><Icon name={icons.medal}/></span>
 }

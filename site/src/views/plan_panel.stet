@@ -2,6 +2,7 @@
 import extra/sortable { Sortable }
 import widgets/tabs
 import ./badges { Jersey }
+import ./medals { Targets }
 import ../rules/formation { Formation }
 import ../rules/plan { easiest_effort, effort_step, hardest_effort, longest_turn, turn_step }
 import ../rules/riders { Rider }
@@ -31,6 +32,7 @@ pub view PlanPanel() {
       <Turns/>
     </tabs.Panel>
     <button id="start" class="primary go" on.click={replay.start()}>"Start the race"</button>
+    <Targets/>
   </section>
 }
 

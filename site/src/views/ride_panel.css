@@ -8,4 +8,4 @@
 .radio { max-height: 13rem; margin: 0; padding: 0; overflow-y: auto; list-style: none; }
 .radio button { display: flex; gap: 8px; align-items: center; width: 100%; padding: 4px; border-radius: 6px; font-size: 0.83rem; text-align: left; white-space: normal; }
 .radio button:hover { background: var(--raised); }
-.radio small { display: block; flex: none; margin-left: auto; color: var(--muted-foreground); }
+.radio small { display: block; flex: none; margin-left: auto; font-size: 0.78rem; color: var(--muted-foreground); }

@@ -1,6 +1,7 @@
 // The clock, the replay's controls and the race radio.
 import icons { Icon }
 import ./badges { Jersey }
+import ./medals { Targets, Verdict }
 import ./words
 import ../state/replay { Ride }
 
@@ -8,7 +9,9 @@ pub view RidePanel(ride: Frozen<Ride>) {
   <section class="panel sidebar" aria-label="The race">
     <Scoreboard ride={ride}/>
     <Controls ride={ride}/>
-    <button class="go" class.primary={replay.is_over} on.click={back_to_plan()}>
+    <Targets/>
+    if replay.has_seen_finish { <Verdict ride={ride}/> }
+    <button class="go" class.primary={replay.has_seen_finish} on.click={back_to_plan()}>
       "Change the plan"
     </button>
     <Radio/>

@@ -1,5 +1,6 @@
 // How the page writes its numbers and sentences.
-import ../rules/road { Millimeters, Speed, Stretch }
+import ../rules/advice { Advice }
+import ../rules/road { Millimeters, Road, Speed, Stretch }
 import ../rules/story { Incident }
 import ../rules/timing { Milliseconds }
 
@@ -34,5 +35,33 @@ pub fn headline(incident: Incident) -> Text {
     :recovered => "{name} has recovered."
     :lost_the_wheel(_, _) => "{name} loses the wheel."
     :rejoined => "{name} is back in the line."
+  }
+}
+
+// The difference between two times, as the clock shows them.
+pub fn margin(one: Milliseconds, other: Milliseconds) -> Text {
+  difference = (tenths(one) - tenths(other)).abs()
+  "{difference / 10}.{difference % 10} s"
+}
+
+pub fn against_best(time: Milliseconds, best: Milliseconds) -> Text {
+  if tenths(time) == tenths(best) { return "Level with your best." }
+  if time < best {
+    "A new best, by {margin(time, best)}."
+  } else {
+    "{margin(time, best)} slower than your best."
+  }
+}
+
+pub fn tip(advice: Advice, road: Road) -> Text {
+  match advice {
+    :find_shelter(index, shelter) => {
+      place = road.stretches[index].name
+      "{place}: the followers had only {shelter}% shelter. Try another formation, or longer turns."
+    }
+    :keep_four_together(lead) => {
+      "The first rider was home {lead / 1000} s before the fourth. That strength could have towed the others."
+    }
+    :ride_harder(left) => "The first four all kept at least {left}% of their reserve. Ask for more."
   }
 }
