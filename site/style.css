@@ -24,6 +24,7 @@ h1 { margin: 0; font: italic 700 1.8rem var(--font-heading); text-transform: upp
 h1 em { color: var(--yellow); }
 
 .course { display: grid; grid-template-columns: minmax(0, 1fr) 400px; grid-template-rows: auto 1fr; gap: 12px; align-items: start; padding: 0; }
+.charts { display: grid; grid-template-columns: minmax(0, 1fr); gap: 12px; }
 
 .panel { display: grid; grid-template-columns: minmax(0, 1fr); gap: 12px; padding: 14px; border-radius: var(--radius); background: var(--panel); }
 .panel > header { display: flex; flex-wrap: wrap; gap: 8px; align-items: center; justify-content: space-between; }

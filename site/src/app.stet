@@ -8,6 +8,7 @@ import ./views/chart { Chart }
 import ./views/plan_panel { PlanPanel }
 import ./views/ride_panel { RidePanel }
 import ./views/road_view { RoadView }
+import ./views/tables { Results, TeamSheet }
 
 fn open_course(course: Course) {
   if course == planner.course { return }
@@ -38,7 +39,10 @@ view Page() {
       <tabs.Panel id="courses" class="course">
         <RoadView/>
         if replay.watched is some(ride) { <RidePanel ride={ride}/> } else { <PlanPanel/> }
-        <Chart/>
+        <div class="charts">
+          <Chart/>
+          if replay.watched is some(ride) and replay.has_seen_finish { <Results ride={ride}/> } else { <TeamSheet/> }
+        </div>
       </tabs.Panel>
     </main>
   </div>

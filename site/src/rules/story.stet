@@ -1,4 +1,5 @@
 // What happened to each rider in a race, for the chart, the radio and the results.
+import fields
 import ./race { Race }
 import ./riders { Rider }
 import ./road { Millimeters }
@@ -62,6 +63,8 @@ pub data Summary {
   shelter: Int,
   reserve_left: Int,
 }
+
+pub Summary is fields.Fields
 
 // Everyone's summary, in the order that they finished.
 pub fn summaries(race: Race) -> List<Summary> {

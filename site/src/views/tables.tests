@@ -1,0 +1,32 @@
+import test_tabs { css, open_tab }
+import ../rules/courses { Course }
+import ../rules/plan { starting_plan }
+import ../rules/race { Race }
+
+with test_tabs
+
+test "the team sheet has each rider's numbers, and sorts by them" {
+  tab = open_tab("/")
+  tab.click("Weight")
+  expect tab.texts(css(".sheet tbody td"))[1..6]
+    == ["Climbs, but fears wind", "58 kg", "350 W", "6.0 W/kg", "15 kJ"]
+}
+
+test "the results list all six as they finished, and the team's time is the fourth" {
+  tab = open_tab("/")
+  tab.click("Start the race")
+  tab.click("Finish")
+  rows = tab.texts(css(".sheet tbody td")).chunks(6).map(cells => cells.join(" | "))
+  expect tab.texts(css(".sheet .jersey")) == ["E", "B", "A", "C", "D", "F"]
+  expect tab.texts(css(".sheet tbody td:nth-child(2)"))
+    == ["11:06.4", "11:07.4", "11:14.4", "11:14.6", "11:40.1", "12:02.7"]
+  expect tab.texts(css(".gauges small"))
+    == ["11:14.4", "11:07.4", "11:14.6", "11:40.1", "11:06.4", "12:02.7"]
+
+  // Camilo took two turns of 30 seconds before he cracked.
+  road = Course.harbor.road()
+  camilo = story.summaries(Race(road, starting_plan(road)))[3]
+  expect rows[3].ends_with(
+    "4th | 11:14.6 | 1:00 | {camilo.average_power} W | {camilo.shelter}% | 2%"
+  )
+}
