@@ -1,4 +1,5 @@
 import widgets/tabs
+import widgets/tooltips
 import ./rules/courses { Course }
 import ./state/notebook
 import ./state/planner
@@ -41,9 +42,14 @@ view Page() {
         if replay.watched is some(ride) { <RidePanel ride={ride}/> } else { <PlanPanel/> }
         <div class="charts">
           <Chart/>
-          if replay.watched is some(ride) and replay.has_seen_finish { <Results ride={ride}/> } else { <TeamSheet/> }
+          if replay.watched is some(ride) and replay.has_seen_finish {
+            <Results ride={ride}/>
+          } else {
+            <TeamSheet/>
+          }
         </div>
       </tabs.Panel>
     </main>
+    <tooltips.Tooltips/>
   </div>
 }

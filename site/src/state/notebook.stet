@@ -14,7 +14,11 @@ Best is Json
 data Notebook { plans: Map<Text, Text> = Map(), bests: Map<Text, Best> = Map() }
 Notebook is Json
 
-live saved = storage.slot("turns-at-the-front", Notebook {})
+// How many times another tab has saved since this one opened.
+pub var outside_changes = 0
+
+live saved =
+  storage.slot("turns-at-the-front", Notebook {}, on.outside_change: @outside_changes += 1)
 
 pub fn plan_for(course: Course) -> Plan {
   code = @saved.value.plans.get(course.name) else ""
@@ -27,6 +31,11 @@ pub fn save_plan(course: Course, plan: [Tactics]) {
 }
 
 pub fn best_time(course: Course) -> Milliseconds? { @saved.value.bests.get(course.name)?.time }
+
+pub fn best_plan(course: Course) -> Plan? {
+  best = try @saved.value.bests.get(course.name)
+  plan_code.read(best.code, course.road())
+}
 
 // Keeps the ride if it's the fastest yet.
 pub fn record(course: Course, plan: [Tactics], time: Milliseconds) {

@@ -3,6 +3,7 @@ import extra/sortable { Sortable }
 import widgets/tabs
 import ./badges { Jersey }
 import ./medals { Targets }
+import ./plan_tools { PlanTools }
 import ../rules/formation { Formation }
 import ../rules/plan { easiest_effort, effort_step, hardest_effort, longest_turn, turn_step }
 import ../rules/riders { Rider }
@@ -31,6 +32,7 @@ pub view PlanPanel() {
       <EffortSlider/>
       <Turns/>
     </tabs.Panel>
+    <PlanTools/>
     <button id="start" class="primary go" on.click={replay.start()}>"Start the race"</button>
     <Targets/>
   </section>
@@ -79,7 +81,9 @@ view EffortSlider() {
         max={hardest_effort}
         step={effort_step}
         value={planner.tactics.effort}
-        on.input={planner.set_effort(value)}
+        on.input={planner.slide_effort(value)}
+        on.change={planner.end_slide()}
+        on.pointerdown={planner.end_slide()}
       />
       <span class="reading">"{planner.tactics.effort}%"</span>
     </div>
@@ -131,7 +135,9 @@ view TurnRow(rider: Rider) {
       max={longest_turn}
       step={turn_step}
       value={@turn}
-      on.input={planner.set_turn(rider, value)}
+      on.input={planner.slide_turn(rider, value)}
+      on.change={planner.end_slide()}
+      on.pointerdown={planner.end_slide()}
     />
     <span class="reading">
       if @turn == 0 { "Sits on" } else { "{@turn} s" }

@@ -1,0 +1,1 @@
+.tools { display: flex; flex-wrap: wrap; justify-content: space-between; }

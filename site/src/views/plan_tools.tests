@@ -1,0 +1,54 @@
+import test_tabs { css, open_tab }
+
+with test_tabs
+
+test "a plan can be copied to every stretch and reset, and each can be undone" {
+  tab = open_tab("/")
+  tab.type("Effort", "150")
+  tab.click("Copy to all")
+  tab.click("Stretch 4")
+  expect tab.value("Effort") == "150"
+  tab.click("Reset")
+  expect tab.value("Effort") == "120"
+  tab.click("Undo")
+  expect tab.value("Effort") == "150"
+  tab.click("Undo")
+  expect tab.value("Effort") == "120"
+}
+
+test "one drag of a slider is one step to undo" {
+  tab = open_tab("/")
+  tab.type("Finn's turn", "10")
+  tab.point_at("Effort", 10.0, 8.0)
+  tab.pointer_down()
+  for x in [60.0, 120.0, 400.0] { tab.point_at("Effort", x, 8.0) }
+  tab.pointer_up()
+  expect tab.value("Effort") == "170"
+  tab.click("Undo")
+  expect tab.value("Effort") == "120" and tab.value("Finn's turn") == "10"
+}
+
+test "Undo doesn't reach into another course, or over another tab's work" {
+  tab = open_tab("/")
+  tab.click("Echelon left")
+  tab.click("The Polders")
+  expect tab.is_disabled("Undo")
+
+  tab.click("Echelon left")
+  expect not tab.is_disabled("Undo")
+  tab.store(:local, "turns-at-the-front", `{"plans":{}}`)
+  expect tab.is_disabled("Undo")
+}
+
+test "the plan that set the best time can be brought back" {
+  tab = open_tab("/")
+  expect tab.is_disabled("Best plan")
+  for effort in ["130", "50"] {
+    tab.type("Effort", effort)
+    tab.click("Start the race")
+    tab.click("Change the plan")
+  }
+
+  tab.click("Best plan")
+  expect tab.value("Effort") == "130"
+}
