@@ -19,6 +19,7 @@ html, body { background: var(--ink); }
 .page { max-width: 1480px; margin: 0 auto; padding: 10px 18px 28px; background: none; }
 
 .masthead { display: flex; flex-wrap: wrap; gap: 6px 28px; align-items: center; margin-bottom: 10px; }
+.actions { display: flex; gap: 2px; margin-left: auto; }
 
 h1 { margin: 0; font: italic 700 1.8rem var(--font-heading); text-transform: uppercase; }
 h1 em { color: var(--yellow); }

@@ -1,4 +1,6 @@
+import widgets/dialog
 import widgets/tabs
+import widgets/toasts
 import widgets/tooltips
 import ./rules/courses { Course }
 import ./state/notebook
@@ -9,6 +11,7 @@ import ./views/chart { Chart }
 import ./views/plan_panel { PlanPanel }
 import ./views/ride_panel { RidePanel }
 import ./views/road_view { RoadView }
+import ./views/sharing { ShareButton }
 import ./views/tables { Results, TeamSheet }
 
 fn open_course(course: Course) {
@@ -35,6 +38,7 @@ view Page() {
           }
         }
       </tabs.Tabs>
+      <div class="actions"><ShareButton/></div>
     </header>
     <main>
       <tabs.Panel id="courses" class="course">
@@ -50,6 +54,8 @@ view Page() {
         </div>
       </tabs.Panel>
     </main>
+    <dialog.ConfirmDialog/>
+    <toasts.ToastList/>
     <tooltips.Tooltips/>
   </div>
 }

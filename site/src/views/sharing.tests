@@ -1,0 +1,33 @@
+import test_tabs { open_tab }
+
+with test_tabs
+
+test "a friend who opens a link is offered the plan, once" {
+  mine = open_tab("/")
+  mine.click("Col du Loup")
+  mine.type("Effort", "145")
+  mine.click("Share plan")
+  (_, some(query)) = (mine.copied() else "").cut('?') else panic("the link has no query")
+
+  friend = open_tab("/?{query}", browser: "friend")
+  friend.click("Open it")
+  expect friend.is_visible("Valley Floor") and friend.value("Effort") == "145"
+  friend.click("Undo")
+  friend.reload()
+  expect not friend.is_visible("Open it")
+}
+
+test "a link tells its time, and can be turned down" {
+  stretches = ["line-160", "echelon_right-145", "echelon_right-115", "stagger_left-130"]
+  code = stretches.map(stretch => "{stretch}-A3B3C3D3E3F3").join(".")
+  tab = open_tab("/?course=harbor&plan={code}")
+  expect tab.is_visible("This plan rides Harbor Loop in 10:22.3")
+  tab.click("Keep mine")
+  expect tab.value("Effort") == "120"
+}
+
+test "a link that was cut short says so" {
+  tab = open_tab("/?course=harbor&plan=line-160-A3B3C3")
+  expect tab.is_visible("The plan in that link is damaged, so here is your own.")
+  expect tab.value("Effort") == "120"
+}
