@@ -47,3 +47,9 @@ p { margin: 0; }
   .course { grid-template-columns: minmax(0, 1fr); grid-template-rows: none; }
   .sidebar { grid-area: auto; }
 }
+
+@media (max-width: 600px) {
+  .masthead { gap: 2px; }
+  .masthead [role="tablist"] { gap: 8px; justify-content: space-between; width: 100%; }
+  .masthead [role="tab"] { gap: 2px; font-size: 0.84rem; }
+}

@@ -8,6 +8,7 @@ import ./state/planner
 import ./state/replay
 import ./views/badges { MedalIcon }
 import ./views/chart { Chart }
+import ./views/help { HelpButton }
 import ./views/plan_panel { PlanPanel }
 import ./views/ride_panel { RidePanel }
 import ./views/road_view { RoadView }
@@ -38,7 +39,7 @@ view Page() {
           }
         }
       </tabs.Tabs>
-      <div class="actions"><ShareButton/></div>
+      <div class="actions"><ShareButton/><HelpButton/></div>
     </header>
     <main>
       <tabs.Panel id="courses" class="course">

@@ -12,7 +12,7 @@ import ../rules/shelter { wake_half_width, wake_length }
 const foreshortening = 0.55
 
 // The least that the picture shows, in meters.
-const view_width = 15.0
+const view_width = 13.5
 const view_height = 6.8
 
 // Slopes are drawn a little steeper than they are, which is how they feel.
@@ -119,12 +119,13 @@ fn draw_figure(pen: Pen, shot: Shot, figure: Figure) {
   pen.restore()
 }
 
-// A tag has the rider's initial and their shelter, and is the same size at any scale.
+// A tag has the rider's initial and their shelter. It's drawn in pixels, to stay readable.
 fn draw_tag(pen: Pen, shot: Shot, figure: Figure, scale: F64) {
   height = if figure.is_spent() { 1.8 } else { 1.6 }
   pen.save()
   pen.translate(figure.along - shot.camera, -figure.across * foreshortening - height)
-  pen.scale(1.0 / scale, 1.0 / scale)
+  size = (scale / 40.0).clamp(0.75, 1.0)
+  pen.scale(size / scale, size / scale)
   line(pen, if figure.is_spent() { "#b3222b" } else { ink }, 16.0, [(-15.0, -6.0), (17.0, -6.0)])
   line(pen, jersey(figure.rider), 16.0, [(-15.0, -6.0), (-14.9, -6.0)])
   label(pen, ink, (-15.0, -5.5), figure.rider.initial())

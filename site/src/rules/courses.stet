@@ -55,7 +55,7 @@ fn harbor() -> List<Stretch> {
 
 fn polder() -> List<Stretch> {
   [
-    stretch("Market Street", 1500, 0, :ahead_right, 16, :town),
+    stretch("Old Town", 1500, 0, :ahead_right, 16, :town),
     stretch("Canal Road", 2800, 0, :right, 34, :fields),
     stretch("The Dike", 3000, 0, :left, 36, :coast, width: :narrow),
     stretch("Mill Lane", 2500, 0, :behind_left, 22, :fields, width: :narrow),

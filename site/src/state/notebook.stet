@@ -20,6 +20,8 @@ pub var outside_changes = 0
 live saved =
   storage.slot("turns-at-the-front", Notebook {}, on.outside_change: @outside_changes += 1)
 
+pub live is_newcomer = @saved.value.bests.size == 0
+
 pub fn plan_for(course: Course) -> Plan {
   code = @saved.value.plans.get(course.name) else ""
   plan_code.read(code, course.road()) else starting_plan(course.road())

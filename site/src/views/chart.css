@@ -30,7 +30,7 @@ small { color: var(--muted-foreground); font-size: 0.76rem; }
 .profile button[aria-pressed="true"] strong { color: var(--yellow); }
 .profile strong { margin: 4px 0 0 6px; overflow: hidden; text-overflow: ellipsis; }
 .profile small { display: flex; gap: 3px; align-items: center; margin-left: 5px; }
-.profile b { margin: auto 0 1px; font-size: 0.74rem; text-align: center; text-shadow: 0 0 3px var(--ink), 0 0 3px var(--ink); }
+.profile b { position: relative; margin: auto 0 1px; font-size: 0.74rem; text-align: center; text-shadow: 0 0 3px var(--ink), 0 0 3px var(--ink); }
 
 @container (max-width: 64px) {
   .profile span { display: none; }

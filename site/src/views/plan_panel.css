@@ -42,3 +42,6 @@
 
 .turn { display: grid; flex: 1; grid-template-columns: auto 6.6rem minmax(0, 1fr) 3.4rem; gap: 8px; align-items: center; line-height: 1.2; }
 .turn small { display: block; color: var(--muted-foreground); font-size: 0.78rem; }
+
+/* A short window still shows how to begin. */
+#start { position: sticky; bottom: 8px; z-index: 1; }

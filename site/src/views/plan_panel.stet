@@ -2,11 +2,13 @@
 import extra/sortable { Sortable }
 import widgets/tabs
 import ./badges { Jersey }
+import ./help { Briefing }
 import ./medals { Targets }
 import ./plan_tools { PlanTools }
 import ../rules/formation { Formation }
 import ../rules/plan { easiest_effort, effort_step, hardest_effort, longest_turn, turn_step }
 import ../rules/riders { Rider }
+import ../state/notebook
 import ../state/planner
 import ../state/replay
 
@@ -14,6 +16,7 @@ pub view PlanPanel() {
   live indexes: List<Size> = List.filled_by(planner.road.stretches.size, index => index)
 
   <section class="panel sidebar" aria-label="Your plan">
+    if notebook.is_newcomer { <Briefing/> }
     <header>
       <h2>{planner.stretch.name}</h2>
       <tabs.Tabs
@@ -33,9 +36,15 @@ pub view PlanPanel() {
       <Turns/>
     </tabs.Panel>
     <PlanTools/>
-    <button id="start" class="primary go" on.click={replay.start()}>"Start the race"</button>
+    <button id="start" class="primary go" on.click={start_race()}>"Start the race"</button>
     <Targets/>
   </section>
+}
+
+// On a phone, the picture may have scrolled out of sight by now.
+fn start_race() {
+  replay.start()
+  Window.scroll_into_view("scene")
 }
 
 view Formations() {

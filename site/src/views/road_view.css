@@ -15,3 +15,10 @@ figcaption p {
   font-size: 0.85rem;
 }
 
+.key { position: absolute; bottom: 0; left: 50%; translate: -50%; padding: 1px 8px; border-radius: 6px 6px 0 0; background: rgb(18 22 29 / 0.85); font-size: 0.75rem; }
+
+@media (max-width: 600px) {
+  canvas { height: 250px; }
+  figcaption { inset: 6px 6px auto; }
+  figcaption p { padding: 1px 8px; font-size: 0.78rem; }
+}

@@ -33,11 +33,11 @@ fn entry_for(rider: Rider) -> Entry {
 pub view TeamSheet() {
   live columns = [
     column("rider", "Rider"),
-    column("talent", "Known for", sortable: false),
     column("weight", "Weight"),
     column("threshold", "Threshold"),
     column("climbing", "Climbing"),
     column("reserve", "Reserve"),
+    column("talent", "Known for", sortable: false),
   ]
   live sheet = data_table.table(Rider.all.map(entry_for), entry => entry.rider.name, @columns)
 

@@ -9,7 +9,7 @@ test "the team sheet has each rider's numbers, and sorts by them" {
   tab = open_tab("/")
   tab.click("Weight")
   expect tab.texts(css(".sheet tbody td"))[1..6]
-    == ["Climbs, but fears wind", "58 kg", "350 W", "6.0 W/kg", "15 kJ"]
+    == ["58 kg", "350 W", "6.0 W/kg", "15 kJ", "Climbs, but fears wind"]
 }
 
 test "the results list all six as they finished, and the team's time is the fourth" {
