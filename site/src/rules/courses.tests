@@ -6,21 +6,33 @@ import ./race { Race }
 fn winning_stretches(course: Course) -> List<Text> {
   match course {
     :harbor => [
-      "line-170-C5E7D8B8F9A2", "echelon_right-145-A5B5F2D9C5E6", "line-115-C9B0A1E0D5F7",
-      "stagger_left-130-E0F7B0A7C6D9",
+      "line-170-C5E7D1F2B8A7",
+      "echelon_right-145-A5B5D8F1C2E7",
+      "line-115-E0A0F0B0C2D5",
+      "stagger_left-135-A3B2F1E7C1D5",
     ]
     :polder => [
-      "stagger_left-150-F2C7B8D0E8A3", "echelon_left-160-A6B3F5E7C2D0",
-      "echelon_right-125-B3A3E2F7D2C3", "stagger_right-125-F0C1A2B3E8D6", "line-160-D5F7C4A4E1B7",
+      "stagger_left-165-C3E8B1A3D3F2",
+      "echelon_left-160-D4C2B4A5F3E5",
+      "echelon_right-125-F0C2B3A3E3D1",
+      "stagger_right-125-C0D4F5B3A6E0",
+      "line-160-F4D3B3C4A3E5",
     ]
     :col => [
-      "stagger_right-150-B8A7F5E8C3D8", "line-115-F9E0B0C5D0A0", "line-135-C6D9F1E8B7A2",
-      "echelon_left-115-E0B3D9F0A0C7", "line-115-B0D7F7E9C9A0",
+      "stagger_right-170-A0C5B4D7F7E8",
+      "line-130-E9A9B2C4F9D7",
+      "line-75-D9A3E8C2B4F3",
+      "echelon_left-130-F0D9C9E6B1A9",
+      "line-115-C6E5B5F7D9A8",
     ]
     :worlds => [
-      "line-150-E7D8C1F4A3B0", "stagger_left-120-E7B7F2A2D0C3", "echelon_left-130-F2C8D9B2A5E4",
-      "line-150-B7A6E9D5C9F1", "echelon_right-120-B3E1A4F6C4D8", "stagger_right-125-D9C9B6E1F0A7",
-      "line-135-A7E2D0C1B8F4",
+      "stagger_right-120-E0C2B7A3F5D3",
+      "stagger_left-120-B9C9A2E5D7F0",
+      "echelon_left-130-F0C5E5D9B4A4",
+      "line-145-E4A7B7F3C9D5",
+      "echelon_right-130-A9C7B2D9E8F6",
+      "stagger_right-120-D9C7A0F0E6B0",
+      "line-140-B9A7F4E1C2D0",
     ]
   }
 }

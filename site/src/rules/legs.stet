@@ -2,8 +2,8 @@
 // second at a time, so a watt over the threshold costs one joule of the reserve.
 import ./riders { Rider, Watts }
 
-// A rider who has cracked is themselves again once this much of the reserve is back.
-pub const recovered_percent = 25
+// A rider cracks when their reserve runs out, and has recovered once this much of it is back.
+const recovered_percent = 25
 
 pub type Legs {
   pub readonly rider: Rider,
@@ -18,9 +18,11 @@ pub fn Legs.new(rider: Rider) -> Legs { Legs { rider, reserve: rider.reserve, is
 // The most that the rider can give for the next second.
 pub fn Legs.power_left(self) -> Watts {
   claim @rider.threshold <= result <= @rider.sprint
-  claim (result == @rider.threshold) == @is_cracked
 
-  if @is_cracked { @rider.threshold } else { min(@rider.threshold + @reserve, @rider.sprint) }
+  // Short of a flat-out sprint, nothing is held back.
+  claim result == @rider.sprint or result - @rider.threshold == @reserve
+
+  min(@rider.threshold + @reserve, @rider.sprint)
 }
 
 pub fn Legs.percent_left(self) -> Int { @reserve * 100 / @rider.reserve }

@@ -13,12 +13,15 @@ test "100 W over the threshold empties Finn in 170 seconds" {
   expect empty.is_cracked and empty.power_left() == 335
 }
 
-test "a cracked rider is held to the threshold until a quarter of the reserve is back" {
+test "a rider stays cracked until a quarter of the reserve is back" {
   empty = ridden(Legs(:finn), 435, 170)
 
   // At 100 W under the threshold, a quarter takes 170 × ln(4/3) seconds, which is just under 49.
-  expect ridden(empty, 235, 48).power_left() == 335
-  expect ridden(empty, 235, 50).power_left() == 1000
+  expect ridden(empty, 235, 48).is_cracked
+  expect not ridden(empty, 235, 50).is_cracked
+
+  // Even so, whatever has come back can be spent on holding a wheel.
+  expect ridden(empty, 235, 1).power_left() == 435
 }
 
 test "fresh legs gain nothing from a rest" {

@@ -43,3 +43,26 @@ test "any plan on any road is ridden honestly" (seeds: [u64; 6]) {
     expect (home >= 4) == (second * 1000 >= race.time())
   }
 }
+
+test "a rider isn't dropped one second and back on the same leader the next" (seeds: [u64; 6]) {
+  set_time_limit(120s)
+  race = Race(Road { stretches: seeds[..3].map(random_stretch) }, seeds[3..].map(random_tactics))
+  for second in 2..race.seconds.size {
+    teams = race.seconds[second - 2..=second]
+    if teams[1].leader() != teams[2].leader() { continue }
+    for rider in Rider.all {
+      expect teams.map(team => team.is_dropped(rider)) != [false, true, false]
+    }
+  }
+}
+
+test "nobody is dropped with the reserve to pay for another second" (seeds: [u64; 6]) {
+  set_time_limit(120s)
+  race = Race(Road { stretches: seeds[..3].map(random_stretch) }, seeds[3..].map(random_tactics))
+  for second, team in race.seconds[1..] {
+    for rider in team.rotation.dropped.filter(rider => not race.seconds[second].is_dropped(rider)) {
+      needed = team.power_to_keep_up(rider, race.road)
+      expect needed > rider.sprint or needed - rider.threshold > team.cyclist(rider).legs.reserve
+    }
+  }
+}

@@ -1,5 +1,5 @@
 // These ride the starting plan round the 8 km of Harbor Loop. Anders leads for the first 0.3 km.
-// Finn sits in until 1.7 km, has no shelter after 2 km, cracks at 3.8 km and is dropped at 4 km.
+// Finn sits in until 1.7 km, has no shelter after 2 km, cracks at 3.8 km and is dropped at 4.1 km.
 import test_tabs { BrowserTab, css, open_tab, wait }
 
 with test_tabs
@@ -43,7 +43,10 @@ test "the strips show where each rider led, recovered, cracked and lost the whee
   expect strip(tab, :finn, 3.88) == [blank, blank, red]
   expect strip(tab, :finn, 7.9) == [blank, blank, gray]
   expect color(tab, "#strips", 3.77, 229.0) == red
-  expect color(tab, "#strips", 4.0, 228.0) == white
+  expect color(tab, "#strips", 4.07, 228.0) == white
+
+  // Bastien catches the leader again just before the line.
+  expect color(tab, "#strips", 7.89, 64.0) == white
 }
 
 test "the chart gives nothing away before the replay gets there" {

@@ -29,7 +29,7 @@ pub view HelpButton() {
       <Topic title="Legs run out">
         "Effort is how hard the leader rides, as a share of their own threshold power. "
         "Anyone who goes over their threshold spends reserve, and anyone under it recovers. "
-        "A rider who runs out cracks, goes to the back, and can't go over it until a quarter has returned."
+        "A rider who runs out cracks, and misses their turns until a quarter of it is back."
       </Topic>
       <Topic title="Gaps open">
         "A rider who is ten meters adrift, without the power to match the pace, is dropped. "

@@ -12,7 +12,7 @@ fn verdict_on_a_ride(tab: BrowserTab) -> List<Text> {
 
 fn best(tab: BrowserTab) -> Text { tab.texts(css(".targets dd"))[3] }
 
-// The rules give this plan 622.299 s, and the starting plan 674.533 s.
+// The rules give this plan 622.299 s, and the starting plan 674.276 s.
 fn plan_for_silver(tab: BrowserTab) {
   choices = [
     ("Single line", "160"), ("Echelon right", "145"), ("Echelon right", "115"),
@@ -29,12 +29,12 @@ test "a better plan wins a medal, which a worse ride doesn't take away" {
   set_time_limit(120s)
   tab = open_tab("/")
   expect tab.texts(css(".targets dd")) == ["10:20", "10:40", "11:05", "–"]
-  expect verdict_on_a_ride(tab) == ["No medal this time", "9.6 s short of bronze."]
+  expect verdict_on_a_ride(tab) == ["No medal this time", "9.3 s short of bronze."]
   expect verdict_on_a_ride(tab)[2] == "Level with your best."
 
   plan_for_silver(tab)
   expect verdict_on_a_ride(tab)
-    == ["Silver in 10:22.3", "2.3 s short of gold.", "A new best, by 52.3 s."]
+    == ["Silver in 10:22.3", "2.3 s short of gold.", "A new best, by 52.0 s."]
 
   tab.type("Effort", "50")
   expect verdict_on_a_ride(tab)[2].ends_with("slower than your best.")
@@ -51,14 +51,15 @@ test "a ride's time isn't given away early, and counts even if it's left half wa
   tab.click("The Polders")
   expect best(tab) == "–"
   tab.click("Harbor Loop")
-  expect best(tab) == "11:14.6"
+  expect best(tab) == "11:14.3"
 }
 
-test "the team car names the stretch where the formation was wrong" {
+test "the team car names the stretches where the formation was wrong" {
   tab = open_tab("/")
   tab.click("Start the race")
   tab.click("Finish")
-  [shelter, spread] = tab.texts(css(".tips li")) else panic("there should be two tips")
-  expect shelter.starts_with("Sea Wall: the followers had only")
-  expect spread.starts_with("The first rider was home 8 s before the fourth.")
+  [sea_wall, run_home, spread] = tab.texts(css(".tips li")) else panic("there should be three tips")
+  expect sea_wall.starts_with("Sea Wall: the followers had only")
+  expect run_home.starts_with("Run Home: the followers had only")
+  expect spread.starts_with("The first rider was home 7 s before the fourth.")
 }

@@ -35,11 +35,11 @@ test "the team rides to the finish without help, and the plan can't be changed m
   tab.click("60×")
   expect tab.is_visible("All six are together.") and not tab.is_visible("Effort")
   wait(20s)
-  expect clock(tab) == "11:14.6"
-  expect tab.is_visible("Camilo stopped the clock, fourth over the line.")
+  expect clock(tab) == "11:14.3"
+  expect tab.is_visible("Anders stopped the clock, fourth over the line.")
 
   tab.click("Replay")
-  expect clock(tab) == "0:00.0" and tab.count(css(".radio li")) == 11
+  expect clock(tab) == "0:00.0" and tab.count(css(".radio li")) == 12
   tab.click("Change the plan")
   expect tab.is_visible("Effort") and tab.is_focused("Start the race")
 }
@@ -51,7 +51,7 @@ test "the radio has only what has happened so far, and goes back to a moment" {
   expect tab.is_visible("Fourth rider: 28.0 km/h, 3.1 km to go")
   expect tab.texts(css("figcaption strong")) == ["Beacon Hill"]
   expect tab.texts(css(".radio small"))
-    == ["Needs 447 W to keep up, and has 335 W.", "4.0 km", "3.8 km"]
+    == ["Needs 486 W to keep up, and has 335 W.", "4.1 km", "3.8 km"]
 
   tab.click(css(".radio button", showing: "Finn cracks."))
   expect tab.texts(css(".radio .news")) == ["Finn cracks."]

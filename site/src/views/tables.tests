@@ -17,16 +17,16 @@ test "the results list all six as they finished, and the team's time is the four
   tab.click("Start the race")
   tab.click("Finish")
   rows = tab.texts(css(".sheet tbody td")).chunks(6).map(cells => cells.join(" | "))
-  expect tab.texts(css(".sheet .jersey")) == ["E", "B", "A", "C", "D", "F"]
+  expect tab.texts(css(".sheet .jersey")) == ["E", "B", "C", "A", "D", "F"]
   expect tab.texts(css(".sheet tbody td:nth-child(2)"))
-    == ["11:06.4", "11:07.4", "11:14.4", "11:14.6", "11:40.1", "12:02.7"]
+    == ["11:06.4", "11:06.6", "11:13.1", "11:14.3", "11:40.1", "12:00.9"]
   expect tab.texts(css(".gauges small"))
-    == ["11:14.4", "11:07.4", "11:14.6", "11:40.1", "11:06.4", "12:02.7"]
+    == ["11:14.3", "11:06.6", "11:13.1", "11:40.1", "11:06.4", "12:00.9"]
 
-  // Camilo took two turns of 30 seconds before he cracked.
+  // Anders took four turns of 30 seconds before he cracked.
   road = Course.harbor.road()
-  camilo = story.summaries(Race(road, starting_plan(road)))[3]
+  anders = story.summaries(Race(road, starting_plan(road)))[3]
   expect rows[3].ends_with(
-    "4th | 11:14.6 | 1:00 | {camilo.average_power} W | {camilo.shelter}% | 2%"
+    "4th | 11:14.3 | 2:00 | {anders.average_power} W | {anders.shelter}% | 0%"
   )
 }
