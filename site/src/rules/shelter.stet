@@ -68,3 +68,11 @@ pub proof fn wakes_follow_the_wind(along: i16, across: i16, air_along: i16, air_
       across: -Int(air_across),
     })
 }
+
+// With the air coming straight down the road, a wheel within three meters is always worth having.
+pub proof fn a_close_wheel_shelters(gap: Millimeters, air_speed: u16) {
+  require 0 < gap <= 3000, air_speed > 0
+
+  spec air = Vector { along: air_speed, across: 0 }
+  claim wake_of(Vector { along: gap, across: 0 }, Vector { along: 0, across: 0 }, air) >= 33
+}

@@ -1,0 +1,33 @@
+import test_tabs { BrowserTab, css, open_tab, wait }
+import ../picture/colors { jersey }
+
+with test_tabs
+
+// The color of the back of a rider who is this many meters ahead of the middle of a flat road's
+// picture, and to the left of it.
+fn jersey_at(tab: BrowserTab, ahead: F64, left: F64) -> Text {
+  wait(100ms)
+  box = tab.bounding_box(css("#scene"))
+  scale = box.height / 6.8
+  (x, y) = (box.width / 2.0 + ahead * scale, box.height * 0.68 - (left * 0.55 + 1.13) * scale)
+  pixel = tab.color_at(css("#scene"), x, y)
+  "#{pixel.r.hex(2)}{pixel.g.hex(2)}{pixel.b.hex(2)}"
+}
+
+test "each rider is drawn where the formation puts them" {
+  tab = open_tab("/")
+  tab.resize(1360, 860)
+  expect jersey_at(tab, 5.25, 0.0) == jersey(:anders)
+  expect jersey_at(tab, -5.25, 0.0) == jersey(:finn)
+
+  tab.click("Echelon right")
+  expect jersey_at(tab, 3.125, 1.7) == jersey(:anders)
+  expect jersey_at(tab, -3.125, -1.8) == jersey(:finn)
+}
+
+test "a wind from the riders' left blows down the picture" {
+  tab = open_tab("/")
+  tab.click("Sea Wall")
+  expect tab.is_visible("30 km/h crosswind from the left")
+  expect tab.attribute(css("figcaption path"), "transform") == "rotate(90)"
+}
