@@ -7,7 +7,7 @@ import ./team { Team, duty }
 
 // A rider who is this far behind their spot has no shelter left to hold on to. One who has been
 // dropped has to come a good deal closer than that to be part of the line again.
-pub const dropping_gap = 10_000
+const dropping_gap = 10_000
 const rejoining_gap = 3000
 
 // The turn of a rider who was told to sit on, when nobody else is fit to lead.

@@ -8,7 +8,7 @@ pub const wake_half_width = 850
 
 // The shelter at the very head of one rider's wake, and the most that any number of them give.
 const strongest_wake = 46
-pub const most_shelter = 55
+const most_shelter = 55
 
 // The percentage of the air's drag that a rider is spared.
 pub type Shelter = Int where 0 <= it <= most_shelter
