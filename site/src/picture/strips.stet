@@ -46,7 +46,7 @@ pub fn draw_strips(surface: Surface, race: Race, incidents: [Incident], until: S
 // A line where the fourth rider on the road is.
 pub fn draw_playhead(surface: Surface, race: Race, second: Size) {
   share = F64(race.seconds[second].fourth_on_the_road().position.along) / F64(race.road.length())
-  rectangle(surface.pen, chalk, (share * surface.width, 0.0), 1.5, surface.height)
+  rectangle(surface.pen, chalk, ((share * surface.width).round(), 0.0), 2.0, surface.height)
 }
 
 fn draw_reserve(pen: Pen, strip: Strip, seconds: [Team]) {

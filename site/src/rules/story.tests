@@ -35,3 +35,14 @@ test "a lost wheel always needed more than the rider had" (seeds: [u64; 6]) {
     if incident.change is :lost_the_wheel(needed, had) { expect needed > had }
   }
 }
+
+test "a rider who cracks just before the team eases off recovers, and leads again" {
+  order: List<Rider> = [:finn, :anders, :bastien, :camilo, :dario, :eyob]
+  hard = Tactics { order, turns: [10, 10, 10, 10, 10, 90], formation: :line, effort: 170 }
+  race = Race(Road { stretches: [flat(1000), flat(3000)] }, [hard, Tactics { ..hard, effort: 60 }])
+  [crack, recovery] = incidents(race) else panic("there should be two incidents")
+  expect (crack.change, recovery.change, recovery.rider) == (:cracked, :recovered, :finn)
+  expect race.seconds[recovery.second].cyclist(:finn).legs.percent_left() == 25
+  expect race.seconds[crack.second + 1..=recovery.second].all(team => team.leader() != :finn)
+  expect race.seconds[recovery.second..].any(team => team.leader() == :finn)
+}

@@ -1,6 +1,6 @@
 // These ride the starting plan round the 8 km of Harbor Loop. Anders leads for the first 0.3 km.
 // Finn sits in until 1.7 km, has no shelter after 2 km, cracks at 3.8 km and is dropped at 4.1 km.
-import test_tabs { BrowserTab, css, open_tab, wait }
+import test_tabs { BrowserTab, css, open_blank_tab, open_tab, wait }
 
 with test_tabs
 
@@ -95,4 +95,27 @@ test "the profile has the hill in its place, and picks a stretch to plan or to w
   tab.click("Start the race")
   tab.click("Sea Wall")
   expect tab.has_text(css(".situation"), "6.0 km to go")
+}
+
+test "the playhead is at the fourth rider, who has ridden 4,894 m after 400 seconds" {
+  tab = started()
+  tab.type("Race time", "400")
+  expect strip(tab, :finn, 4.902) == [white, white, white]
+}
+
+test "a finger that scrolls over the chart doesn't leave the plan, or start a drag" {
+  tab = open_blank_tab()
+  tab.add_touch_screen()
+  tab.resize(390, 700)
+  tab.visit("/")
+  tab.click("Start the race")
+  tab.click("Change the plan")
+  tab.finger_down(css("#strips"), 100.0, 200.0)
+  for y in [160.0, 120.0, 60.0] { tab.finger_move(css("#strips"), 100.0, y) }
+  tab.finger_up()
+  expect tab.is_visible("Your last ride")
+
+  tab.click("Start the race")
+  tab.point_at(css("#strips"), 200.0, 50.0)
+  expect tab.is_visible("Pause")
 }

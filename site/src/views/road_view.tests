@@ -3,16 +3,19 @@ import ../picture/colors { jersey }
 
 with test_tabs
 
-// The color of the back of a rider who is this many meters ahead of the middle of a flat road's
-// picture, and to the left of it.
-fn jersey_at(tab: BrowserTab, ahead: F64, left: F64) -> Text {
+const asphalt = "#4b525e"
+
+// The color this many meters ahead of the middle of a flat road's picture, left of it and above it.
+fn color_at(tab: BrowserTab, ahead: F64, left: F64, up: F64) -> Text {
   wait(100ms)
   box = tab.bounding_box(css("#scene"))
   scale = box.height / 6.8
-  (x, y) = (box.width / 2.0 + ahead * scale, box.height * 0.68 - (left * 0.55 + 1.13) * scale)
+  (x, y) = (box.width / 2.0 + ahead * scale, box.height * 0.68 - (left * 0.55 + up) * scale)
   pixel = tab.color_at(css("#scene"), x, y)
   "#{pixel.r.hex(2)}{pixel.g.hex(2)}{pixel.b.hex(2)}"
 }
+
+fn jersey_at(tab: BrowserTab, ahead: F64, left: F64) -> Text { color_at(tab, ahead, left, 1.13) }
 
 test "each rider is drawn where the formation puts them" {
   tab = open_tab("/")
@@ -30,4 +33,20 @@ test "a wind from the riders' left blows down the picture" {
   tab.click("Sea Wall")
   expect tab.is_visible("30 km/h crosswind from the left")
   expect tab.attribute(css("figcaption path"), "transform") == "rotate(90)"
+}
+
+test "the wakes lie to leeward" {
+  tab = open_tab("/")
+  tab.resize(1360, 860)
+  tab.click("Sea Wall")
+  expect color_at(tab, 1.05, 2.4, 0.0) == asphalt
+  expect color_at(tab, 1.05, -2.0, 0.0) != asphalt
+}
+
+test "a climb rises ahead of the riders" {
+  tab = open_tab("/")
+  tab.resize(1360, 860)
+  expect color_at(tab, 8.0, 3.6, 0.0) != asphalt
+  tab.click("Beacon Hill")
+  expect color_at(tab, 8.0, 3.6, 0.0) == asphalt
 }
