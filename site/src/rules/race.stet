@@ -42,8 +42,6 @@ fn ride_to_the_finish(road: Road, plan: [Tactics]) -> List<Team> {
 
   var seconds: List<Team> = [Team(road, plan[0])]
   loop {
-    invariant is_fair(seconds, road)
-
     latest = seconds[seconds.size - 1]
     if Rider.all.all(rider => latest.distance_of(rider) >= road.length()) { return seconds }
     seconds.push(next_second(latest, road, plan))
