@@ -14,12 +14,12 @@ It's written in Stet, whose pages are experimental. It has been tried only in Ch
 ## The rules that it keeps
 
 **Shelter depends on actual position and wind direction.** Each rider trails a wake along the wind that's felt on the bike, and shelter is worked out every second from where all six are.
-- Proved: there's no shelter without somebody upwind. Mirroring the wind mirrors a wake. When the air comes straight down the road, a rider up to 3 m directly ahead spares at least 33% of the drag.
+- Proved: there's no shelter without somebody upwind. Mirroring the wind mirrors a wake. When the air comes straight down the road at under 235 km/h, a rider up to 3 m directly ahead spares at least 33% of the drag.
 - Only tested: the rest of the wake's shape, the wind that's felt, and that the race passes in the right positions.
 
 **A rider is dropped only when keeping up demands more power than they have left.**
 - Proved: in any race, whoever is dropped needs more power at that second to hold the leader's speed than they have left. What's left is their threshold plus their whole reserve, up to their sprint. A follower who is behind their spot goes slower than the pace only while giving all of that. Every watt over the threshold comes out of the reserve.
-- Only tested: the physics that says how much power a speed takes, the measuring of gaps, and that a rider who can't keep up does get dropped, and can rejoin.
+- Only tested: the physics that says how much power a speed takes, that the race hands each rider the right gap and charges their legs for the power that they gave, and that a rider who can't keep up does get dropped, and can rejoin.
 
 **The time is always the fourth finisher's.**
 - Proved: a race's time is one of its six finishing times, with at least four riders home by then and at most three before it.
