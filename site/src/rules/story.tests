@@ -1,4 +1,7 @@
-import ./plan { Tactics }
+import ./courses { Course }
+import ./formation { Formation }
+import ./plan { Effort, Tactics }
+import ./plan_code
 import ./road { Road }
 import ./samples { flat, random_stretch, random_tactics }
 
@@ -45,4 +48,73 @@ test "a rider who cracks just before the team eases off recovers, and leads agai
   expect race.seconds[recovery.second].cyclist(:finn).legs.percent_left() == 25
   expect race.seconds[crack.second + 1..=recovery.second].all(team => team.leader() != :finn)
   expect race.seconds[recovery.second..].any(team => team.leader() == :finn)
+}
+
+// The starting plan's order and turns, at one effort throughout.
+fn ride(course: Course, effort: Effort, formations: [Formation]) -> Race {
+  Race(course.road(), formations.map(formation => Tactics { ..Tactics(), formation, effort }))
+}
+
+fn lost_wheels(race: Race) -> List<Text> {
+  incidents(race).filter(incident => incident.change is :lost_the_wheel(_, _)).map(incident => {
+    time = "{incident.second / 60}:{(incident.second % 60).zero_pad(2)}"
+    "{incident.rider.label} {time}, {(F64(incident.distance) / 1e6).to_fixed(1)} km"
+  })
+}
+
+fn clock(race: Race) -> Text {
+  tenths = race.time().ceil_div(100)
+  "{tenths / 600}:{(tenths / 10 % 60).zero_pad(2)}.{tenths % 10}"
+}
+
+test "a wheel that's lost at a summit is marked there, and not down the far side" {
+  race = ride(:col, 130, [:stagger_right, :line, :line, :echelon_left, :line])
+  expect lost_wheels(race)[3] == "Bastien 8:01, 5.0 km"
+  expect clock(race) == "17:06.1"
+}
+
+test "a wheel that's lost on a descent is marked there, and not on the next climb" {
+  stretches = [
+    "stagger_right-115-F2D3E6B6A6C2",
+    "line-140-B3D0E0C0F4A3",
+    "line-105-E4C3F0B3A2D6",
+    "echelon_left-130-A2C2E3D3B6F0",
+    "line-120-A2B4C0F2D4E2",
+  ]
+
+  road = Course.col.road()
+  race = Race(road, plan_code.read(stretches.join("."), road) else panic("a bad code"))
+  expect lost_wheels(race)[3] == "Dario 8:15, 5.1 km"
+  expect clock(race) == "17:18.8"
+}
+
+test "a wheel that's lost on the flat is marked at once" {
+  race = ride(:polder, 110, [:line, :line, :line, :line, :line])
+  expect lost_wheels(race)[2] == "Camilo 9:54, 7.4 km"
+  expect clock(race) == "16:32.3"
+}
+
+test "wheels are lost on both sides of a hill" {
+  race = ride(:harbor, 130, [:line, :echelon_right, :line, :stagger_left])
+  expect lost_wheels(race) == ["Finn 7:16, 5.3 km", "Dario 8:28, 5.9 km", "Anders 8:45, 6.1 km"]
+  expect clock(race) == "10:41.4"
+}
+
+test "a single line loses a rider to the crosswind, and four more to the hill" {
+  race = ride(:harbor, 120, [:line, :line, :line, :line])
+  expect lost_wheels(race) == [
+    "Finn 5:31, 4.1 km",
+    "Dario 7:19, 5.2 km",
+    "Camilo 7:32, 5.3 km",
+    "Anders 7:44, 5.4 km",
+    "Bastien 8:26, 5.7 km",
+  ]
+
+  expect clock(race) == "11:14.3"
+}
+
+test "a sheltered team at a modest effort loses nobody" {
+  race = ride(:harbor, 110, [:line, :echelon_right, :line, :stagger_left])
+  expect lost_wheels(race).is_empty()
+  expect clock(race) == "11:29.3"
 }
