@@ -1,7 +1,7 @@
 // A whole race. It's ridden at once, from the plan alone, and what the page shows is a replay.
 import ./plan { Tactics }
 import ./riders { PerRider, Rider }
-import ./riding { drops_fairly, next_second }
+import ./riding { drops_fairly, drops_promptly, next_second }
 import ./road { Millimeters, Road }
 import ./team { Team }
 import ./timing { Finish, Milliseconds, counting_finish }
@@ -26,8 +26,16 @@ spec fn is_fair(seconds: [Team], road: Road) -> Bool {
     and every second in 1..seconds.size { drops_fairly(seconds[second - 1], seconds[second], road) }
 }
 
+// Nobody stays in the line once they have lost the wheel.
+spec fn is_prompt(seconds: [Team], road: Road, plan: [Tactics]) -> Bool {
+  every second in 1..seconds.size {
+    drops_promptly(seconds[second - 1], seconds[second], road, plan)
+  }
+}
+
 pub fn Race.new(road: Road, plan: [Tactics]) -> Race {
   require plan.size == road.stretches.size
+  claim is_prompt(result.seconds, road, plan)
 
   seconds = ride_to_the_finish(road, plan)
   finishes = Rider.all.map(rider => {
@@ -39,6 +47,7 @@ pub fn Race.new(road: Road, plan: [Tactics]) -> Race {
 
 fn ride_to_the_finish(road: Road, plan: [Tactics]) -> List<Team> {
   claim is_fair(result, road)
+  claim is_prompt(result, road, plan)
 
   var seconds: List<Team> = [Team(road, plan[0])]
   loop {

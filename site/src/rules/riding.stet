@@ -22,8 +22,23 @@ pub spec fn drops_fairly(before: Team, after: Team, road: Road) -> Bool {
   }
 }
 
+// Nobody is left in the line who is over 10 m behind their spot, flat out and still losing ground.
+pub spec fn drops_promptly(before: Team, after: Team, road: Road, plan: [Tactics]) -> Bool {
+  after.stretch < plan.size and every rider in after.rotation.line {
+    if fell_back_flat_out(before, after, rider) {
+      gap(after, rider, road, plan[after.stretch]) <= 10_000
+    }
+  }
+}
+
+spec fn fell_back_flat_out(before: Team, after: Team, rider: Rider) -> Bool {
+  after.cyclist(rider).power == before.cyclist(rider).legs.power_left()
+    and after.cyclist(rider).speed < after.pace()
+}
+
 pub fn next_second(before: Team, road: Road, plan: [Tactics]) -> Team {
   claim drops_fairly(before, result, road)
+  claim drops_promptly(before, result, road, plan)
 
   var team = before
   enter_stretch(edit team, road, plan)

@@ -1,5 +1,5 @@
 import ./road { Stretch, Wind }
-import ./samples { flat }
+import ./samples { flat, random_stretch, random_tactics }
 
 // The team at the start, and after each second.
 fn ride(take stretches: List<Stretch>, plan: [Tactics], seconds: Int) -> List<Team> {
@@ -93,4 +93,43 @@ test "a dropped rider rejoins a team that eases off" {
   teams = ride([hill, flat(9000)], [climbing, Tactics { ..Tactics(), effort: 50 }], 500)
   expect teams.any(team => team.is_dropped(:finn))
   expect teams[500].rotation.dropped.is_empty()
+}
+
+// Who should be in the line after a second, from how everyone rode in it. `order` is the line that
+// began the second.
+fn line_by_the_rules(before: Team, after: Team, order: [Rider], spots: [Int]) -> List<Rider> {
+  leader = after.cyclist(order[0])
+  back = Rider.all.map(rider => leader.position.along - after.distance_of(rider))
+  rejoining = Rider.all.filter(rider => {
+    before.is_dropped(rider) and back[Int(rider)] - spots[order.size] < 3000
+  })
+
+  var line = List<Rider>()
+  for rider in order + rejoining {
+    is_far_back = back[Int(rider)] - spots[line.size] > 10_000
+    is_flat_out = after.cyclist(rider).power == before.cyclist(rider).legs.power_left()
+    is_slower = after.cyclist(rider).speed < leader.speed
+    if not (is_far_back and is_flat_out and is_slower) { line.push(rider) }
+  }
+
+  line
+}
+
+test "on any road, a wheel is lost at the second that the rule gives, and no other" (
+  seeds: [u64; 6],
+) {
+  set_time_limit(120s)
+  (road, plan) =
+    (Road { stretches: seeds[..3].map(random_stretch) }, seeds[3..].map(random_tactics))
+  teams = ride(road.stretches, plan, 400)
+  for second, after in teams[1..] {
+    var lined_up = copy teams[second]
+    enter_stretch(edit lined_up, road, plan)
+    (tactics, width) = (plan[lined_up.stretch], road.stretches[lined_up.stretch].width)
+    take_turns(edit lined_up, tactics)
+
+    spots = List.filled_by(6, place => -tactics.formation.spot(place, width).along)
+    expect after.rotation.line
+      == line_by_the_rules(teams[second], after, lined_up.rotation.line, spots)
+  }
 }
