@@ -18,8 +18,12 @@ It's written in Stet, whose pages are experimental. It has been tried only in Ch
 - Only tested: the rest of the wake's shape, the wind that's felt, and that the race passes in the right positions.
 
 **A rider is dropped only when keeping up demands more power than they have left.**
-- Proved: in any race, whoever is dropped needs more power at that second to hold the leader's speed than they have left. What's left is their threshold plus their whole reserve, up to their sprint. A follower who is behind their spot goes slower than the pace only while giving all of that. Every watt over the threshold comes out of the reserve.
-- Only tested: the physics that says how much power a speed takes, that the race hands each rider the right gap and charges their legs for the power that they gave, and that a rider who can't keep up does get dropped, and can rejoin.
+- Proved: in any race, whoever is dropped gave all the power that they had left in that second, and still went slower than the leader. The need that's worked out for the radio is always more than they had. What's left is their threshold plus their whole reserve, up to their sprint. A follower who is behind their spot goes slower than the pace only while giving all of that. Every watt over the threshold comes out of the reserve.
+- Only tested: the physics that says how much power a speed takes, that the race hands each rider the right gap and charges their legs for the power that they gave, that nobody is dropped within 10 m of their spot, the size of the need, and that a dropped rider can rejoin.
+
+**A follower who is over 10 m behind their spot, flat out and still losing ground is never shown as in the line.**
+- Proved: no second of any race ends with such a rider in the line.
+- Only tested: measuring how far a rider is behind their spot, and that the chart, the radio and the road show who is out of the line.
 
 **The time is always the fourth finisher's.**
 - Proved: a race's time is one of its six finishing times, with at least four riders home by then and at most three before it.
@@ -36,7 +40,9 @@ The proofs say nothing of a race that panics or never ends, so tests also ride r
 - A plan also has an **effort** for each stretch, as a share of the leader's own threshold.
 - A rider **cracks** when their reserve is empty. They go to the back, and miss their turns until a quarter of it has returned.
 - A turn of nothing means that the rider **sits on**. If no worker is fit to lead, those sitting on take turns of 20 seconds. If everyone in the line has cracked, they take turns anyway.
-- A rider isn't dropped until they're 10 m behind their spot. They then ride on at their threshold, and rejoin if they catch the line. The team never waits.
+- A follower **loses the wheel**, or is dropped, at the first second when they're more than 10 m behind their spot, and in that second gave all the power that they had left and still went slower than the leader. Nobody loses it at any other time. The spots of those behind move up a place at once, so one lost wheel can bring another in the same second.
+- The radio gives what the rider **had**, which is all that they could give in that second, and what keeping up **needed**. That's the power to hold the leader's speed, on the rider's own slope and in their own wind and shelter. If they had that much but were going too slowly, as after a summit, it's the power that would have got them up to the leader's speed in that second.
+- A dropped rider rides on at their threshold, and **rejoins** when they're less than 3 m behind the last place in the line. For one who lost a wheel near the front, that can be the very next second. The team never waits.
 - Nobody crashes or brakes for corners. Riders steer round each other, but may overlap for a moment.
 - The race is worked out in whole numbers, with no luck in it, so a plan always gives the same time. Times are shown rounded up to a tenth.
 

@@ -12,6 +12,7 @@ const steering_speed = 550
 
 // `power` is what the rider gave in the last second.
 pub data Cyclist { legs: Legs, position: Vector, speed: Speed = walking_pace, power: Watts = 0 }
+  where speed >= 0
 
 pub fn Cyclist.rider(self) -> Rider { @legs.rider }
 

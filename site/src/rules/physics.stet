@@ -38,6 +38,13 @@ pub fn power_to_reach(rider: Rider, conditions: Conditions, from: Speed, to: Spe
   max(0, power_to_hold(rider, conditions, from) + speeding_up)
 }
 
+// How much more power would have ended a second at `wanted` instead of `reached`, rounded up.
+pub fn extra_power(rider: Rider, reached: Speed, wanted: Speed) -> Int {
+  claim if 0 <= reached < wanted { result > 0 }
+
+  (mass(rider) * (wanted * wanted - reached * reached)).ceil_div(2_000_000)
+}
+
 // The speed after a second at this power.
 pub fn speed_after(rider: Rider, conditions: Conditions, from: Speed, power: Watts) -> Speed {
   surplus = power - power_to_hold(rider, conditions, from)

@@ -14,16 +14,16 @@ pub type Race {
   pub readonly finishes: PerRider<Finish>,
   pub readonly counting: Finish,
 }
-  claim is_fair(@seconds, @road)
+  claim is_fair(@seconds)
   claim @finishes.has(@counting)
   claim @finishes.count(finish => finish.time <= @counting.time) >= 4
   claim @finishes.count(finish => finish.time < @counting.time) <= 3
 
 // Nobody starts out dropped, and nobody is dropped who could keep up.
-spec fn is_fair(seconds: [Team], road: Road) -> Bool {
+spec fn is_fair(seconds: [Team]) -> Bool {
   seconds.size >= 1
     and seconds[0].rotation.dropped.is_empty()
-    and every second in 1..seconds.size { drops_fairly(seconds[second - 1], seconds[second], road) }
+    and every second in 1..seconds.size { drops_fairly(seconds[second - 1], seconds[second]) }
 }
 
 // Nobody stays in the line once they have lost the wheel.
@@ -46,7 +46,7 @@ pub fn Race.new(road: Road, plan: [Tactics]) -> Race {
 }
 
 fn ride_to_the_finish(road: Road, plan: [Tactics]) -> List<Team> {
-  claim is_fair(result, road)
+  claim is_fair(result)
   claim is_prompt(result, road, plan)
 
   var seconds: List<Team> = [Team(road, plan[0])]

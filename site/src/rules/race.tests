@@ -1,3 +1,4 @@
+import ./following
 import ./formation { gutter }
 import ./road { Stretch }
 import ./samples { flat, random_stretch, random_tactics }
@@ -46,11 +47,15 @@ test "any plan on any road is ridden honestly" (seeds: [u64; 6]) {
 
 test "a rider isn't dropped one second and back on the same leader the next" (seeds: [u64; 6]) {
   set_time_limit(120s)
-  race = Race(Road { stretches: seeds[..3].map(random_stretch) }, seeds[3..].map(random_tactics))
+  plan = seeds[3..].map(random_tactics)
+  race = Race(Road { stretches: seeds[..3].map(random_stretch) }, plan)
   for second in 2..race.seconds.size {
     teams = race.seconds[second - 2..=second]
     if teams[1].leader() != teams[2].leader() { continue }
+    (tactics, stretch) = (plan[teams[1].stretch], race.road.stretches[teams[1].stretch])
     for rider in Rider.all {
+      // One who loses a wheel near the front may still be up with the back of the line.
+      if following.gap(teams[1], rider, tactics.formation, stretch.width) < 3000 { continue }
       expect teams.map(team => team.is_dropped(rider)) != [false, true, false]
     }
   }

@@ -13,11 +13,11 @@ const rejoining_gap = 3000
 // The turn of a rider who was told to sit on, when nobody else is fit to lead.
 const emergency_turn = 20
 
-// Whoever is newly dropped in `after` needs more power to keep up than they have left.
-pub spec fn drops_fairly(before: Team, after: Team, road: Road) -> Bool {
+// Whoever is newly dropped in `after` gave all that they had left, and still couldn't keep up.
+pub spec fn drops_fairly(before: Team, after: Team) -> Bool {
   every rider: Rider {
     if after.is_dropped(rider) and not before.is_dropped(rider) {
-      after.power_to_keep_up(rider, road) > after.cyclist(rider).legs.power_left()
+      fell_back_flat_out(before, after, rider)
     }
   }
 }
@@ -37,7 +37,7 @@ spec fn fell_back_flat_out(before: Team, after: Team, rider: Rider) -> Bool {
 }
 
 pub fn next_second(before: Team, road: Road, plan: [Tactics]) -> Team {
-  claim drops_fairly(before, result, road)
+  claim drops_fairly(before, result)
   claim drops_promptly(before, result, road, plan)
 
   var team = before
@@ -46,7 +46,8 @@ pub fn next_second(before: Team, road: Road, plan: [Tactics]) -> Team {
   take_turns(edit team, tactics)
   pedal(edit team, road, tactics)
   steer(edit team, road, tactics)
-  regroup(team, road, tactics)
+  take_back(edit team, road, tactics)
+  drop_stragglers(before, team, road, tactics)
 }
 
 // When the leader reaches a new stretch, the team takes up its order.
@@ -104,26 +105,47 @@ fn steer(edit team: Team, road: Road, tactics: Tactics) {
   }
 }
 
-fn regroup(team: Team, road: Road, tactics: Tactics) -> Team {
-  claim drops_fairly(team, result, road)
+fn take_back(edit team: Team, road: Road, tactics: Tactics) {
+  claim team.stretch == old team.stretch
+  claim every rider: Rider {
+    if team.is_dropped(rider) { (old team).is_dropped(rider) }
+  }
 
-  var rotation = team.rotation
-  for rider in Rider.all {
-    invariant rotation.leader() == team.leader()
-    invariant every other: Rider {
-      if rotation.dropped.has(other) {
-        team.is_dropped(other) or not can_keep_up(team, other, road)
+  caught_up = Rider.all.filter(rider => gap(team, rider, road, tactics) < rejoining_gap)
+  for rider in caught_up { team.rotation.rejoin(rider) }
+}
+
+// Riders go one at a time from the front, since each moves the spots of those behind up a place.
+fn drop_stragglers(before: Team, ridden: Team, road: Road, tactics: Tactics) -> Team {
+  claim result.stretch == ridden.stretch
+  claim every rider: Rider {
+    if result.is_dropped(rider) {
+      ridden.is_dropped(rider) or fell_back_flat_out(before, result, rider)
+    }
+  }
+
+  claim every rider in result.rotation.line {
+    if fell_back_flat_out(before, result, rider) {
+      gap(result, rider, road, tactics) <= dropping_gap
+    }
+  }
+
+  var team = ridden
+  loop {
+    invariant team.cyclists == ridden.cyclists and team.leader() == ridden.leader()
+    invariant every rider: Rider {
+      if team.is_dropped(rider) {
+        ridden.is_dropped(rider) or fell_back_flat_out(before, team, rider)
       }
     }
 
-    behind = gap(team, rider, road, tactics)
-    if behind > dropping_gap and not can_keep_up(team, rider, road) { rotation.drop(rider) }
-    if behind < rejoining_gap { rotation.rejoin(rider) }
+    straggler = team.rotation.line.first_where(rider => {
+      cyclist = team.cyclist(rider)
+      gap(team, rider, road, tactics) > dropping_gap
+        and cyclist.power == before.cyclist(rider).legs.power_left()
+        and cyclist.speed < team.pace()
+    })
+
+    team.rotation.drop(straggler else return team)
   }
-
-  Team { ..team, rotation }
-}
-
-fn can_keep_up(team: Team, rider: Rider, road: Road) -> Bool {
-  team.power_to_keep_up(rider, road) <= team.cyclist(rider).legs.power_left()
 }

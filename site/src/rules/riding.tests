@@ -95,6 +95,16 @@ test "a dropped rider rejoins a team that eases off" {
   expect teams[500].rotation.dropped.is_empty()
 }
 
+// Finn is moved from last to second just as Anders attacks over the top.
+test "a rider who loses a wheel near the front can take the last place at once" {
+  (up, down) = (Stretch { ..flat(300), gradient: 7 }, Stretch { ..flat(900), gradient: -7 })
+  steady = Tactics { ..Tactics(), turns: [90, 90, 90, 90, 90, 90], effort: 100 }
+  order: List<Rider> = [:anders, :finn, :bastien, :camilo, :dario, :eyob]
+  teams = ride([up, down], [steady, Tactics { ..steady, order, effort: 170 }], 56)
+  expect teams[54..].map(team => team.rotation.line.find(:finn)) == [1, none, 5]
+  expect teams[55].cyclist(:finn).power == Rider.finn.sprint
+}
+
 // Who should be in the line after a second, from how everyone rode in it. `order` is the line that
 // began the second.
 fn line_by_the_rules(before: Team, after: Team, order: [Rider], spots: [Int]) -> List<Rider> {

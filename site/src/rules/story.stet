@@ -2,6 +2,7 @@
 import fields
 import ./race { Race }
 import ./riders { Rider }
+import ./riding { drops_fairly }
 import ./road { Millimeters }
 import ./team { Team }
 import ./timing { Milliseconds }
@@ -27,6 +28,10 @@ pub fn seconds_raced(race: Race, rider: Rider) -> [Team] {
 
 // Every incident of the race, earliest first.
 pub fn incidents(race: Race) -> List<Incident> {
+  claim every incident in result {
+    if incident.change is :lost_the_wheel(needed, had) { needed > had }
+  }
+
   var found = List<Incident>()
   for rider in Rider.all {
     for index, team in seconds_raced(race, rider) {
@@ -40,6 +45,11 @@ pub fn incidents(race: Race) -> List<Incident> {
 }
 
 fn changes(race: Race, rider: Rider, before: Team, after: Team) -> List<Change> {
+  proved require drops_fairly(before, after)
+  claim every change in result {
+    if change is :lost_the_wheel(needed, had) { needed > had }
+  }
+
   var found = List<Change>()
   legs = after.cyclist(rider).legs
   if legs.is_cracked != before.cyclist(rider).legs.is_cracked {
@@ -48,7 +58,8 @@ fn changes(race: Race, rider: Rider, before: Team, after: Team) -> List<Change> 
 
   if before.is_dropped(rider) and not after.is_dropped(rider) { found.push(:rejoined) }
   if after.is_dropped(rider) and not before.is_dropped(rider) {
-    found.push(:lost_the_wheel(after.power_to_keep_up(rider, race.road), legs.power_left()))
+    had = before.cyclist(rider).legs.power_left()
+    found.push(:lost_the_wheel(after.power_to_keep_up(rider, race.road), had))
   }
 
   found

@@ -33,9 +33,13 @@ test "a summary covers just the rider's own race" {
 test "a lost wheel always needed more than the rider had" (seeds: [u64; 6]) {
   set_time_limit(120s)
   road = Road { stretches: seeds[..3].map(random_stretch) }
-  for incident in incidents(Race(road, seeds[3..].map(random_tactics))) {
+  race = Race(road, seeds[3..].map(random_tactics))
+  for incident in incidents(race) {
     expect incident.distance <= road.length()
-    if incident.change is :lost_the_wheel(needed, had) { expect needed > had }
+    if incident.change is :lost_the_wheel(needed, had) {
+      expect needed > had
+      expect had == race.seconds[incident.second].cyclist(incident.rider).power
+    }
   }
 }
 

@@ -1,7 +1,7 @@
 // The team at one moment of the race, and what can be seen from it.
 import ./cyclist { Cyclist }
 import ./legs { Legs }
-import ./physics { Conditions, cruising_speed, power_to_hold }
+import ./physics { Conditions, cruising_speed, extra_power, power_to_hold }
 import ./plan { Tactics }
 import ./riders { PerRider, Rider }
 import ./road { Millimeters, Road, Speed, Stretch }
@@ -69,6 +69,13 @@ pub fn Team.conditions(self, rider: Rider, road: Road) -> Conditions {
   Conditions { gradient: stretch.gradient, wind: stretch.wind, shelter }
 }
 
+// What a rider who fell back in the last second needed. That's the power to hold the leader's speed
+// where they are or, if they gave that much, the power that would have got them up to that speed.
 pub fn Team.power_to_keep_up(self, rider: Rider, road: Road) -> Int {
-  power_to_hold(rider, @conditions(rider, road), @pace())
+  claim if @cyclist(rider).speed < @pace() { result > @cyclist(rider).power }
+
+  cyclist = @cyclist(rider)
+  holding = power_to_hold(rider, @conditions(rider, road), @pace())
+  if holding > cyclist.power { return holding }
+  cyclist.power + extra_power(rider, cyclist.speed, @pace())
 }

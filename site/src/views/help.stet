@@ -32,7 +32,7 @@ pub view HelpButton() {
         "A rider who runs out cracks, and misses their turns until a quarter of it is back."
       </Topic>
       <Topic title="Gaps open">
-        "A rider who is ten meters adrift, without the power to match the pace, is dropped. "
+        "A rider who is over ten meters adrift, flat out and still losing ground, is dropped. "
         "Hills hurt the heavy, and wind hurts the light."
       </Topic>
       <Topic title="Turns have a price">
