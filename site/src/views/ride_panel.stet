@@ -82,7 +82,7 @@ view Radio() {
             <span class="news">
               {words.headline(incident)}
               if incident.change is :lost_the_wheel(needed, had) {
-                <small>"Needs {needed} W to keep up, and has {had} W."</small>
+                <small>{words.shortfall(incident.rider, needed, had)}</small>
               }
             </span>
             <small>{words.kilometers(incident.distance)}</small>

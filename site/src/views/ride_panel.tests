@@ -58,6 +58,27 @@ test "the radio has only what has happened so far, and goes back to a moment" {
   expect tab.texts(css("figcaption strong")) == ["Sea Wall"]
 }
 
+test "the radio tells of a lost wheel from that second, with no figure beyond a sprint" {
+  stretches = [
+    "stagger_right-115-F2D3E6B6A6C2",
+    "line-140-B3D0E0C0F4A3",
+    "line-105-E4C3F0B3A2D6",
+    "echelon_left-130-A2C2E3D3B6F0",
+    "line-120-A2B4C0F2D4E2",
+  ]
+
+  tab = open_tab("/?course=col&plan={stretches.join(".")}")
+  tab.click("Open it")
+  tab.click("Start the race")
+  dario = css(".radio li", showing: "Dario loses the wheel.")
+  tab.type("Race time", "494")
+  expect tab.count(dario) == 0
+  tab.type("Race time", "495")
+  expect clock(tab) == "8:15.0" and tab.count(dario) == 1
+  expect tab.texts(css(".radio small"))[..2]
+    == ["Needs more than a flat-out sprint to keep up, and has 360 W.", "5.1 km"]
+}
+
 test "opening another course in mid-race ends the replay, and the next race starts from nothing" {
   tab = started()
   wait(2s)

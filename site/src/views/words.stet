@@ -1,5 +1,6 @@
 // How the page writes its numbers and sentences.
 import ../rules/advice { Advice }
+import ../rules/riders { Rider }
 import ../rules/road { Millimeters, Road, Speed, Stretch }
 import ../rules/story { Incident }
 import ../rules/timing { Milliseconds }
@@ -36,6 +37,18 @@ pub fn headline(incident: Incident) -> Text {
     :lost_the_wheel(_, _) => "{name} loses the wheel."
     :rejoined => "{name} is back in the line."
   }
+}
+
+// Why a rider lost the wheel. A need that's beyond their sprint gets no figure.
+pub fn shortfall(rider: Rider, needed: Int, had: Int) -> Text {
+  need = if needed > rider.sprint { "more than a flat-out sprint" } else { "{needed} W" }
+  "Needs {need} to keep up, and has {had} W."
+}
+
+test shortfall {
+  :finn, 1000, 335  => "Needs 1000 W to keep up, and has 335 W."
+  :finn, 1001, 335  => "Needs more than a flat-out sprint to keep up, and has 335 W."
+  :dario, 1001, 360 => "Needs 1001 W to keep up, and has 360 W."
 }
 
 // The difference between two times, as the clock shows them.
