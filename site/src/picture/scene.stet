@@ -3,7 +3,7 @@ import browser
 import math { tau }
 import ./bicycle { draw_cyclist, front_of_wheel }
 import ./colors { chalk, ink, jersey }
-import ./pen { Pen, Surface, label, line, rectangle, scatter }
+import ./pen { Pen, Point, Surface, disc, label, line, polygon, rectangle, scatter }
 import ./scenery
 import ./shot { Figure, Shot, meters }
 import ../rules/shelter { wake_half_width, wake_length }
@@ -130,6 +130,7 @@ fn draw_tag(pen: Pen, shot: Shot, figure: Figure, scale: F64) {
   line(pen, jersey(figure.rider), 16.0, [(-15.0, -6.0), (-14.9, -6.0)])
   label(pen, ink, (-15.0, -5.5), figure.rider.initial())
   label(pen, chalk, (8.0, -5.5), "{figure.shelter}%")
+  if figure.state == :dropped { draw_dropped(pen, (1.0, -23.0)) }
   pen.restore()
 }
 
@@ -141,6 +142,7 @@ fn draw_out_of_sight(surface: Surface, shot: Shot, side: F64, scale: F64) {
     (x, y) = (middle + side * (middle - 68.0), surface.height - 18.0 - F64(row) * 21.0)
     away = "{figure.rider.label} {(figure.along - shot.camera).abs().to_fixed(0)} m"
     line(surface.pen, ink, 18.0, [(x - 50.0, y), (x + 50.0, y)])
+    if figure.state == :dropped { draw_dropped(surface.pen, (x - side * 58.0, y)) }
     label(
       surface.pen,
       jersey(figure.rider),
@@ -148,4 +150,11 @@ fn draw_out_of_sight(surface: Surface, shot: Shot, side: F64, scale: F64) {
       if side > 0.0 { "{away} ›" } else { "‹ {away}" },
     )
   }
+}
+
+// A dropped rider carries the mark that the chart has for a lost wheel.
+fn draw_dropped(pen: Pen, center: Point) {
+  (x, y) = center
+  disc(pen, ink, center, 9.0)
+  polygon(pen, chalk, [(x - 5.0, y - 3.5), (x + 5.0, y - 3.5), (x, y + 5.5)])
 }

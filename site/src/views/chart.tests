@@ -59,6 +59,24 @@ test "the chart gives nothing away before the replay gets there" {
   expect tab.texts(css(".gauges small"))[..2] == ["390 W · 19% left", "468 W · 28% left"]
 }
 
+test "a wheel that's lost over the top of the hill is marked from that second" {
+  formations = ["line", "echelon_right", "line", "stagger_left"]
+  code = formations.map(formation => "{formation}-130-A3B3C3D3E3F3").join(".")
+  tab = open_tab("/?course=harbor&plan={code}")
+  tab.resize(1360, 900)
+  tab.set_frame_rate(5)
+  tab.click("Open it")
+  tab.click("Start the race")
+
+  // This is the left corner of Dario's mark, which covers a tip of the cross for his crack.
+  tab.type("Race time", "507")
+  expect color(tab, "#strips", 5.84, 142.0) == red
+  tab.type("Race time", "508")
+  expect color(tab, "#strips", 5.84, 142.0) == white
+  tab.click("Finish")
+  expect strip(tab, :dario, 5.9)[2] == gray
+}
+
 test "the last ride stays up while planning, until a new one replaces it" {
   tab = started()
   tab.click("Change the plan")

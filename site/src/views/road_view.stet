@@ -5,7 +5,7 @@ import ./words
 import ../picture/broadcast { shot_at }
 import ../picture/pen { surface_of }
 import ../picture/scene { draw_scene }
-import ../picture/shot { Shot, preview }
+import ../picture/shot { Figure, Shot, preview }
 import ../state/planner
 import ../state/replay
 
@@ -20,7 +20,7 @@ live shown = if replay.watched is some(ride) {
 
 pub view RoadView() {
   live stretch = @shown.stretch
-  live shelters = @shown.figures.map(figure => "{figure.rider.label} {figure.shelter}%").join(", ")
+  live shelters = @shown.figures.map(describe).join(", ")
 
   <figure class="road-view">
     <canvas
@@ -35,6 +35,10 @@ pub view RoadView() {
       <p><WindArrow wind={@stretch.wind}/><span>{words.wind(@stretch)}</span></p>
     </figcaption>
   </figure>
+}
+
+fn describe(figure: Figure) -> Text {
+  "{figure.rider.label} {figure.shelter}%{if figure.state == :dropped { " (dropped)" } else { "" }}"
 }
 
 fn animate(canvas: HTMLCanvasElement) {

@@ -1,5 +1,5 @@
 import test_tabs { BrowserTab, css, open_tab, wait }
-import ../picture/colors { jersey }
+import ../picture/colors { chalk, jersey }
 
 with test_tabs
 
@@ -7,10 +7,14 @@ const asphalt = "#4b525e"
 
 // The color this many meters ahead of the middle of a flat road's picture, left of it and above it.
 fn color_at(tab: BrowserTab, ahead: F64, left: F64, up: F64) -> Text {
-  wait(100ms)
   box = tab.bounding_box(css("#scene"))
   scale = box.height / 6.8
   (x, y) = (box.width / 2.0 + ahead * scale, box.height * 0.68 - (left * 0.55 + up) * scale)
+  pixel_at(tab, x, y)
+}
+
+fn pixel_at(tab: BrowserTab, x: F64, y: F64) -> Text {
+  wait(100ms)
   pixel = tab.color_at(css("#scene"), x, y)
   "#{pixel.r.hex(2)}{pixel.g.hex(2)}{pixel.b.hex(2)}"
 }
@@ -49,4 +53,25 @@ test "a climb rises ahead of the riders" {
   expect color_at(tab, 8.0, 3.6, 0.0) != asphalt
   tab.click("Beacon Hill")
   expect color_at(tab, 8.0, 3.6, 0.0) == asphalt
+}
+
+// With the starting plan, Finn loses the wheel at 5:31, off the left of the picture. Camilo does at
+// 7:32, when the camera is on him. Both have cracked by then.
+test "a rider is marked on the road from the second that they lose the wheel" {
+  tab = open_tab("/")
+  tab.resize(1360, 860)
+  tab.click("Start the race")
+  box = tab.bounding_box(css("#scene"))
+  for second in [330, 331] {
+    tab.type("Race time", "{second}")
+    expect (pixel_at(tab, 126.0, box.height - 18.0) == chalk) == (second == 331)
+
+    described = tab.attribute(css("#scene"), "aria-label") else ""
+    expect described.ends_with("Finn 0% (dropped)") == (second == 331)
+  }
+
+  for second in [451, 452] {
+    tab.type("Race time", "{second}")
+    expect (pixel_at(tab, 405.0, 127.0) == chalk) == (second == 452)
+  }
 }
