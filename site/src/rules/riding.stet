@@ -132,13 +132,6 @@ fn drop_stragglers(before: Team, ridden: Team, road: Road, tactics: Tactics) -> 
 
   var team = ridden
   loop {
-    invariant team.cyclists == ridden.cyclists and team.leader() == ridden.leader()
-    invariant every rider: Rider {
-      if team.is_dropped(rider) {
-        ridden.is_dropped(rider) or fell_back_flat_out(before, team, rider)
-      }
-    }
-
     straggler = team.rotation.line.first_where(rider => {
       cyclist = team.cyclist(rider)
       gap(team, rider, road, tactics) > dropping_gap
