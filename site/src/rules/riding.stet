@@ -111,7 +111,8 @@ fn take_back(edit team: Team, road: Road, tactics: Tactics) {
     if team.is_dropped(rider) { (old team).is_dropped(rider) }
   }
 
-  caught_up = Rider.all.filter(rider => gap(team, rider, road, tactics) < rejoining_gap)
+  chasing = Rider.all.filter(rider => team.is_dropped(rider))
+  caught_up = chasing.filter(rider => gap(team, rider, road, tactics) < rejoining_gap)
   for rider in caught_up { team.rotation.rejoin(rider) }
 }
 
