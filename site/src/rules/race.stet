@@ -15,6 +15,7 @@ pub type Race {
   pub readonly counting: Finish,
 }
   claim is_fair(@seconds)
+  claim every rider: Rider { @finishes[Int(rider)].rider == rider }
   claim @finishes.has(@counting)
   claim @finishes.count(finish => finish.time <= @counting.time) >= 4
   claim @finishes.count(finish => finish.time < @counting.time) <= 3

@@ -76,7 +76,7 @@ fn take_turns(edit team: Team, tactics: Tactics) {
 fn pedal(edit team: Team, road: Road, tactics: Tactics) {
   leader = team.leader()
   leading = team.cyclist(leader).push(tactics.power_on_front(leader), team.conditions(leader, road))
-  team.cyclists = Rider.all.map(rider => {
+  cyclists = Rider.all.map(rider => {
     if rider == leader {
       leading
     } else if team.is_dropped(rider) {
@@ -87,6 +87,8 @@ fn pedal(edit team: Team, road: Road, tactics: Tactics) {
       following.hold_spot(team.cyclist(rider), conditions, behind, team.pace(), leading.speed)
     }
   })
+
+  team.set_cyclists(cyclists)
 }
 
 fn gap(team: Team, rider: Rider, road: Road, tactics: Tactics) -> Int {
@@ -96,13 +98,11 @@ fn gap(team: Team, rider: Rider, road: Road, tactics: Tactics) -> Int {
 fn steer(edit team: Team, road: Road, tactics: Tactics) {
   width = road.stretches[team.stretch].width
   for (rider, across) in following.lines_to_take(team, tactics.formation, width) {
-    team.cyclists[Int(rider)].steer_toward(across)
+    team.steer(rider, across)
   }
 
   // Each dropped rider keeps to a strip of their own, so that they don't ride through each other.
-  for rider in team.rotation.dropped {
-    team.cyclists[Int(rider)].steer_toward(Int(rider) * 560 - 1400)
-  }
+  for rider in copy team.rotation.dropped { team.steer(rider, Int(rider) * 560 - 1400) }
 }
 
 fn take_back(edit team: Team, road: Road, tactics: Tactics) {

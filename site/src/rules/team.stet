@@ -11,7 +11,14 @@ import ./timing { counting_place }
 
 // `stretch` is the one whose tactics the team is following, and `turn_seconds` is how long the
 // leader has been on the front.
-pub data Team { cyclists: PerRider<Cyclist>, rotation: Rotation, stretch: Size, turn_seconds: Int }
+pub type Team {
+  pub readonly cyclists: PerRider<Cyclist>,
+  pub rotation: Rotation,
+  pub stretch: Size,
+  pub turn_seconds: Int,
+}
+  // Nobody ever rides on another's legs.
+  claim every rider: Rider { @cyclists[Int(rider)].legs.rider == rider }
 
 // The team on the start line.
 pub fn Team.new(road: Road, tactics: Tactics) -> Team {
@@ -46,7 +53,21 @@ pub fn duty(legs: Legs, tactics: Tactics) -> Duty {
   if tactics.turn_of(legs.rider) == 0 { :sitting_on } else { :working }
 }
 
-pub fn Team.cyclist(self, rider: Rider) -> read Cyclist { @cyclists[Int(rider)] }
+pub fn Team.cyclist(self, rider: Rider) -> read Cyclist {
+  claim result.legs.rider == rider
+
+  @cyclists[Int(rider)]
+}
+
+pub fn Team.set_cyclists(edit self, take cyclists: PerRider<Cyclist>) {
+  proved require every rider: Rider { cyclists[Int(rider)].legs.rider == rider }
+
+  @cyclists = cyclists
+}
+
+pub fn Team.steer(edit self, rider: Rider, across: Millimeters) {
+  @cyclists[Int(rider)].steer_toward(across)
+}
 
 pub fn Team.distance_of(self, rider: Rider) -> Millimeters { @cyclist(rider).position.along }
 
