@@ -14,6 +14,15 @@ const steering_speed = 550
 pub data Cyclist { legs: Legs, position: Vector, speed: Speed = walking_pace, power: Watts = 0 }
   where speed >= 0
 
+// In a second, a rider gives no more than they have left, their legs are charged for just that, and
+// they move on by their speed, which is at least a meter a second.
+pub spec fn pays_and_moves(before: Cyclist, after: Cyclist) -> Bool {
+  after.power <= before.legs.power_left()
+    and after.legs == before.legs.after(after.power)
+    and after.speed >= 1000
+    and after.position.along == before.position.along + after.speed
+}
+
 pub fn Cyclist.rider(self) -> Rider { @legs.rider }
 
 pub fn Cyclist.can_reach(self, speed: Speed, conditions: Conditions) -> Bool {
@@ -22,6 +31,7 @@ pub fn Cyclist.can_reach(self, speed: Speed, conditions: Conditions) -> Bool {
 
 // Rides a second at this power, or with all that's left if that's less.
 pub fn Cyclist.push(self, asked: Watts, conditions: Conditions) -> Cyclist {
+  claim pays_and_moves(self, result)
   claim result.power == min(asked, @legs.power_left())
 
   power = min(asked, @legs.power_left())
@@ -30,6 +40,7 @@ pub fn Cyclist.push(self, asked: Watts, conditions: Conditions) -> Cyclist {
 
 // Rides a second at this speed, or falls short of it with nothing held back.
 pub fn Cyclist.follow(self, wanted: Speed, conditions: Conditions) -> Cyclist {
+  claim pays_and_moves(self, result)
   claim if @can_reach(wanted, conditions) {
     result.speed >= wanted
   } else {
@@ -49,6 +60,14 @@ fn Cyclist.moved(self, reached: Speed, power: Watts) -> Cyclist {
   speed = max(reached, walking_pace)
   position = Vector { ..@position, along: @position.along + speed }
   Cyclist { legs: @legs.after(power), position, speed, power }
+}
+
+// Nothing has changed but where the rider is across the road.
+pub spec fn only_steers(before: Cyclist, after: Cyclist) -> Bool {
+  after.legs == before.legs
+    and after.position.along == before.position.along
+    and after.speed == before.speed
+    and after.power == before.power
 }
 
 pub fn Cyclist.steer_toward(edit self, across: Millimeters) {

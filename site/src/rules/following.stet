@@ -1,5 +1,5 @@
 // Where a rider in the line tries to be, and how they try to get there.
-import ./cyclist { Cyclist }
+import ./cyclist { Cyclist, pays_and_moves }
 import ./formation { Formation, gutter, passing_room }
 import ./physics { Conditions }
 import ./riders { Rider }
@@ -30,6 +30,8 @@ pub fn hold_spot(
   last_pace: Speed,
   pace: Speed,
 ) -> Cyclist {
+  claim pays_and_moves(cyclist, result)
+
   // Nobody lets a gap grow while they have power to spare.
   claim if gap >= 0 and result.speed < pace { result.power == cyclist.legs.power_left() }
 

@@ -28,6 +28,8 @@ pub fn Formation.open_side(self) -> Int {
 // Where a place in the line is, with the leader at 0 along the road. Those who don't fit across the
 // road are left in single file in the gutter.
 pub fn Formation.spot(self, place: Int, width: Width) -> Vector {
+  claim if place >= 0 { -2100 * place <= result.along <= -1250 * place }
+
   room = 2 * gutter(width) - passing_room
   fanned = if @across == 0 { place } else { min(place, room / @across.abs()) }
   along = -(fanned * @back + (place - fanned) * Formation.line.back)

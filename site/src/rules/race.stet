@@ -1,9 +1,9 @@
 // A whole race. It's ridden at once, from the plan alone, and what the page shows is a replay.
 import ./plan { Tactics }
 import ./riders { PerRider, Rider }
-import ./riding { drops_fairly, drops_promptly, next_second }
+import ./riding { drops_fairly, drops_promptly, next_second, rides_honestly }
 import ./road { Millimeters, Road }
-import ./team { Team }
+import ./team { Team, is_at_the_start }
 import ./timing { Finish, Milliseconds, counting_finish }
 
 // `seconds` has the team at the start and after each second, until the last rider is home.
@@ -14,11 +14,19 @@ pub type Race {
   pub readonly finishes: PerRider<Finish>,
   pub readonly counting: Finish,
 }
+  claim is_honest(@seconds)
   claim is_fair(@seconds)
   claim every rider: Rider { @finishes[Int(rider)].rider == rider }
   claim @finishes.has(@counting)
   claim @finishes.count(finish => finish.time <= @counting.time) >= 4
   claim @finishes.count(finish => finish.time < @counting.time) <= 3
+
+// Everyone starts fresh, and pays for every second from then on.
+spec fn is_honest(seconds: [Team]) -> Bool {
+  seconds.size >= 1
+    and is_at_the_start(seconds[0])
+    and every second in 1..seconds.size { rides_honestly(seconds[second - 1], seconds[second]) }
+}
 
 // Nobody starts out dropped, and nobody is dropped who could keep up.
 spec fn is_fair(seconds: [Team]) -> Bool {
@@ -47,6 +55,7 @@ pub fn Race.new(road: Road, plan: [Tactics]) -> Race {
 }
 
 fn ride_to_the_finish(road: Road, plan: [Tactics]) -> List<Team> {
+  claim is_honest(result)
   claim is_fair(result)
   claim is_prompt(result, road, plan)
 

@@ -1,4 +1,5 @@
 // One second of the race: the team changes its order, rides, and sees who is still there.
+import ./cyclist { only_steers, pays_and_moves }
 import ./following
 import ./plan { Tactics }
 import ./riders { Rider }
@@ -12,6 +13,11 @@ const rejoining_gap = 3000
 
 // The turn of a rider who was told to sit on, when nobody else is fit to lead.
 const emergency_turn = 20
+
+// Each of the six rides the second once, wherever they are in the team.
+pub spec fn rides_honestly(before: Team, after: Team) -> Bool {
+  every rider: Rider { pays_and_moves(before.cyclist(rider), after.cyclist(rider)) }
+}
 
 // Whoever is newly dropped in `after` gave all that they had left, and still couldn't keep up.
 pub spec fn drops_fairly(before: Team, after: Team) -> Bool {
@@ -37,6 +43,7 @@ spec fn fell_back_flat_out(before: Team, after: Team, rider: Rider) -> Bool {
 }
 
 pub fn next_second(before: Team, road: Road, plan: [Tactics]) -> Team {
+  claim rides_honestly(before, result)
   claim drops_fairly(before, result)
   claim drops_promptly(before, result, road, plan)
 
@@ -74,6 +81,9 @@ fn take_turns(edit team: Team, tactics: Tactics) {
 
 // The leader sets the pace, the line follows it, and the dropped ride on at their threshold.
 fn pedal(edit team: Team, road: Road, tactics: Tactics) {
+  claim team.rotation == old team.rotation and team.stretch == old team.stretch
+  claim rides_honestly(old team, team)
+
   leader = team.leader()
   leading = team.cyclist(leader).push(tactics.power_on_front(leader), team.conditions(leader, road))
   cyclists = Rider.all.map(rider => {
@@ -96,6 +106,9 @@ fn gap(team: Team, rider: Rider, road: Road, tactics: Tactics) -> Int {
 }
 
 fn steer(edit team: Team, road: Road, tactics: Tactics) {
+  claim team.rotation == old team.rotation and team.stretch == old team.stretch
+  claim every rider: Rider { only_steers((old team).cyclist(rider), team.cyclist(rider)) }
+
   width = road.stretches[team.stretch].width
   for (rider, across) in following.lines_to_take(team, tactics.formation, width) {
     team.steer(rider, across)
@@ -106,7 +119,7 @@ fn steer(edit team: Team, road: Road, tactics: Tactics) {
 }
 
 fn take_back(edit team: Team, road: Road, tactics: Tactics) {
-  claim team.stretch == old team.stretch
+  claim team.cyclists == old team.cyclists and team.stretch == old team.stretch
   claim every rider: Rider {
     if team.is_dropped(rider) { (old team).is_dropped(rider) }
   }
@@ -118,7 +131,7 @@ fn take_back(edit team: Team, road: Road, tactics: Tactics) {
 
 // Riders go one at a time from the front, since each moves the spots of those behind up a place.
 fn drop_stragglers(before: Team, ridden: Team, road: Road, tactics: Tactics) -> Team {
-  claim result.stretch == ridden.stretch
+  claim result.cyclists == ridden.cyclists and result.stretch == ridden.stretch
   claim every rider: Rider {
     if result.is_dropped(rider) {
       ridden.is_dropped(rider) or fell_back_flat_out(before, result, rider)

@@ -5,6 +5,7 @@ import ./riders { Rider }
 pub type Rotation { pub readonly line: List<Rider>, pub readonly dropped: List<Rider> }
   // Nobody is ever lost or duplicated, and somebody is always on the front.
   claim every rider: Rider { @line.count_of(rider) + @dropped.count_of(rider) == 1 }
+  claim @line.size + @dropped.size == 6
   claim @line.size >= 1
 
 pub fn Rotation.new() -> Rotation {

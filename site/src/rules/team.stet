@@ -20,9 +20,17 @@ pub type Team {
   // Nobody ever rides on another's legs.
   claim every rider: Rider { @cyclists[Int(rider)].legs.rider == rider }
 
+// Everyone has a full reserve, and is on the start line or at most five wheels behind it.
+pub spec fn is_at_the_start(team: Team) -> Bool {
+  every rider: Rider {
+    team.cyclist(rider).legs.reserve == rider.reserve and -10_500 <= team.distance_of(rider) <= 0
+  }
+}
+
 // The team on the start line.
 pub fn Team.new(road: Road, tactics: Tactics) -> Team {
   claim result.rotation.dropped.is_empty()
+  claim is_at_the_start(result)
 
   var rotation = Rotation()
   rotation.arrange(rider => tactics.place_of(rider))
