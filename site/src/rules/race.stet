@@ -44,6 +44,7 @@ spec fn is_prompt(seconds: [Team], road: Road, plan: [Tactics]) -> Bool {
 
 pub fn Race.new(road: Road, plan: [Tactics]) -> Race {
   require plan.size == road.stretches.size
+  claim terminates
   claim is_prompt(result.seconds, road, plan)
 
   seconds = ride_to_the_finish(road, plan)
@@ -61,6 +62,13 @@ fn ride_to_the_finish(road: Road, plan: [Tactics]) -> List<Team> {
 
   var seconds: List<Team> = [Team(road, plan[0])]
   loop {
+    // Everyone goes at least a meter a second, from at most 10.5 m behind the start line.
+    invariant every rider: Rider {
+      seconds[seconds.size - 1].distance_of(rider) >= (seconds.size - 1) * 1000 - 10_500
+    }
+
+    decreases max(0, road.length() + 10_500 - (seconds.size - 1) * 1000)
+
     latest = seconds[seconds.size - 1]
     if Rider.all.all(rider => latest.distance_of(rider) >= road.length()) { return seconds }
     seconds.push(next_second(latest, road, plan))

@@ -146,6 +146,8 @@ fn drop_stragglers(before: Team, ridden: Team, road: Road, tactics: Tactics) -> 
 
   var team = ridden
   loop {
+    decreases team.rotation.line.size
+
     straggler = team.rotation.line.first_where(rider => {
       cyclist = team.cyclist(rider)
       gap(team, rider, road, tactics) > dropping_gap
