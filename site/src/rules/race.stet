@@ -1,10 +1,13 @@
 // A whole race. It's ridden at once, from the plan alone, and what the page shows is a replay.
+import ./cyclist { pays_and_moves }
 import ./plan { Tactics }
 import ./riders { PerRider, Rider }
 import ./riding { drops_fairly, drops_promptly, next_second, rides_honestly }
 import ./road { Millimeters, Road }
 import ./team { Team, is_at_the_start }
 import ./timing { Finish, Milliseconds, counting_finish }
+
+part proofs/race
 
 // `seconds` has the team at the start and after each second, until the last rider is home.
 // `counting` is the finish that stops the clock.
@@ -17,6 +20,9 @@ pub type Race {
   claim is_honest(@seconds)
   claim is_fair(@seconds)
   claim every rider: Rider { @finishes[Int(rider)].rider == rider }
+  claim every finish in @finishes {
+    passes_at(@seconds, finish.rider, @road.length(), finish.time)
+  }
   claim @finishes.has(@counting)
   claim @finishes.count(finish => finish.time <= @counting.time) >= 4
   claim @finishes.count(finish => finish.time < @counting.time) <= 3
@@ -42,8 +48,30 @@ spec fn is_prompt(seconds: [Team], road: Road, plan: [Tactics]) -> Bool {
   }
 }
 
+// The rider is short of the point until this very millisecond, and never again.
+spec fn passes_at(seconds: [Team], rider: Rider, point: Millimeters, time: Milliseconds) -> Bool {
+  end = (seconds.size - 1) * 1000
+  0 < time <= end and every moment in 1..=end {
+    has_reached(seconds, rider, point, moment) == (moment >= time)
+  }
+}
+
+// Within a second, a rider goes at a steady speed.
+spec fn has_reached(
+  seconds: [Team],
+  rider: Rider,
+  point: Millimeters,
+  moment: Milliseconds,
+) -> Bool {
+  require 0 < moment <= (seconds.size - 1) * 1000
+
+  second = (moment - 1) / 1000
+  speed = seconds[second + 1].cyclist(rider).speed
+  seconds[second].distance_of(rider) * 1000 + speed * (moment - second * 1000) >= point * 1000
+}
+
 pub fn Race.new(road: Road, plan: [Tactics]) -> Race {
-  require plan.size == road.stretches.size
+  require plan.size == road.stretches.size, road.length() > 0
   claim terminates
   claim is_prompt(result.seconds, road, plan)
 
@@ -59,6 +87,7 @@ fn ride_to_the_finish(road: Road, plan: [Tactics]) -> List<Team> {
   claim is_honest(result)
   claim is_fair(result)
   claim is_prompt(result, road, plan)
+  claim every rider: Rider { result[result.size - 1].distance_of(rider) >= road.length() }
 
   var seconds: List<Team> = [Team(road, plan[0])]
   loop {
@@ -75,11 +104,41 @@ fn ride_to_the_finish(road: Road, plan: [Tactics]) -> List<Team> {
   }
 }
 
-pub fn Race.time(self) -> Milliseconds { @counting.time }
+pub fn Race.time(self) -> Milliseconds {
+  // The clock runs for just as long as fewer than four riders are over the line.
+  claim 0 < result <= (@seconds.size - 1) * 1000
+  claim every moment in 1..=(@seconds.size - 1) * 1000 {
+    (@riders_home(moment) >= 4) == (moment >= result)
+  } by {
+    clock_stops_at_four(self, moment)
+  }
+
+  @counting.time
+}
+
+spec fn Race.riders_home(self, moment: Milliseconds) -> Int {
+  require 0 < moment <= (@seconds.size - 1) * 1000
+
+  finish = @road.length()
+  Rider.all.count(rider => has_reached(@seconds, rider, finish, moment))
+}
 
 // When the rider passed a point beyond the start.
 fn passing_time(seconds: [Team], rider: Rider, point: Millimeters) -> Milliseconds {
+  proved require is_honest(seconds), 0 < point <= seconds[seconds.size - 1].distance_of(rider)
+  claim passes_at(seconds, rider, point, result)
+
   second = seconds.partition_point(team => team.distance_of(rider) < point) - 1
   (before, after) = (seconds[second].distance_of(rider), seconds[second + 1].distance_of(rider))
-  second * 1000 + ((point - before) * 1000).ceil_div(after - before)
+  part = ((point - before) * 1000).ceil_div(after - before)
+  prove before < point <= after
+  prove after - before == seconds[second + 1].cyclist(rider).speed
+  prove 0 < part <= 1000
+  prove every moment in 1..=(seconds.size - 1) * 1000 {
+    has_reached(seconds, rider, point, moment) == (moment >= second * 1000 + part)
+  } by {
+    crosses_once(seconds, rider, point, second, part, moment)
+  }
+
+  second * 1000 + part
 }

@@ -25,6 +25,13 @@ test "in a steady line, each rider finishes one wheel after the last" {
   expect race.counting.rider == :dario
 }
 
+test "a point that's reached on the stroke of a second is passed then, and not in the next" {
+  seconds = Race(Road { stretches: [flat(200)] }, [Tactics()]).seconds
+  point = seconds[10].distance_of(:camilo)
+  times = [point - 1, point, point + 1].map(at => passing_time(seconds, :camilo, at))
+  expect times == [10_000, 10_000, 10_001]
+}
+
 test "any plan on any road is ridden honestly" (seeds: [u64; 6]) {
   set_time_limit(120s)
   road = Road { stretches: seeds[..3].map(random_stretch) }
