@@ -71,7 +71,7 @@ spec fn has_reached(
 }
 
 pub fn Race.new(road: Road, plan: [Tactics]) -> Race {
-  require plan.size == road.stretches.size, road.length() > 0
+  require plan.size == road.stretches.size
   claim terminates
   claim is_prompt(result.seconds, road, plan)
 

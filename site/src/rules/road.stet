@@ -27,6 +27,10 @@ pub data Wind { from: Quarter, kmh: Int }
 
 // The wind that a rider feels at this speed. It points to where the air is coming from.
 pub fn Wind.felt_at(self, speed: Speed) -> Vector {
+  // It's the true wind, to the millimeter a second, plus a headwind of the rider's own speed.
+  claim (36 * (result.along - speed) - 10 * @kmh * @from.along).abs() < 36
+  claim (36 * result.across - 10 * @kmh * @from.across).abs() < 36
+
   Vector { along: speed + @from.along * @kmh * 10 / 36, across: @from.across * @kmh * 10 / 36 }
 }
 
@@ -45,7 +49,7 @@ pub data Stretch {
   wind: Wind,
   width: Width = :wide,
   landscape: Landscape = :fields,
-}
+} where meters > 0
 
 pub data Road { stretches: List<Stretch> } where stretches.size >= 1
 
@@ -53,14 +57,24 @@ pub fn Road.start_of(self, index: Size) -> Millimeters {
   @stretches[..index].sum(stretch => stretch.meters * 1000)
 }
 
-pub fn Road.length(self) -> Millimeters { @start_of(@stretches.size) }
+pub fn Road.length(self) -> Millimeters {
+  claim result == length_of(@stretches)
+
+  @start_of(@stretches.size)
+}
+
+spec fn length_of(stretches: [Stretch]) -> Int { stretches.sum(stretch => stretch.meters * 1000) }
 
 // The first stretch also runs back from the start, and the last runs on past the finish.
 pub fn Road.index_at(self, distance: Millimeters) -> Size {
   claim result < @stretches.size
+  claim result == 0 or length_of(@stretches[..result]) <= distance
+  claim result == @stretches.size - 1 or distance < length_of(@stretches[..result + 1])
 
   var end = 0
   for index, stretch in @stretches {
+    invariant end == length_of(@stretches[..index]) and (index == 0 or end <= distance)
+
     end += stretch.meters * 1000
     if distance < end { return index }
   }

@@ -16,9 +16,9 @@ pub type Shelter = Int where 0 <= it <= most_shelter
 // `air` points to where the wind that the rider feels is coming from. `riders` may include the
 // rider's own position, which gives nothing.
 pub fn shelter_at(position: Vector, riders: [Vector], air: Vector) -> Shelter {
-  // There's no shelter without somebody upwind.
+  // There's no shelter without somebody close by and upwind.
   claim if result > 0 {
-    any other in riders { is_upwind(other, position, air) }
+    any other in riders { is_in_wake(other, position, air) }
   }
 
   // Nobody gets less than the best wake that they're in.
@@ -31,13 +31,16 @@ pub fn shelter_at(position: Vector, riders: [Vector], air: Vector) -> Shelter {
   min(best + (wakes.sum() - best) / 5, most_shelter)
 }
 
-spec fn is_upwind(other: Vector, position: Vector, air: Vector) -> Bool {
-  (other.along - position.along) * air.along + (other.across - position.across) * air.across > 0
+// `position` is under 12 m downwind of `other`, and under 85 cm to one side.
+pub spec fn is_in_wake(other: Vector, position: Vector, air: Vector) -> Bool {
+  (along, across) = (other.along - position.along, other.across - position.across)
+  0 < along * air.along + across * air.across < 12_000 * air.length()
+    and (along * air.across - across * air.along).abs() < 850 * air.length()
 }
 
 // The shelter that the rider at `other` gives at `position`.
-fn wake_of(other: Vector, position: Vector, air: Vector) -> Shelter {
-  claim if result > 0 { is_upwind(other, position, air) }
+pub fn wake_of(other: Vector, position: Vector, air: Vector) -> Shelter {
+  claim if result > 0 { is_in_wake(other, position, air) }
 
   air_speed = air.length()
   if air_speed == 0 { return 0 }

@@ -6,7 +6,7 @@ import ./plan { Tactics }
 import ./riders { PerRider, Rider }
 import ./road { Millimeters, Road, Speed, Stretch }
 import ./rotation { Rotation }
-import ./shelter { shelter_at }
+import ./shelter { is_in_wake, shelter_at, wake_of }
 import ./timing { counting_place }
 
 // `stretch` is the one whose tactics the team is following, and `turn_seconds` is how long the
@@ -91,6 +91,19 @@ pub fn Team.fourth_on_the_road(self) -> Cyclist {
 
 // The slope and the wind where the rider is, and the shelter from where everyone else is.
 pub fn Team.conditions(self, rider: Rider, road: Road) -> Conditions {
+  spec here = @cyclist(rider).position
+  spec air = road.stretch_at(here.along).wind.felt_at(@cyclist(rider).speed)
+  claim result.gradient == road.stretch_at(here.along).gradient
+  claim result.wind == road.stretch_at(here.along).wind
+  claim result.shelter == shelter_at(here, @cyclists.map(other => other.position), air)
+
+  // Nobody is sheltered outside every teammate's wake, or denied a wake that they're in.
+  claim if result.shelter > 0 {
+    any other in @cyclists { is_in_wake(other.position, here, air) }
+  }
+
+  claim every other in @cyclists { result.shelter >= wake_of(other.position, here, air) }
+
   cyclist = @cyclist(rider)
   stretch = road.stretch_at(cyclist.position.along)
   positions = @cyclists.map(other => other.position)

@@ -1,3 +1,4 @@
+import ./road { Vector, Wind }
 import ./samples { flat }
 
 // What Finn needed, far behind the leader, after a second at 335 W that left him at 9 m/s.
@@ -22,4 +23,28 @@ test "a rider who can't hold the pace needs the power that holds it" {
 test "a rider who could hold the pace needs the power that gets up to it" {
   expect need_at(10_000) == 335 + 741
   expect need_at(9001) == 336
+}
+
+// Everyone is at 12 m/s, so 32 km/h from the left is felt from about 3 across for every 4 along.
+test "each rider has the slope and the wind where they are, and the wakes of those near them" {
+  windy = Stretch { ..flat(1000), gradient: 6, wind: Wind { from: :left, kmh: 32 } }
+  road = Road { stretches: [flat(100), windy] }
+  var team = Team(road, Tactics())
+  places = [
+    (121_200, 900), (120_000, 0), (119_100, 900), (60_000, 0), (50_000, 2000), (52_100, 2000),
+  ]
+  for index, (along, across) in places {
+    team.cyclists[index].position = Vector { along, across }
+    team.cyclists[index].speed = 12_000
+  }
+
+  // A dropped rider's wake is as good as anyone's.
+  team.rotation.drop(:finn)
+  found = Rider.all.map(rider => team.conditions(rider, road))
+  expect found.map(conditions => conditions.gradient) == [6, 6, 6, 0, 0, 0]
+  expect found.map(conditions => conditions.shelter) == [0, 39, 0, 0, 37, 0]
+
+  // At a crawl, Bastien feels the wind from too far round for Anders to be in its way.
+  team.cyclists[Int(Rider.bastien)].speed = 1000
+  expect team.conditions(:bastien, road).shelter == 0
 }
