@@ -1,6 +1,6 @@
 // One rider on the road, a second at a time.
 import ./legs { Legs }
-import ./physics { Conditions, power_to_reach, speed_after }
+import ./physics { Conditions, power_to_reach, speed_after, takes_more_than }
 import ./riders { Rider, Watts }
 import ./road { Millimeters, Speed, Vector }
 
@@ -23,6 +23,18 @@ pub spec fn pays_and_moves(before: Cyclist, after: Cyclist) -> Bool {
     and after.position.along == before.position.along + after.speed
 }
 
+// A rider's speed is what their power buys, to within a watt and a millimeter a second. Only one
+// who is walking gets more, and only one who isn't pedaling may brake.
+pub spec fn earns_speed(before: Cyclist, after: Cyclist, conditions: Conditions) -> Bool {
+  opaque
+
+  rider = before.legs.rider
+  is_too_fast = takes_more_than(after.power + 1, rider, conditions, before.speed, after.speed)
+  is_too_slow =
+    not takes_more_than(after.power - 1, rider, conditions, before.speed, after.speed + 1)
+  (after.speed == 1000 or not is_too_fast) and (after.power == 0 or not is_too_slow)
+}
+
 pub fn Cyclist.rider(self) -> Rider { @legs.rider }
 
 pub fn Cyclist.can_reach(self, speed: Speed, conditions: Conditions) -> Bool {
@@ -32,6 +44,7 @@ pub fn Cyclist.can_reach(self, speed: Speed, conditions: Conditions) -> Bool {
 // Rides a second at this power, or with all that's left if that's less.
 pub fn Cyclist.push(self, asked: Watts, conditions: Conditions) -> Cyclist {
   claim pays_and_moves(self, result)
+  claim earns_speed(self, result, conditions)
   claim result.power == min(asked, @legs.power_left())
 
   power = min(asked, @legs.power_left())
@@ -40,7 +53,9 @@ pub fn Cyclist.push(self, asked: Watts, conditions: Conditions) -> Cyclist {
 
 // Rides a second at this speed, or falls short of it with nothing held back.
 pub fn Cyclist.follow(self, wanted: Speed, conditions: Conditions) -> Cyclist {
+  proved require wanted >= 0
   claim pays_and_moves(self, result)
+  claim earns_speed(self, result, conditions)
   claim if @can_reach(wanted, conditions) {
     result.speed >= wanted
   } else {

@@ -1,5 +1,5 @@
 // Where a rider in the line tries to be, and how they try to get there.
-import ./cyclist { Cyclist, pays_and_moves }
+import ./cyclist { Cyclist, earns_speed, pays_and_moves }
 import ./formation { Formation, gutter, passing_room }
 import ./physics { Conditions }
 import ./riders { Rider }
@@ -31,6 +31,7 @@ pub fn hold_spot(
   pace: Speed,
 ) -> Cyclist {
   claim pays_and_moves(cyclist, result)
+  claim earns_speed(cyclist, result, conditions)
 
   // Nobody lets a gap grow while they have power to spare.
   claim if gap >= 0 and result.speed < pace { result.power == cyclist.legs.power_left() }
@@ -38,7 +39,8 @@ pub fn hold_spot(
   gaining = cyclist.speed - last_pace
   ideal = (gap / settling_seconds).clamp(-drifting_speed, closing_speed)
   smooth = ideal.clamp(gaining - nudge, gaining + nudge)
-  cyclist.follow(pace + if gap >= 0 { max(smooth, 0) } else { smooth }, conditions)
+  wanted = pace + if gap >= 0 { max(smooth, 0) } else { smooth }
+  cyclist.follow(max(wanted, 0), conditions)
 }
 
 // Where across the road each rider in the line steers for. A rider moves out a lane for anyone who

@@ -32,8 +32,27 @@ fn drag(rider: Rider, conditions: Conditions, speed: Speed) -> Int {
   in_the_open * (100 - conditions.shelter) / 100
 }
 
+// Going from one speed to another in a second takes more than this power. It has to pay for the
+// slope, the tires and the air, and for the change in ½mv², which isn't rounded here.
+pub spec fn takes_more_than(
+  power: Int,
+  rider: Rider,
+  conditions: Conditions,
+  from: Speed,
+  to: Speed,
+) -> Bool {
+  opaque
+
+  if power_to_hold(rider, conditions, from) returns holding {
+    (rider.kilograms + 8) * (to * to - from * from) > (power - holding) * 2_000_000
+  }
+}
+
 // The power that it takes to go from one speed to another in a second. Braking is free.
 pub fn power_to_reach(rider: Rider, conditions: Conditions, from: Speed, to: Speed) -> Watts {
+  claim not takes_more_than(result + 1, rider, conditions, from, to)
+  claim result == 0 or takes_more_than(result - 1, rider, conditions, from, to)
+
   speeding_up = mass(rider) * (to * to - from * from) / 2_000_000
   max(0, power_to_hold(rider, conditions, from) + speeding_up)
 }
@@ -47,6 +66,9 @@ pub fn extra_power(rider: Rider, reached: Speed, wanted: Speed) -> Int {
 
 // The speed after a second at this power.
 pub fn speed_after(rider: Rider, conditions: Conditions, from: Speed, power: Watts) -> Speed {
+  claim result >= 0 and takes_more_than(power, rider, conditions, from, result + 1)
+  claim result == 0 or not takes_more_than(power + 1, rider, conditions, from, result)
+
   surplus = power - power_to_hold(rider, conditions, from)
   max(0, from * from + surplus * 2_000_000 / mass(rider)).isqrt()
 }

@@ -2,7 +2,7 @@
 import ./cyclist { pays_and_moves }
 import ./plan { Tactics }
 import ./riders { PerRider, Rider }
-import ./riding { drops_fairly, drops_promptly, next_second, rides_honestly }
+import ./riding { drops_fairly, drops_promptly, feels_the_road, next_second, rides_honestly }
 import ./road { Millimeters, Road }
 import ./team { Team, is_at_the_start }
 import ./timing { Finish, Milliseconds, counting_finish }
@@ -18,6 +18,7 @@ pub type Race {
   pub readonly counting: Finish,
 }
   claim is_honest(@seconds)
+  claim is_physical(@seconds, @road)
   claim is_fair(@seconds)
   claim every rider: Rider { @finishes[Int(rider)].rider == rider }
   claim every finish in @finishes {
@@ -32,6 +33,11 @@ spec fn is_honest(seconds: [Team]) -> Bool {
   seconds.size >= 1
     and is_at_the_start(seconds[0])
     and every second in 1..seconds.size { rides_honestly(seconds[second - 1], seconds[second]) }
+}
+
+// Nobody is ever sped up or slowed down but by their own power and the road.
+spec fn is_physical(seconds: [Team], road: Road) -> Bool {
+  every second in 1..seconds.size { feels_the_road(seconds[second - 1], seconds[second], road) }
 }
 
 // Nobody starts out dropped, and nobody is dropped who could keep up.
@@ -85,12 +91,15 @@ pub fn Race.new(road: Road, plan: [Tactics]) -> Race {
 
 fn ride_to_the_finish(road: Road, plan: [Tactics]) -> List<Team> {
   claim is_honest(result)
+  claim is_physical(result, road)
   claim is_fair(result)
   claim is_prompt(result, road, plan)
   claim every rider: Rider { result[result.size - 1].distance_of(rider) >= road.length() }
 
   var seconds: List<Team> = [Team(road, plan[0])]
   loop {
+    invariant is_physical(seconds, road)
+
     // Everyone goes at least a meter a second, from at most 10.5 m behind the start line.
     invariant every rider: Rider {
       seconds[seconds.size - 1].distance_of(rider) >= (seconds.size - 1) * 1000 - 10_500

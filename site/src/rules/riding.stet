@@ -1,9 +1,9 @@
 // One second of the race: the team changes its order, rides, and sees who is still there.
-import ./cyclist { only_steers, pays_and_moves }
+import ./cyclist { Cyclist, earns_speed, only_steers, pays_and_moves }
 import ./following
 import ./plan { Tactics }
 import ./riders { Rider }
-import ./road { Road }
+import ./road { Road, Speed }
 import ./team { Team, duty }
 
 // A rider who is this far behind their spot has no shelter left to hold on to. One who has been
@@ -17,6 +17,18 @@ const emergency_turn = 20
 // Each of the six rides the second once, wherever they are in the team.
 pub spec fn rides_honestly(before: Team, after: Team) -> Bool {
   every rider: Rider { pays_and_moves(before.cyclist(rider), after.cyclist(rider)) }
+}
+
+// Each rides on the slope, and in the wind and shelter, that they had as the second began.
+// Here and below, `returns` leaves out only an overflow, which would stop the race too.
+pub spec fn feels_the_road(before: Team, after: Team, road: Road) -> Bool {
+  opaque
+
+  every rider: Rider {
+    if before.conditions(rider, road) returns conditions {
+      earns_speed(before.cyclist(rider), after.cyclist(rider), conditions)
+    }
+  }
 }
 
 // Whoever is newly dropped in `after` gave all that they had left, and still couldn't keep up.
@@ -44,6 +56,7 @@ spec fn fell_back_flat_out(before: Team, after: Team, rider: Rider) -> Bool {
 
 pub fn next_second(before: Team, road: Road, plan: [Tactics]) -> Team {
   claim rides_honestly(before, result)
+  claim feels_the_road(before, result, road)
   claim drops_fairly(before, result)
   claim drops_promptly(before, result, road, plan)
 
@@ -83,22 +96,25 @@ fn take_turns(edit team: Team, tactics: Tactics) {
 fn pedal(edit team: Team, road: Road, tactics: Tactics) {
   claim team.rotation == old team.rotation and team.stretch == old team.stretch
   claim rides_honestly(old team, team)
+  claim feels_the_road(old team, team, road)
 
   leader = team.leader()
   leading = team.cyclist(leader).push(tactics.power_on_front(leader), team.conditions(leader, road))
   cyclists = Rider.all.map(rider => {
-    if rider == leader {
-      leading
-    } else if team.is_dropped(rider) {
-      team.cyclist(rider).push(rider.threshold, team.conditions(rider, road))
-    } else {
-      behind = gap(team, rider, road, tactics)
-      conditions = team.conditions(rider, road)
-      following.hold_spot(team.cyclist(rider), conditions, behind, team.pace(), leading.speed)
-    }
+    if rider == leader { leading } else { ride_behind(team, rider, leading.speed, road, tactics) }
   })
 
   team.set_cyclists(cyclists)
+}
+
+// The next second of anyone but the leader, who rides it at `pace`.
+fn ride_behind(team: Team, rider: Rider, pace: Speed, road: Road, tactics: Tactics) -> Cyclist {
+  claim pays_and_moves(team.cyclist(rider), result)
+  claim earns_speed(team.cyclist(rider), result, team.conditions(rider, road))
+
+  (cyclist, conditions) = (team.cyclist(rider), team.conditions(rider, road))
+  if team.is_dropped(rider) { return cyclist.push(rider.threshold, conditions) }
+  following.hold_spot(cyclist, conditions, gap(team, rider, road, tactics), team.pace(), pace)
 }
 
 fn gap(team: Team, rider: Rider, road: Road, tactics: Tactics) -> Int {

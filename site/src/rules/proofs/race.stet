@@ -45,5 +45,14 @@ proof fn clock_stops_at_four(race: Race, moment: Int) {
       == (race.finishes[Int(rider)].time <= moment)
   }
 
+  prove race.riders_home(moment)
+    == Rider.all.count(rider => race.finishes[Int(rider)].time <= moment)
+
+  counts_by_rider(race.finishes, moment)
   prove race.riders_home(moment) == race.finishes.count(finish => finish.time <= moment)
+}
+
+proof fn counts_by_rider(finishes: PerRider<Finish>, moment: Int) {
+  claim Rider.all.count(rider => finishes[Int(rider)].time <= moment)
+    == finishes.count(finish => finish.time <= moment)
 }
