@@ -28,12 +28,20 @@ pub fn Formation.open_side(self) -> Int {
 // Where a place in the line is, with the leader at 0 along the road. Those who don't fit across the
 // road are left in single file in the gutter.
 pub fn Formation.spot(self, place: Int, width: Width) -> Vector {
+  claim result.along == -@setback(place, width)
   claim if place >= 0 { -2100 * place <= result.along <= -1250 * place }
 
   room = 2 * gutter(width) - passing_room
   fanned = if @across == 0 { place } else { min(place, room / @across.abs()) }
   along = -(fanned * @back + (place - fanned) * Formation.line.back)
   Vector { along, across: @across_at(along, width) }
+}
+
+// How far behind the leader a place is.
+pub spec fn Formation.setback(self, place: Int, width: Width) -> Int {
+  if @across == 0 { return place * @back }
+  fitting = (width.across - 2 * verge - passing_room) / @across.abs()
+  if place <= fitting { place * @back } else { fitting * @back + (place - fitting) * 2100 }
 }
 
 // Where the formation crosses the road, at this distance along it from the leader.

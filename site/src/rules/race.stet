@@ -2,7 +2,9 @@
 import ./cyclist { pays_and_moves }
 import ./plan { Tactics }
 import ./riders { PerRider, Rider }
-import ./riding { drops_fairly, drops_promptly, feels_the_road, next_second, rides_honestly }
+import ./riding {
+  drops_fairly, drops_only_far_back, drops_promptly, feels_the_road, next_second, rides_honestly,
+}
 import ./road { Millimeters, Road }
 import ./team { Team, is_at_the_start }
 import ./timing { Finish, Milliseconds, counting_finish }
@@ -47,10 +49,11 @@ spec fn is_fair(seconds: [Team]) -> Bool {
     and every second in 1..seconds.size { drops_fairly(seconds[second - 1], seconds[second]) }
 }
 
-// Nobody stays in the line once they have lost the wheel.
+// Nobody stays in the line once they have lost the wheel, or leaves it sooner.
 spec fn is_prompt(seconds: [Team], road: Road, plan: [Tactics]) -> Bool {
   every second in 1..seconds.size {
     drops_promptly(seconds[second - 1], seconds[second], road, plan)
+      and drops_only_far_back(seconds[second - 1], seconds[second], road, plan)
   }
 }
 

@@ -4,7 +4,10 @@ import ./following
 import ./plan { Tactics }
 import ./riders { Rider }
 import ./road { Road, Speed }
+import ./rotation { Rotation }
 import ./team { Team, duty }
+
+part proofs/riding
 
 // A rider who is this far behind their spot has no shelter left to hold on to. One who has been
 // dropped has to come a good deal closer than that to be part of the line again.
@@ -42,11 +45,45 @@ pub spec fn drops_fairly(before: Team, after: Team) -> Bool {
 
 // Nobody is left in the line who is over 10 m behind their spot, flat out and still losing ground.
 pub spec fn drops_promptly(before: Team, after: Team, road: Road, plan: [Tactics]) -> Bool {
-  after.stretch < plan.size and every rider in after.rotation.line {
+  after.stretch < min(plan.size, road.stretches.size) and every rider in after.rotation.line {
     if fell_back_flat_out(before, after, rider) {
-      gap(after, rider, road, plan[after.stretch]) <= 10_000
+      place = after.rotation.place_of(rider)
+      behind_spot(after, rider, place, road, plan[after.stretch]) <= 10_000
     }
   }
+}
+
+// Nobody is dropped within 10 m of their spot.
+pub spec fn drops_only_far_back(before: Team, after: Team, road: Road, plan: [Tactics]) -> Bool {
+  after.stretch < min(plan.size, road.stretches.size)
+    and if line_up(before, road, plan) returns lined_up {
+      every rider: Rider {
+        if after.is_dropped(rider) and not before.is_dropped(rider) {
+          is_far_back(lined_up.rotation, after, rider, road, plan[after.stretch])
+        }
+      }
+    }
+}
+
+// The spot that a dropped rider left comes after all those who were ahead of them in `order`, and
+// are still in the line.
+spec fn is_far_back(
+  order: Rotation,
+  team: Team,
+  rider: Rider,
+  road: Road,
+  tactics: Tactics,
+) -> Bool {
+  every ahead: Rider {
+    if order.place_of(ahead) < order.place_of(rider) and not team.is_dropped(ahead) {
+      behind_spot(team, rider, team.rotation.place_of(ahead) + 1, road, tactics) > 10_000
+    }
+  }
+}
+
+spec fn behind_spot(team: Team, rider: Rider, place: Int, road: Road, tactics: Tactics) -> Int {
+  behind_leader = team.distance_of(team.leader()) - team.distance_of(rider)
+  behind_leader - tactics.formation.setback(place, road.stretches[team.stretch].width)
 }
 
 spec fn fell_back_flat_out(before: Team, after: Team, rider: Rider) -> Bool {
@@ -59,15 +96,30 @@ pub fn next_second(before: Team, road: Road, plan: [Tactics]) -> Team {
   claim feels_the_road(before, result, road)
   claim drops_fairly(before, result)
   claim drops_promptly(before, result, road, plan)
+  claim drops_only_far_back(before, result, road, plan)
+
+  var team = line_up(before, road, plan)
+  spec lined_up = team
+  tactics = plan[team.stretch]
+  pedal(edit team, road, tactics)
+  spec pedaled = team
+  steer(edit team, road, tactics)
+  take_back(edit team, road, tactics)
+  after = drop_stragglers(before, team, road, tactics)
+
+  proof only_pedaling_counts(before, lined_up, pedaled, after, road)
+  proof rejoining_moves_no_spot(lined_up.rotation, team.rotation, after, road, tactics)
+  after
+}
+
+// The team in the order that it will ride the next second in.
+fn line_up(before: Team, road: Road, plan: [Tactics]) -> Team {
+  claim result.cyclists == before.cyclists and result.rotation.dropped == before.rotation.dropped
 
   var team = before
   enter_stretch(edit team, road, plan)
-  tactics = plan[team.stretch]
-  take_turns(edit team, tactics)
-  pedal(edit team, road, tactics)
-  steer(edit team, road, tactics)
-  take_back(edit team, road, tactics)
-  drop_stragglers(before, team, road, tactics)
+  take_turns(edit team, plan[team.stretch])
+  team
 }
 
 // When the leader reaches a new stretch, the team takes up its order.
@@ -118,11 +170,14 @@ fn ride_behind(team: Team, rider: Rider, pace: Speed, road: Road, tactics: Tacti
 }
 
 fn gap(team: Team, rider: Rider, road: Road, tactics: Tactics) -> Int {
+  claim result == behind_spot(team, rider, team.rotation.place_of(rider), road, tactics)
+
   following.gap(team, rider, tactics.formation, road.stretches[team.stretch].width)
 }
 
 fn steer(edit team: Team, road: Road, tactics: Tactics) {
   claim team.rotation == old team.rotation and team.stretch == old team.stretch
+  claim team.stretch < road.stretches.size
   claim every rider: Rider { only_steers((old team).cyclist(rider), team.cyclist(rider)) }
 
   width = road.stretches[team.stretch].width
@@ -138,6 +193,12 @@ fn take_back(edit team: Team, road: Road, tactics: Tactics) {
   claim team.cyclists == old team.cyclists and team.stretch == old team.stretch
   claim every rider: Rider {
     if team.is_dropped(rider) { (old team).is_dropped(rider) }
+  }
+
+  claim team.leader() == (old team).leader()
+  claim every rider: Rider {
+    (old team).is_dropped(rider)
+      or team.rotation.place_of(rider) == (old team).rotation.place_of(rider)
   }
 
   chasing = Rider.all.filter(rider => team.is_dropped(rider))
@@ -156,12 +217,37 @@ fn drop_stragglers(before: Team, ridden: Team, road: Road, tactics: Tactics) -> 
 
   claim every rider in result.rotation.line {
     if fell_back_flat_out(before, result, rider) {
-      gap(result, rider, road, tactics) <= dropping_gap
+      behind_spot(result, rider, result.rotation.place_of(rider), road, tactics) <= dropping_gap
+    }
+  }
+
+  claim every rider: Rider {
+    if result.is_dropped(rider) and not ridden.is_dropped(rider) {
+      is_far_back(ridden.rotation, result, rider, road, tactics)
     }
   }
 
   var team = ridden
   loop {
+    invariant team.cyclists == ridden.cyclists
+      and team.stretch == ridden.stretch
+      and team.leader() == ridden.leader()
+    invariant every ahead: Rider {
+      every rider: Rider {
+        if not team.is_dropped(ahead)
+            and not team.is_dropped(rider)
+            and ridden.rotation.place_of(ahead) < ridden.rotation.place_of(rider) {
+          team.rotation.place_of(ahead) < team.rotation.place_of(rider)
+        }
+      }
+    }
+
+    invariant every rider: Rider {
+      if team.is_dropped(rider) and not ridden.is_dropped(rider) {
+        is_far_back(ridden.rotation, team, rider, road, tactics)
+      }
+    }
+
     decreases team.rotation.line.size
 
     straggler = team.rotation.line.first_where(rider => {

@@ -17,7 +17,11 @@ pub fn Rotation.new() -> Rotation {
 pub fn Rotation.leader(self) -> Rider { @line[0] }
 
 // The leader's place is 0. A dropped rider's is the one that they would rejoin in.
-pub fn Rotation.place_of(self, rider: Rider) -> Size { @line.find(rider) else @line.size }
+pub fn Rotation.place_of(self, rider: Rider) -> Size {
+  claim if @dropped.has(rider) { result == @line.size } else { @line.get(result) == rider }
+
+  @line.find(rider) else @line.size
+}
 
 // The leader goes to the back, and everyone else moves up a place.
 pub fn Rotation.swing_off(edit self) {
@@ -42,6 +46,14 @@ pub fn Rotation.drop(edit self, rider: Rider) {
     @dropped.has(other) == (old @dropped.has(other) or (other == rider and rider != @leader()))
   }
 
+  // Those behind move up a place, and nobody else moves.
+  claim every other: Rider {
+    if not @dropped.has(other) {
+      moves_up = 0 < (old self).place_of(rider) < (old self).place_of(other)
+      @place_of(other) == (old self).place_of(other) - if moves_up { 1 } else { 0 }
+    }
+  }
+
   place = @line.find(rider) else return
   if place > 0 { @dropped.push(@line.remove(place)) }
 }
@@ -51,6 +63,10 @@ pub fn Rotation.rejoin(edit self, rider: Rider) {
   claim @leader() == old @leader()
   claim every other: Rider {
     @dropped.has(other) == (old @dropped.has(other) and other != rider)
+  }
+
+  claim every other: Rider {
+    if not old @dropped.has(other) { @place_of(other) == (old self).place_of(other) }
   }
 
   place = @dropped.find(rider) else return
