@@ -35,6 +35,11 @@ pub spec fn earns_speed(before: Cyclist, after: Cyclist, conditions: Conditions)
   (after.speed == 1000 or not is_too_fast) and (after.power == 0 or not is_too_slow)
 }
 
+// Riding the next second at this speed takes more power than the cyclist has left.
+pub spec fn is_beyond(cyclist: Cyclist, speed: Speed, conditions: Conditions) -> Bool {
+  takes_more_than(cyclist.legs.power_left(), cyclist.legs.rider, conditions, cyclist.speed, speed)
+}
+
 pub fn Cyclist.rider(self) -> Rider { @legs.rider }
 
 pub fn Cyclist.can_reach(self, speed: Speed, conditions: Conditions) -> Bool {
@@ -56,6 +61,7 @@ pub fn Cyclist.follow(self, wanted: Speed, conditions: Conditions) -> Cyclist {
   proved require wanted >= 0
   claim pays_and_moves(self, result)
   claim earns_speed(self, result, conditions)
+  claim if result.speed < wanted { is_beyond(self, result.speed + 1, conditions) }
   claim if @can_reach(wanted, conditions) {
     result.speed >= wanted
   } else {

@@ -1,5 +1,5 @@
 // Where a rider in the line tries to be, and how they try to get there.
-import ./cyclist { Cyclist, earns_speed, pays_and_moves }
+import ./cyclist { Cyclist, earns_speed, is_beyond, pays_and_moves }
 import ./formation { Formation, gutter, passing_room }
 import ./physics { Conditions }
 import ./riders { Rider }
@@ -35,6 +35,7 @@ pub fn hold_spot(
 
   // Nobody lets a gap grow while they have power to spare.
   claim if gap >= 0 and result.speed < pace { result.power == cyclist.legs.power_left() }
+  claim if gap >= 0 and result.speed < pace { is_beyond(cyclist, pace, conditions) }
 
   gaining = cyclist.speed - last_pace
   ideal = (gap / settling_seconds).clamp(-drifting_speed, closing_speed)

@@ -29,7 +29,6 @@ pub fn Formation.open_side(self) -> Int {
 // road are left in single file in the gutter.
 pub fn Formation.spot(self, place: Int, width: Width) -> Vector {
   claim result.along == -@setback(place, width)
-  claim if place >= 0 { -2100 * place <= result.along <= -1250 * place }
 
   room = 2 * gutter(width) - passing_room
   fanned = if @across == 0 { place } else { min(place, room / @across.abs()) }
@@ -39,6 +38,8 @@ pub fn Formation.spot(self, place: Int, width: Width) -> Vector {
 
 // How far behind the leader a place is.
 pub spec fn Formation.setback(self, place: Int, width: Width) -> Int {
+  claim if place >= 0 { 1250 * place <= result <= 2100 * place }
+
   if @across == 0 { return place * @back }
   fitting = (width.across - 2 * verge - passing_room) / @across.abs()
   if place <= fitting { place * @back } else { fitting * @back + (place - fitting) * 2100 }

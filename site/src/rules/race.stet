@@ -3,7 +3,8 @@ import ./cyclist { pays_and_moves }
 import ./plan { Tactics }
 import ./riders { PerRider, Rider }
 import ./riding {
-  drops_fairly, drops_only_far_back, drops_promptly, feels_the_road, next_second, rides_honestly,
+  drops_fairly, drops_only_far_back, drops_only_the_outpaced, drops_promptly, feels_the_road,
+  next_second, rides_honestly,
 }
 import ./road { Millimeters, Road }
 import ./team { Team, is_at_the_start }
@@ -21,7 +22,7 @@ pub type Race {
 }
   claim is_honest(@seconds)
   claim is_physical(@seconds, @road)
-  claim is_fair(@seconds)
+  claim is_fair(@seconds, @road)
   claim every rider: Rider { @finishes[Int(rider)].rider == rider }
   claim every finish in @finishes {
     passes_at(@seconds, finish.rider, @road.length(), finish.time)
@@ -43,10 +44,11 @@ spec fn is_physical(seconds: [Team], road: Road) -> Bool {
 }
 
 // Nobody starts out dropped, and nobody is dropped who could keep up.
-spec fn is_fair(seconds: [Team]) -> Bool {
-  seconds.size >= 1
-    and seconds[0].rotation.dropped.is_empty()
-    and every second in 1..seconds.size { drops_fairly(seconds[second - 1], seconds[second]) }
+spec fn is_fair(seconds: [Team], road: Road) -> Bool {
+  seconds.size >= 1 and seconds[0].rotation.dropped.is_empty() and every second in 1..seconds.size {
+    drops_fairly(seconds[second - 1], seconds[second])
+      and drops_only_the_outpaced(seconds[second - 1], seconds[second], road)
+  }
 }
 
 // Nobody stays in the line once they have lost the wheel, or leaves it sooner.
@@ -95,7 +97,7 @@ pub fn Race.new(road: Road, plan: [Tactics]) -> Race {
 fn ride_to_the_finish(road: Road, plan: [Tactics]) -> List<Team> {
   claim is_honest(result)
   claim is_physical(result, road)
-  claim is_fair(result)
+  claim is_fair(result, road)
   claim is_prompt(result, road, plan)
   claim every rider: Rider { result[result.size - 1].distance_of(rider) >= road.length() }
 

@@ -1,6 +1,7 @@
 // One second of the race: the team changes its order, rides, and sees who is still there.
-import ./cyclist { Cyclist, earns_speed, only_steers, pays_and_moves }
+import ./cyclist { Cyclist, earns_speed, is_beyond, only_steers, pays_and_moves }
 import ./following
+import ./physics { Conditions }
 import ./plan { Tactics }
 import ./riders { Rider }
 import ./road { Road, Speed }
@@ -40,6 +41,22 @@ pub spec fn drops_fairly(before: Team, after: Team) -> Bool {
     if after.is_dropped(rider) and not before.is_dropped(rider) {
       fell_back_flat_out(before, after, rider)
     }
+  }
+}
+
+// For whoever is newly dropped, the leader's speed took more power than they had left, on their own
+// slope and in their own wind and shelter.
+pub spec fn drops_only_the_outpaced(before: Team, after: Team, road: Road) -> Bool {
+  every rider: Rider {
+    if after.is_dropped(rider) and not before.is_dropped(rider) {
+      cannot_keep_up(before, rider, after.pace(), road)
+    }
+  }
+}
+
+spec fn cannot_keep_up(team: Team, rider: Rider, pace: Speed, road: Road) -> Bool {
+  if team.conditions(rider, road) returns conditions {
+    is_beyond(team.cyclist(rider), pace, conditions)
   }
 }
 
@@ -95,6 +112,7 @@ pub fn next_second(before: Team, road: Road, plan: [Tactics]) -> Team {
   claim rides_honestly(before, result)
   claim feels_the_road(before, result, road)
   claim drops_fairly(before, result)
+  claim drops_only_the_outpaced(before, result, road)
   claim drops_promptly(before, result, road, plan)
   claim drops_only_far_back(before, result, road, plan)
 
@@ -109,6 +127,16 @@ pub fn next_second(before: Team, road: Road, plan: [Tactics]) -> Team {
 
   proof only_pedaling_counts(before, lined_up, pedaled, after, road)
   proof rejoining_moves_no_spot(lined_up.rotation, team.rotation, after, road, tactics)
+  prove every rider: Rider {
+    if after.is_dropped(rider) and not before.is_dropped(rider) {
+      cannot_keep_up(before, rider, after.pace(), road)
+    }
+  } by {
+    if after.is_dropped(rider) and not before.is_dropped(rider) {
+      was_outpaced(before, lined_up, pedaled, after, rider, road, tactics)
+    }
+  }
+
   after
 }
 
@@ -149,6 +177,7 @@ fn pedal(edit team: Team, road: Road, tactics: Tactics) {
   claim team.rotation == old team.rotation and team.stretch == old team.stretch
   claim rides_honestly(old team, team)
   claim feels_the_road(old team, team, road)
+  claim holds_on(old team, team, road, tactics)
 
   leader = team.leader()
   leading = team.cyclist(leader).push(tactics.power_on_front(leader), team.conditions(leader, road))
@@ -159,10 +188,26 @@ fn pedal(edit team: Team, road: Road, tactics: Tactics) {
   team.set_cyclists(cyclists)
 }
 
+// Nobody in the line who is at or behind their spot loses ground if they can help it.
+spec fn holds_on(before: Team, after: Team, road: Road, tactics: Tactics) -> Bool {
+  every rider: Rider {
+    if before.stretch < road.stretches.size
+        and not before.is_dropped(rider)
+        and behind_spot(before, rider, before.rotation.place_of(rider), road, tactics) >= 0
+        and after.cyclist(rider).speed < after.pace() {
+      cannot_keep_up(before, rider, after.pace(), road)
+    }
+  }
+}
+
 // The next second of anyone but the leader, who rides it at `pace`.
 fn ride_behind(team: Team, rider: Rider, pace: Speed, road: Road, tactics: Tactics) -> Cyclist {
   claim pays_and_moves(team.cyclist(rider), result)
   claim earns_speed(team.cyclist(rider), result, team.conditions(rider, road))
+  claim if not team.is_dropped(rider)
+      and behind_spot(team, rider, team.rotation.place_of(rider), road, tactics) >= 0 {
+    result.speed >= pace or cannot_keep_up(team, rider, pace, road)
+  }
 
   (cyclist, conditions) = (team.cyclist(rider), team.conditions(rider, road))
   if team.is_dropped(rider) { return cyclist.push(rider.threshold, conditions) }
@@ -209,6 +254,7 @@ fn take_back(edit team: Team, road: Road, tactics: Tactics) {
 // Riders go one at a time from the front, since each moves the spots of those behind up a place.
 fn drop_stragglers(before: Team, ridden: Team, road: Road, tactics: Tactics) -> Team {
   claim result.cyclists == ridden.cyclists and result.stretch == ridden.stretch
+  claim result.leader() == ridden.leader()
   claim every rider: Rider {
     if result.is_dropped(rider) {
       ridden.is_dropped(rider) or fell_back_flat_out(before, result, rider)

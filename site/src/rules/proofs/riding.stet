@@ -33,3 +33,52 @@ proof fn rejoining_moves_no_spot(
     }
   }
 }
+
+// A straggler who began the second at or behind their spot was trying to keep up. One who began
+// ahead of it has lost over 75 cm since, flat out, which is far more than rounding can explain.
+proof fn was_outpaced(
+  before: Team,
+  lined_up: Team,
+  pedaled: Team,
+  after: Team,
+  rider: Rider,
+  road: Road,
+  tactics: Tactics,
+) {
+  require lined_up.cyclists == before.cyclists, pedaled.rotation == lined_up.rotation
+  require after.leader() == lined_up.leader(),
+    after.stretch == lined_up.stretch,
+    after.stretch < road.stretches.size
+  require every other: Rider { only_steers(pedaled.cyclist(other), after.cyclist(other)) }
+  require rides_honestly(before, after), feels_the_road(before, after, road)
+  require holds_on(lined_up, pedaled, road, tactics), not lined_up.is_dropped(rider)
+  require fell_back_flat_out(before, after, rider)
+  require is_far_back(lined_up.rotation, after, rider, road, tactics)
+  claim cannot_keep_up(before, rider, after.pace(), road)
+
+  if behind_spot(lined_up, rider, lined_up.rotation.place_of(rider), road, tactics) < 0 {
+    leader = after.leader()
+    prove lined_up.rotation.place_of(rider) <= 5
+    prove before.distance_of(leader) - before.distance_of(rider) < 10_500
+    prove lined_up.rotation.place_of(leader) < lined_up.rotation.place_of(rider)
+      and not after.is_dropped(leader)
+    prove after.distance_of(leader) - after.distance_of(rider) > 11_250
+    prove after.pace() > after.cyclist(rider).speed + 750
+    if before.conditions(rider, road) returns conditions {
+      far_faster_is_beyond(before.cyclist(rider), after.cyclist(rider), conditions, after.pace())
+    }
+  }
+}
+
+proof fn far_faster_is_beyond(
+  before: Cyclist,
+  after: Cyclist,
+  conditions: Conditions,
+  pace: Speed,
+) {
+  require earns_speed(before, after, conditions), after.power == before.legs.power_left()
+  require pace > after.speed + 750
+  claim is_beyond(before, pace, conditions)
+
+  prove pace * pace >= (after.speed + 1) * (after.speed + 1) + 750 * 750
+}
