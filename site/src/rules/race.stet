@@ -2,11 +2,12 @@
 import ./cyclist { pays_and_moves }
 import ./plan { Tactics }
 import ./riders { PerRider, Rider }
-import ./riding {
-  drops_fairly, drops_only_far_back, drops_only_the_outpaced, drops_promptly, feels_the_road,
-  next_second, rides_honestly,
-}
+import ./riding { next_second }
 import ./road { Millimeters, Road }
+import ./rulebook {
+  drops_fairly, drops_only_far_back, drops_only_the_outpaced, drops_promptly, feels_the_road,
+  rides_honestly,
+}
 import ./team { Team, is_at_the_start }
 import ./timing { Finish, Milliseconds, counting_finish }
 

@@ -2,8 +2,8 @@
 import fields
 import ./race { Race }
 import ./riders { Rider }
-import ./riding { drops_fairly }
 import ./road { Millimeters }
+import ./rulebook { drops_fairly }
 import ./team { Team }
 import ./timing { Milliseconds }
 
