@@ -10,6 +10,8 @@ import ./timing { Milliseconds }
 pub type State = recovering | spending | cracked | dropped
 
 pub fn state_of(team: Team, rider: Rider) -> State {
+  claim (result == :dropped) == not team.rotation.line.has(rider)
+
   cyclist = team.cyclist(rider)
   if team.is_dropped(rider) { return :dropped }
   if cyclist.legs.is_cracked { return :cracked }
@@ -32,10 +34,19 @@ pub fn incidents(race: Race) -> List<Incident> {
     if incident.change is :lost_the_wheel(needed, had) { needed > had }
   }
 
+  // Each lost wheel that's reported was lost at that second and that place, with that much left.
+  claim every incident in result { is_true_of(race, incident) }
+
   var found = List<Incident>()
   for rider in Rider.all {
+    invariant every incident in found { is_true_of(race, incident) }
+
     for index, team in seconds_raced(race, rider) {
+      invariant every incident in found { is_true_of(race, incident) }
+
       for change in changes(race, rider, race.seconds[index], team) {
+        invariant every incident in found { is_true_of(race, incident) }
+
         found.push(Incident { second: index + 1, distance: team.distance_of(rider), rider, change })
       }
     }
@@ -44,10 +55,30 @@ pub fn incidents(race: Race) -> List<Incident> {
   found.sorted_by(incident => incident.second)
 }
 
+spec fn loses_wheel(race: Race, rider: Rider, second: Int) -> Bool {
+  0 < second < race.seconds.size
+    and race.seconds[second].is_dropped(rider)
+    and not race.seconds[second - 1].is_dropped(rider)
+}
+
+spec fn is_true_of(race: Race, incident: Incident) -> Bool {
+  if incident.change is :lost_the_wheel(_, had) {
+    loses_wheel(race, incident.rider, incident.second)
+      and incident.distance == race.seconds[incident.second].distance_of(incident.rider)
+      and had == race.seconds[incident.second].cyclist(incident.rider).power
+  }
+}
+
 fn changes(race: Race, rider: Rider, before: Team, after: Team) -> List<Change> {
   proved require drops_fairly(before, after)
   claim every change in result {
     if change is :lost_the_wheel(needed, had) { needed > had }
+  }
+
+  claim every change in result {
+    if change is :lost_the_wheel(_, had) {
+      after.is_dropped(rider) and not before.is_dropped(rider) and had == after.cyclist(rider).power
+    }
   }
 
   var found = List<Change>()
@@ -79,6 +110,11 @@ pub Summary is fields.Fields
 
 // Everyone's summary, in the order that they finished.
 pub fn summaries(race: Race) -> List<Summary> {
+  claim result.size == 6
+  claim every rider: Rider { result.any(summary => summary.rider == rider) }
+  claim every summary in result { summary.time == race.finishes[Int(summary.rider)].time }
+  claim every place in 1..6 { result[place - 1].time <= result[place].time }
+
   timing.in_order(race.finishes).map(finish => {
     rider = finish.rider
     seconds = seconds_raced(race, rider)

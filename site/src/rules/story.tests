@@ -43,6 +43,32 @@ test "a lost wheel always needed more than the rider had" (seeds: [u64; 6]) {
   }
 }
 
+test "the radio alone tells who is cracked and who is dropped, at every second" (seeds: [u64; 6]) {
+  set_time_limit(120s)
+  road = Road { stretches: seeds[..3].map(random_stretch) }
+  race = Race(road, seeds[3..].map(random_tactics))
+  radio = incidents(race)
+  for rider in Rider.all {
+    var is_cracked = false, is_dropped = false
+    for second, team in race.seconds {
+      if team.distance_of(rider) > road.length() { break }
+      for incident in radio.filter(
+        incident => incident.rider == rider and incident.second == second
+      ) {
+        match incident.change {
+          :cracked => is_cracked = true
+          :recovered => is_cracked = false
+          :lost_the_wheel(_, _) => is_dropped = true
+          :rejoined => is_dropped = false
+        }
+      }
+
+      expect is_cracked == team.cyclist(rider).legs.is_cracked
+      expect is_dropped == not team.rotation.line.has(rider)
+    }
+  }
+}
+
 test "a rider who cracks just before the team eases off recovers, and leads again" {
   order: List<Rider> = [:finn, :anders, :bastien, :camilo, :dario, :eyob]
   hard = Tactics { order, turns: [10, 10, 10, 10, 10, 90], formation: :line, effort: 170 }
