@@ -1,0 +1,125 @@
+// The proofs take the formulas for the air and the legs, and the order of turns, from the code.
+// These tests hold whole races against plain versions of those, in meters and newtons.
+import ./physics { power_to_hold }
+import ./plan { Plan, Tactics }
+import ./race { Race }
+import ./riders { Rider }
+import ./riding { line_up }
+import ./road { Road, Stretch }
+import ./samples { random_stretch, random_tactics }
+import ./story
+import ./team { Team }
+
+fn random_race(seeds: [u64; 6]) -> (Race, Plan) {
+  plan = seeds[3..].map(random_tactics)
+  (Race(Road { stretches: seeds[..3].map(random_stretch) }, plan), plan)
+}
+
+fn meters(millimeters: Int) -> F64 { F64(millimeters) / 1000.0 }
+
+// The wind on the bike, from ahead and from the left. The quarters go round in steps of 45°.
+fn air_at(stretch: Stretch, speed: F64) -> (F64, F64) {
+  (angle, wind) = (F64(Int(stretch.wind.from) * 45).to_radians(), F64(stretch.wind.kmh) / 3.6)
+  (speed + wind * angle.cos(), wind * angle.sin())
+}
+
+fn watts_to_hold(team: Team, rider: Rider, road: Road, speed: F64) -> F64 {
+  stretch = road.stretch_at(team.distance_of(rider))
+  (ahead, left) = air_at(stretch, speed)
+  exposure = 1.0 - F64(team.conditions(rider, road).shelter) / 100.0
+  drag = 0.6 * F64(rider.drag_area) / 10_000.0 * ahead.hypot(left) * ahead * exposure
+  (drag + F64(rider.kilograms + 8) * (0.0981 * F64(stretch.gradient) + 0.035)) * speed
+}
+
+// The code rounds to whole watts, and has the air's speed to within 3 mm/s, which is under 0.05 N.
+fn rounding_at(speed: F64) -> F64 { 1.0 + 0.05 * speed }
+
+test "every speed in a race costs what a textbook says" (seeds: [u64; 6]) {
+  set_time_limit(120s)
+  (race, _) = random_race(seeds)
+  for team in race.seconds {
+    for rider in Rider.all {
+      speed = team.cyclist(rider).speed
+      holding = power_to_hold(rider, team.conditions(rider, race.road), speed)
+      expected = watts_to_hold(team, rider, race.road, meters(speed))
+      expect F64(holding).is_near(expected, rounding_at(meters(speed)))
+    }
+  }
+}
+
+test "the radio's need would have held the leader's speed, or else reached it" (seeds: [u64; 6]) {
+  set_time_limit(120s)
+  (race, _) = random_race(seeds)
+  for incident in story.incidents(race) {
+    :lost_the_wheel(needed, had) = incident.change else continue
+    (rider, team) = (incident.rider, race.seconds[incident.second])
+    (pace, speed) = (meters(team.pace()), meters(team.cyclist(rider).speed))
+    holding = watts_to_hold(team, rider, race.road, pace)
+    reaching = F64(had) + F64(rider.kilograms + 8) / 2.0 * (pace * pace - speed * speed)
+    rounding = rounding_at(pace)
+    expect F64(needed).is_near(holding, rounding)
+      or (holding < F64(had) + rounding and F64(needed).is_near(reaching, 1.0))
+  }
+}
+
+test "a reserve refills by the share that's missing, and a crack lasts until a quarter" (
+  seeds: [u64; 6],
+) {
+  set_time_limit(120s)
+  (race, _) = random_race(seeds)
+  for second, team in race.seconds[1..] {
+    for rider in Rider.all {
+      (before, after) = (race.seconds[second].cyclist(rider).legs, team.cyclist(rider).legs)
+      spare = F64(rider.threshold - team.cyclist(rider).power)
+      missing = 1.0 - F64(before.reserve) / F64(rider.reserve)
+      if spare > 0.0 {
+        expect F64(after.reserve - before.reserve).is_near(spare * missing, 1.0)
+      }
+
+      if before.is_cracked {
+        expect after.is_cracked == (after.reserve * 4 < rider.reserve)
+      }
+    }
+  }
+}
+
+// The workers, then those who sit on, and then the cracked.
+fn fittest_first(line: [Rider], team: Team, tactics: Tactics) -> List<Rider> {
+  fit = line.filter(rider => not team.cyclist(rider).legs.is_cracked)
+  fit.filter(rider => tactics.turns[Int(rider)] > 0)
+    + fit.filter(rider => tactics.turns[Int(rider)] == 0)
+    + line.filter(rider => not fit.has(rider))
+}
+
+test "any plan's order, turns and effort are followed, whoever cracks or is dropped" (
+  seeds: [u64; 6],
+) {
+  set_time_limit(120s)
+  (race, plan) = random_race(seeds)
+  var stretch = 0, turn_began = 0
+  expect race.seconds[0].rotation.line == fittest_first(plan[0].order, race.seconds[0], plan[0])
+  for second, after in race.seconds[1..] {
+    before = race.seconds[second]
+    var line = copy before.rotation.line
+    if stretch < 2 and before.distance_of(line[0]) >= race.road.start_of(stretch + 1) {
+      stretch += 1
+      line = plan[stretch].order.filter(rider => not before.is_dropped(rider))
+      turn_began = second
+    }
+
+    (tactics, leader) = (plan[stretch], line[0])
+    planned = tactics.turns[Int(leader)]
+    is_over = second - turn_began == if planned == 0 { 20 } else { planned }
+    if is_over { line = line[1..] + [leader] }
+    line = fittest_first(line, before, tactics)
+    if is_over or line[0] != leader { turn_began = second }
+
+    expect line_up(before, race.road, plan).rotation.line == line
+    expect (after.stretch, after.leader()) == (stretch, line[0])
+    for rider in before.rotation.dropped + [line[0]] {
+      effort = if rider == line[0] { tactics.effort } else { 100 }
+      expect after.cyclist(rider).power
+        == min(rider.threshold * effort / 100, before.cyclist(rider).legs.power_left())
+    }
+  }
+}
