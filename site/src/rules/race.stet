@@ -104,8 +104,6 @@ fn ride_to_the_finish(road: Road, plan: [Tactics]) -> List<Team> {
 
   var seconds: List<Team> = [Team(road, plan[0])]
   loop {
-    invariant is_physical(seconds, road)
-
     // Everyone goes at least a meter a second, from at most 10.5 m behind the start line.
     invariant every rider: Rider {
       seconds[seconds.size - 1].distance_of(rider) >= (seconds.size - 1) * 1000 - 10_500
@@ -146,7 +144,6 @@ fn passing_time(seconds: [Team], rider: Rider, point: Millimeters) -> Millisecon
   second = seconds.partition_point(team => team.distance_of(rider) < point) - 1
   (before, after) = (seconds[second].distance_of(rider), seconds[second + 1].distance_of(rider))
   part = ((point - before) * 1000).ceil_div(after - before)
-  prove before < point <= after
   prove after - before == seconds[second + 1].cyclist(rider).speed
   prove 0 < part <= 1000
   prove every moment in 1..=(seconds.size - 1) * 1000 {

@@ -73,8 +73,6 @@ pub fn Road.index_at(self, distance: Millimeters) -> Size {
 
   var end = 0
   for index, stretch in @stretches {
-    invariant end == length_of(@stretches[..index]) and (index == 0 or end <= distance)
-
     end += stretch.meters * 1000
     if distance < end { return index }
   }

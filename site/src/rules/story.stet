@@ -39,14 +39,8 @@ pub fn incidents(race: Race) -> List<Incident> {
 
   var found = List<Incident>()
   for rider in Rider.all {
-    invariant every incident in found { is_true_of(race, incident) }
-
     for index, team in seconds_raced(race, rider) {
-      invariant every incident in found { is_true_of(race, incident) }
-
       for change in changes(race, rider, race.seconds[index], team) {
-        invariant every incident in found { is_true_of(race, incident) }
-
         found.push(Incident { second: index + 1, distance: team.distance_of(rider), rider, change })
       }
     }

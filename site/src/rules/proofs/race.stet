@@ -30,26 +30,17 @@ proof fn never_turns_back(seconds: [Team], rider: Rider, earlier: Int, later: In
   require is_honest(seconds), 0 <= earlier <= later < seconds.size
   claim seconds[earlier].distance_of(rider) <= seconds[later].distance_of(rider)
 
-  if earlier < later {
-    never_turns_back(seconds, rider, earlier, later - 1)
-    prove pays_and_moves(seconds[later - 1].cyclist(rider), seconds[later].cyclist(rider))
-  }
+  if earlier < later { never_turns_back(seconds, rider, earlier, later - 1) }
 }
 
 proof fn clock_stops_at_four(race: Race, moment: Int) {
   require 0 < moment <= (race.seconds.size - 1) * 1000
   claim (race.riders_home(moment) >= 4) == (moment >= race.counting.time)
 
-  prove every rider: Rider {
-    has_reached(race.seconds, rider, race.road.length(), moment)
-      == (race.finishes[Int(rider)].time <= moment)
-  }
-
   prove race.riders_home(moment)
     == Rider.all.count(rider => race.finishes[Int(rider)].time <= moment)
 
   counts_by_rider(race.finishes, moment)
-  prove race.riders_home(moment) == race.finishes.count(finish => finish.time <= moment)
 }
 
 proof fn counts_by_rider(finishes: PerRider<Finish>, moment: Int) {

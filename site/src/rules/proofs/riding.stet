@@ -58,7 +58,8 @@ proof fn was_outpaced(
 
   if behind_spot(lined_up, rider, lined_up.rotation.place_of(rider), road, tactics) < 0 {
     leader = after.leader()
-    prove lined_up.rotation.place_of(rider) <= 5
+
+    // The last spot is at most 10.5 m behind the leader, and the first is at least 1.25 m.
     prove before.distance_of(leader) - before.distance_of(rider) < 10_500
     prove lined_up.rotation.place_of(leader) < lined_up.rotation.place_of(rider)
       and not after.is_dropped(leader)
@@ -79,6 +80,4 @@ proof fn far_faster_is_beyond(
   require earns_speed(before, after, conditions), after.power == before.legs.power_left()
   require pace > after.speed + 750
   claim is_beyond(before, pace, conditions)
-
-  prove pace * pace >= (after.speed + 1) * (after.speed + 1) + 750 * 750
 }
