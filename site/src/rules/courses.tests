@@ -1,6 +1,9 @@
+import ./advice
 import ./plan { starting_plan }
 import ./plan_code
 import ./race { Race }
+import ./samples { random_tactics }
+import ./story
 
 // A search found these. Each is at least eight seconds inside the time for gold.
 fn winning_stretches(course: Course) -> List<Text> {
@@ -43,6 +46,19 @@ test "gold can be won on every course, and the starting plan wins nothing" {
   winning = plan_code.read(winning_stretches(course).join("."), road) else panic("a bad code")
   expect course.medal_for(Race(road, winning).time() + 8000) == :gold
   expect course.medal_for(Race(road, starting_plan(road)).time()) is none
+}
+
+// A race is proved to end, but not to be free of panics, and these are the roads that people ride.
+test "any plan on a real course is ridden, told and advised on without a panic" (
+  course: Course,
+  seeds: [u64; 7],
+) {
+  set_time_limit(120s)
+  road = course.road()
+  race = Race(road, seeds[..road.stretches.size].map(random_tactics))
+  _ = advice.advice(race)
+  expect story.incidents(race).all(incident => incident.distance <= road.length())
+  expect story.summaries(race)[3].rider == race.counting.rider
 }
 
 test "a medal takes its time or better" {
