@@ -14,26 +14,33 @@ It's written in Stet, whose pages are experimental. It has been tried only in Ch
 ## The rules that it keeps
 
 **Shelter depends on actual position and wind direction.** Each rider trails a wake along the wind that's felt on the bike, and shelter is worked out every second from where all six are.
-- Proved: there's no shelter without somebody upwind. Mirroring the wind mirrors a wake. When the air comes straight down the road at under 235 km/h, a rider up to 3 m directly ahead spares at least 33% of the drag.
-- Only tested: the rest of the wake's shape, the wind that's felt, and that the race passes in the right positions.
+- Proved: in every second of a race, each rider has the slope and the wind of the stretch that they're on. Their shelter comes from where all six were as that second began, and from that wind plus their own speed. There's none unless somebody is under 12 m upwind and under 85 cm to one side, and never less than the best wake that they're in. Mirroring the wind mirrors a wake. When the air comes straight down the road at under 235 km/h, a rider up to 3 m directly ahead spares at least 33% of the drag.
+- Only tested: how strong a wake is elsewhere, as in a crosswind, and what a second wake adds.
+
+**Riders pay for their speed, and get the speed that they pay for.**
+- Proved: everyone starts with a full reserve. Nobody ever gives more than they have left, which is their threshold plus their whole reserve, up to their sprint. Every watt over the threshold comes out of their own reserve. Their speed is what that power buys in their own conditions, to within a watt and a millimeter a second, and they move just that far. The exceptions are that a rider who isn't pedaling may brake, and that nobody goes slower than a walk.
+- Only tested: the formula for the power that holds a speed against the air, the slope and the tires, which the claims share with the code. So are how fast a reserve refills, and when a cracked rider has recovered.
 
 **A rider is dropped only when keeping up demands more power than they have left.**
-- Proved: in any race, whoever is dropped gave all the power that they had left in that second, and still went slower than the leader. The need that's worked out for the radio is always more than they had. What's left is their threshold plus their whole reserve, up to their sprint. A follower who is behind their spot goes slower than the pace only while giving all of that. Every watt over the threshold comes out of the reserve.
-- Only tested: the physics that says how much power a speed takes, that the race hands each rider the right gap and charges their legs for the power that they gave, that nobody is dropped within 10 m of their spot, the size of the need, and that a dropped rider can rejoin.
+- Proved: in any race, whoever is dropped would have needed more power than they had left to ride that second at the leader's speed, on their own slope and in their own wind and shelter. That counts the power to speed up. They gave all that they had, still went slower than the leader, and ended the second more than 10 m behind their spot. Each lost wheel among the radio's incidents happened at that second and place, with the power that it says they had.
+- Only tested: that a dropped rider rejoins, and the size of the need that the radio gives. That need is proved to be more than they had, but it's worked out so that it must be, and so says nothing of fairness.
 
 **A follower who is over 10 m behind their spot, flat out and still losing ground is never shown as in the line.**
-- Proved: no second of any race ends with such a rider in the line.
-- Only tested: measuring how far a rider is behind their spot, and that the chart, the radio and the road show who is out of the line.
+- Proved: no second of any race ends with such a rider in the line, measuring from where they and the leader really are. A rider's state is "dropped" exactly when they're out of the line.
+- Only tested: that the radio leaves out no lost wheel, and that the chart and the road show who is out of the line.
 
 **The time is always the fourth finisher's.**
-- Proved: a race's time is one of its six finishing times, with at least four riders home by then and at most three before it.
-- Only tested: reading each finishing time from where the rider was.
+- Proved: a race has one finish for each of the six riders. Each is the first millisecond at which that rider is at or over the line, going steadily within each second. The race's time is one of them, and is the first millisecond at which at least four riders are home. The results have each rider once, with their own time, fastest first.
 
 **The rotation never loses or duplicates a rider.**
-- Proved: at all times, each of the six is either in the line or dropped, exactly once, and the line has a leader.
-- Only tested: that turns come in the planned order, and last the planned time.
+- Proved: at all times, each of the six is either in the line or dropped, exactly once, and the line has a leader. The cyclist whom a team keeps for a rider is that rider.
+- Only tested: that the team follows the right stretch's tactics, that turns come in the planned order and last the planned time, and that the leader rides at the planned effort. The claims about 10 m take the stretch and the order from the code.
 
-The proofs say nothing of a race that panics or never ends, so tests also ride random plans over random roads. All that the page shows, draws, saves and shares is only tested, as is the fact that each gold can be won.
+**Every race ends.**
+- Proved: working out a race never goes on forever, for any road or plan.
+- Only tested: that it doesn't end in a panic. Overflow, and that the plan fits the road, are checked at run time, and the claims above say nothing of a race that fails such a check.
+
+The tests ride random plans over the real courses and over random roads, and hold whole races against plain models of the air, the legs and the turns. All that the page shows, draws, saves and shares is only tested, as is the fact that each gold can be won.
 
 ## What was decided here
 
@@ -41,13 +48,14 @@ The proofs say nothing of a race that panics or never ends, so tests also ride r
 - A rider **cracks** when their reserve is empty. They go to the back, and miss their turns until a quarter of it has returned.
 - A turn of nothing means that the rider **sits on**. If no worker is fit to lead, those sitting on take turns of 20 seconds. If everyone in the line has cracked, they take turns anyway.
 - A follower **loses the wheel**, or is dropped, at the first second when they're more than 10 m behind their spot, and in that second gave all the power that they had left and still went slower than the leader. Nobody loses it at any other time. The spots of those behind move up a place at once, so one lost wheel can bring another in the same second. The chart, the radio and the road show it from that second, and on the road the rider carries the chart's ▼ until they rejoin.
-- The radio gives what the rider **had**, which is all that they could give in that second, and what keeping up **needed**. That's the power to hold the leader's speed, on the rider's own slope and in their own wind and shelter. If they had that much but were going too slowly, as after a summit, it's the power that would have got them up to the leader's speed in that second. A need beyond the rider's sprint is put in words, with no figure.
+- The radio gives what the rider **had**, which is all that they could give in that second, and what keeping up **needed**. That's the power to hold the leader's speed, on the rider's own slope and in their own wind and shelter as that second ends. If they had that much but were going too slowly, as after a summit, it's the power that would have got them up to the leader's speed in that second. A need beyond the rider's sprint is put in words, with no figure.
 - A dropped rider rides on at their threshold, and **rejoins** when they're less than 3 m behind the last place in the line. For one who lost a wheel near the front, that can be the very next second. The team never waits.
+- Nobody goes slower than a **walk**, which is a meter a second, however steep the road.
 - Nobody crashes or brakes for corners. Riders steer round each other, but may overlap for a moment.
 - The race is worked out in whole numbers, with no luck in it, so a plan always gives the same time. Times are shown rounded up to a tenth.
 
 ## The code
 
-In site/src, rules/ has the race and its claims, and knows nothing of the page. Start at race.stet and riding.stet. state/ has the plan, the replay and what's saved, picture/ draws on the canvases, and views/ has the markup.
+In site/src, rules/ has the race and its claims, and knows nothing of the page. Start at race.stet and riding.stet. rulebook.stet says what each second is proved to keep, and rules/proofs/ has the lemmas. state/ has the plan, the replay and what's saved, picture/ draws on the canvases, and views/ has the markup.
 
 The page uses Stet's look, tabs, dialogs, toasts, tooltips, icons, sortable list, data table and undo. It leaves out widgets/shortcuts, since it has no shortcuts beyond its controls' own keys.
