@@ -148,3 +148,37 @@ test "a sheltered team at a modest effort loses nobody" {
   expect lost_wheels(race).is_empty()
   expect clock(race) == "11:29.3"
 }
+
+fn radio_at(second: Int, course: Course, stretches: [Str]) -> List<(Rider, Change)> {
+  plan = plan_code.read(stretches.join("."), course.road()) else panic("a bad code")
+  heard = incidents(Race(course.road(), plan)).filter(incident => incident.second == second)
+  heard.map(incident => (incident.rider, incident.change))
+}
+
+// Anders loses the wheel in his last second of Mill Lane's tailwind.
+test "the radio's need is for the wind that the wheel was lost in, and not the next stretch's" {
+  heard = radio_at(854, :polder, [
+    "echelon_right-75-F0E4B1A9C0D7",
+    "echelon_right-85-F8C0A7B0D5E6",
+    "line-55-E9D3F7A9C0B0",
+    "stagger_right-170-B9C0A7D7E3F7",
+    "echelon_left-60-B6F0D3E1C3A5",
+  ])
+
+  expect heard == [(:anders, :lost_the_wheel(544, 440))]
+}
+
+// The team comes off The Plunge into a gale, at a speed that even the leader isn't holding.
+test "the radio's need is no more than would have kept up with a leader who is slowing" {
+  heard = radio_at(767, :worlds, [
+    "echelon_right-130-D8C6A9E4B8F0",
+    "stagger_right-70-C7A7E1F0D0B4",
+    "stagger_left-120-F5B1E1C4D0A9",
+    "echelon_right-130-B4E8F0C0A7D8",
+    "echelon_right-55-D1C0F7A8B8E4",
+    "stagger_right-95-A5F4B5E9D3C7",
+    "echelon_right-65-D2B6C0F4E0A5",
+  ])
+
+  expect heard == [(:camilo, :lost_the_wheel(636, 350))]
+}
