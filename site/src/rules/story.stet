@@ -1,8 +1,9 @@
 // What happened to each rider in a race, for the chart, the radio and the results.
 import fields
+import ./physics { takes_more_than }
 import ./race { Race }
 import ./riders { Rider }
-import ./road { Millimeters }
+import ./road { Millimeters, Road }
 import ./rulebook { drops_fairly }
 import ./team { Team }
 import ./timing { Milliseconds }
@@ -34,7 +35,7 @@ pub fn incidents(race: Race) -> List<Incident> {
     if incident.change is :lost_the_wheel(needed, had) { needed > had }
   }
 
-  // Each lost wheel that's reported was lost at that second and that place, with that much left.
+  // Each lost wheel that's reported was lost at that second and that place, with those figures.
   claim every incident in result { is_true_of(race, incident) }
 
   var found = List<Incident>()
@@ -56,17 +57,33 @@ spec fn loses_wheel(race: Race, rider: Rider, second: Int) -> Bool {
 }
 
 spec fn is_true_of(race: Race, incident: Incident) -> Bool {
-  if incident.change is :lost_the_wheel(_, had) {
-    loses_wheel(race, incident.rider, incident.second)
-      and incident.distance == race.seconds[incident.second].distance_of(incident.rider)
-      and had == race.seconds[incident.second].cyclist(incident.rider).power
+  (rider, second) = (incident.rider, incident.second)
+  if incident.change is :lost_the_wheel(needed, had) {
+    loses_wheel(race, rider, second)
+      and incident.distance == race.seconds[second].distance_of(rider)
+      and had == race.seconds[second].cyclist(rider).power
+      and is_the_need(needed, rider, race.seconds[second - 1], race.seconds[second], race.road)
+  }
+}
+
+// In the conditions that the rider rode the second in, a watt less wouldn't have kept them up. This
+// much would, or else is just what holds the leader's speed.
+spec fn is_the_need(needed: Int, rider: Rider, before: Team, after: Team, road: Road) -> Bool {
+  if before.conditions(rider, road) returns conditions {
+    (speed, pace) = (before.cyclist(rider).speed, after.pace())
+    keeps_up = not takes_more_than(needed, rider, conditions, speed, pace)
+    just_holds = takes_more_than(needed - 1, rider, conditions, pace, pace)
+      and not takes_more_than(needed, rider, conditions, pace, pace)
+    takes_more_than(needed - 1, rider, conditions, speed, pace) and (keeps_up or just_holds)
   }
 }
 
 fn changes(race: Race, rider: Rider, before: Team, after: Team) -> List<Change> {
   proved require drops_fairly(before, after)
   claim every change in result {
-    if change is :lost_the_wheel(needed, had) { needed > had }
+    if change is :lost_the_wheel(needed, had) {
+      needed > had and is_the_need(needed, rider, before, after, race.road)
+    }
   }
 
   claim every change in result {
