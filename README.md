@@ -22,8 +22,8 @@ It's written in Stet, whose pages are experimental. It has been tried only in Ch
 - Only tested: the formula for the power that holds a speed against the air, the slope and the tires, which the claims share with the code. So are how fast a reserve refills, and when a cracked rider has recovered.
 
 **A rider is dropped only when keeping up demands more power than they have left.**
-- Proved: in any race, whoever is dropped would have needed more power than they had left to ride that second at the leader's speed, on their own slope and in their own wind and shelter. That counts the power to speed up. They gave all that they had, still went slower than the leader, and ended the second more than 10 m behind their spot. Each lost wheel among the radio's incidents happened at that second and place, with the power that it says they had.
-- Only tested: that a dropped rider rejoins, and the size of the need that the radio gives. That need is proved to be more than they had, but it's worked out so that it must be, and so says nothing of fairness.
+- Proved: in any race, whoever is dropped would have needed more power than they had left to ride that second at the leader's speed, on their own slope and in their own wind and shelter. That counts the power to speed up. They gave all that they had, still went slower than the leader, and ended the second more than 10 m behind their spot. Each lost wheel among the radio's incidents happened at that second and place, with the power that it says they had. The need that it gives is more than that, and a watt less wouldn't have kept them up. It's either enough to keep up for that second, or just what holds the leader's speed.
+- Only tested: that a dropped rider rejoins, and which of those two needs the radio gives.
 
 **A follower who is over 10 m behind their spot, flat out and still losing ground is never shown as in the line.**
 - Proved: no second of any race ends with such a rider in the line, measuring from where they and the leader really are. A rider's state is "dropped" exactly when they're out of the line.
@@ -48,7 +48,7 @@ The tests ride random plans over the real courses and over random roads, and hol
 - A rider **cracks** when their reserve is empty. They go to the back, and miss their turns until a quarter of it has returned.
 - A turn of nothing means that the rider **sits on**. If no worker is fit to lead, those sitting on take turns of 20 seconds. If everyone in the line has cracked, they take turns anyway.
 - A follower **loses the wheel**, or is dropped, at the first second when they're more than 10 m behind their spot, and in that second gave all the power that they had left and still went slower than the leader. Nobody loses it at any other time. The spots of those behind move up a place at once, so one lost wheel can bring another in the same second. The chart, the radio and the road show it from that second, and on the road the rider carries the chart's ▼ until they rejoin.
-- The radio gives what the rider **had**, which is all that they could give in that second, and what keeping up **needed**. That's the power to hold the leader's speed, on the rider's own slope and in their own wind and shelter as that second ends. If they had that much but were going too slowly, as after a summit, it's the power that would have got them up to the leader's speed in that second. A need beyond the rider's sprint is put in words, with no figure.
+- The radio gives what the rider **had**, which is all that they could give in that second, and what keeping up **needed**. That's the power to hold the leader's speed, on the rider's own slope and in their own wind and shelter as that second began. If they had that much but were going too slowly, as after a summit, it's the least power that would have had them at the leader's speed in that second. It's never more than that. A need beyond the rider's sprint is put in words, with no figure.
 - A dropped rider rides on at their threshold, and **rejoins** when they're less than 3 m behind the last place in the line. For one who lost a wheel near the front, that can be the very next second. The team never waits.
 - Nobody goes slower than a **walk**, which is a meter a second, however steep the road.
 - Nobody crashes or brakes for corners. Riders steer round each other, but may overlap for a moment.

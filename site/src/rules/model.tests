@@ -52,13 +52,18 @@ test "the radio's need would have held the leader's speed, or else reached it" (
   (race, _) = random_race(seeds)
   for incident in story.incidents(race) {
     :lost_the_wheel(needed, had) = incident.change else continue
-    (rider, team) = (incident.rider, race.seconds[incident.second])
-    (pace, speed) = (meters(team.pace()), meters(team.cyclist(rider).speed))
+    (rider, team) = (incident.rider, race.seconds[incident.second - 1])
+    (pace, speed) =
+      (meters(race.seconds[incident.second].pace()), meters(team.cyclist(rider).speed))
     holding = watts_to_hold(team, rider, race.road, pace)
-    reaching = F64(had) + F64(rider.kilograms + 8) / 2.0 * (pace * pace - speed * speed)
+    speeding_up = F64(rider.kilograms + 8) / 2.0 * (pace * pace - speed * speed)
+    steady = power_to_hold(rider, team.conditions(rider, race.road), team.cyclist(rider).speed)
+    reaching = F64(steady) + speeding_up
     rounding = rounding_at(pace)
+    holding_misleads = holding < F64(had) + rounding or holding > reaching - rounding
+    expect F64(needed) <= reaching + 1.0
     expect F64(needed).is_near(holding, rounding)
-      or (holding < F64(had) + rounding and F64(needed).is_near(reaching, 1.0))
+      or (holding_misleads and F64(needed).is_near(reaching, 1.0))
   }
 }
 

@@ -57,11 +57,13 @@ pub fn power_to_reach(rider: Rider, conditions: Conditions, from: Speed, to: Spe
   max(0, power_to_hold(rider, conditions, from) + speeding_up)
 }
 
-// How much more power would have ended a second at `wanted` instead of `reached`, rounded up.
-pub fn extra_power(rider: Rider, reached: Speed, wanted: Speed) -> Int {
-  claim if 0 <= reached < wanted { result > 0 }
+// The least power that's enough to go from one speed to another in a second.
+pub fn least_power(rider: Rider, conditions: Conditions, from: Speed, to: Speed) -> Int {
+  claim not takes_more_than(result, rider, conditions, from, to)
+  claim takes_more_than(result - 1, rider, conditions, from, to)
 
-  (mass(rider) * (wanted * wanted - reached * reached)).ceil_div(2_000_000)
+  power_to_hold(rider, conditions, from)
+    + (mass(rider) * (to * to - from * from)).ceil_div(2_000_000)
 }
 
 // The speed after a second at this power.

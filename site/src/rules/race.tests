@@ -73,7 +73,7 @@ test "nobody is dropped with the reserve to pay for another second" (seeds: [u64
   race = Race(Road { stretches: seeds[..3].map(random_stretch) }, seeds[3..].map(random_tactics))
   for second, team in race.seconds[1..] {
     for rider in team.rotation.dropped.filter(rider => not race.seconds[second].is_dropped(rider)) {
-      needed = team.power_to_keep_up(rider, race.road)
+      needed = race.seconds[second].power_to_keep_up(rider, team.pace(), race.road)
       expect needed > rider.sprint or needed - rider.threshold > team.cyclist(rider).legs.reserve
     }
   }

@@ -4,7 +4,7 @@ import ./physics { takes_more_than }
 import ./race { Race }
 import ./riders { Rider }
 import ./road { Millimeters, Road }
-import ./rulebook { drops_fairly }
+import ./rulebook { drops_fairly, drops_only_the_outpaced }
 import ./team { Team }
 import ./timing { Milliseconds }
 
@@ -79,7 +79,7 @@ spec fn is_the_need(needed: Int, rider: Rider, before: Team, after: Team, road: 
 }
 
 fn changes(race: Race, rider: Rider, before: Team, after: Team) -> List<Change> {
-  proved require drops_fairly(before, after)
+  proved require drops_fairly(before, after), drops_only_the_outpaced(before, after, race.road)
   claim every change in result {
     if change is :lost_the_wheel(needed, had) {
       needed > had and is_the_need(needed, rider, before, after, race.road)
@@ -101,7 +101,7 @@ fn changes(race: Race, rider: Rider, before: Team, after: Team) -> List<Change> 
   if before.is_dropped(rider) and not after.is_dropped(rider) { found.push(:rejoined) }
   if after.is_dropped(rider) and not before.is_dropped(rider) {
     had = before.cyclist(rider).legs.power_left()
-    found.push(:lost_the_wheel(after.power_to_keep_up(rider, race.road), had))
+    found.push(:lost_the_wheel(before.power_to_keep_up(rider, after.pace(), race.road), had))
   }
 
   found

@@ -165,7 +165,7 @@ test "the radio's need is for the wind that the wheel was lost in, and not the n
     "echelon_left-60-B6F0D3E1C3A5",
   ])
 
-  expect heard == [(:anders, :lost_the_wheel(544, 440))]
+  expect heard == [(:anders, :lost_the_wheel(543, 440))]
 }
 
 // The team comes off The Plunge into a gale, at a speed that even the leader isn't holding.

@@ -1,7 +1,7 @@
 // The team at one moment of the race, and what can be seen from it.
 import ./cyclist { Cyclist }
 import ./legs { Legs }
-import ./physics { Conditions, cruising_speed, extra_power, power_to_hold }
+import ./physics { Conditions, cruising_speed, least_power }
 import ./plan { Tactics }
 import ./riders { PerRider, Rider }
 import ./road { Millimeters, Road, Speed, Stretch }
@@ -111,13 +111,11 @@ pub fn Team.conditions(self, rider: Rider, road: Road) -> Conditions {
   Conditions { gradient: stretch.gradient, wind: stretch.wind, shelter }
 }
 
-// What a rider who fell back in the last second needed. That's the power to hold the leader's speed
-// where they are or, if they gave that much, the power that would have got them up to that speed.
-pub fn Team.power_to_keep_up(self, rider: Rider, road: Road) -> Int {
-  claim if @cyclist(rider).speed < @pace() { result > @cyclist(rider).power }
-
-  cyclist = @cyclist(rider)
-  holding = power_to_hold(rider, @conditions(rider, road), @pace())
-  if holding > cyclist.power { return holding }
-  cyclist.power + extra_power(rider, cyclist.speed, @pace())
+// What a rider who can't ride the next second at `pace` needs. That's the power to hold that speed,
+// unless they have that much already, or it's more than the second would take.
+pub fn Team.power_to_keep_up(self, rider: Rider, pace: Speed, road: Road) -> Int {
+  (cyclist, conditions) = (@cyclist(rider), @conditions(rider, road))
+  holding = least_power(rider, conditions, pace, pace)
+  reaching = least_power(rider, conditions, cyclist.speed, pace)
+  if cyclist.legs.power_left() < holding < reaching { holding } else { reaching }
 }

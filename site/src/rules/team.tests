@@ -1,17 +1,15 @@
 import ./road { Vector, Wind }
 import ./samples { flat }
 
-// What Finn needed, far behind the leader, after a second at 335 W that left him at 9 m/s.
+// What Finn needs, far behind the leader, at 9 m/s and with only his 335 W left.
 fn need_at(pace: Speed) -> Int {
   road = Road { stretches: [flat(1000)] }
   var team = Team(road, Tactics())
-  team.cyclists[Int(team.leader())].speed = pace
-
   edit finn = team.cyclists[Int(Rider.finn)]
   finn.position.along = -50_000
   finn.speed = 9000
-  finn.power = 335
-  team.power_to_keep_up(:finn, road)
+  while finn.legs.reserve > 0 { finn.legs = finn.legs.after(finn.legs.power_left()) }
+  team.power_to_keep_up(:finn, pace, road)
 }
 
 // He has 0.6 × 0.235 × 14² = 27.6 N of drag, and 2.7 N from his tires.
@@ -19,10 +17,11 @@ test "a rider who can't hold the pace needs the power that holds it" {
   expect need_at(14_000) == 425
 }
 
-// Holding 10 m/s takes only 168 W, but his 78 kg are 39 × (10² - 9²) = 741 J short of that speed.
+// Holding 10 m/s takes only 168 W, but his 78 kg are 39 × (10² - 9²) = 741 J short of that speed,
+// and holding his own takes 127 W.
 test "a rider who could hold the pace needs the power that gets up to it" {
-  expect need_at(10_000) == 335 + 741
-  expect need_at(9001) == 336
+  expect need_at(10_000) == 127 + 741
+  expect need_at(9292) == 336
 }
 
 // Everyone is at 12 m/s, so 32 km/h from the left is felt from about 3 across for every 4 along.
