@@ -68,3 +68,14 @@ test "the picture shows the shelter that each formation gives in a crosswind" {
   expect tab.attribute(css("#scene"), "aria-label")
     == "The team's shelter: Anders 0%, Bastien 55%, Camilo 39%, Dario 45%, Eyob 51%, Finn 55%"
 }
+
+// At a walk, Mill Lane's wind comes from behind, so the others would shelter their leader.
+test "the picture's shelter in a tailwind is for the speed that the team will really ride at" {
+  tab = open_tab("/")
+  tab.click("The Polders")
+  tab.click("Mill Lane")
+  tab.click("Echelon left")
+  tab.type("Effort", "75")
+  expect tab.attribute(css("#scene"), "aria-label")
+    == "The team's shelter: Anders 0%, Bastien 0%, Camilo 0%, Dario 0%, Eyob 0%, Finn 4%"
+}
