@@ -1,5 +1,7 @@
+import ./courses { Course }
+import ./physics { power_to_hold }
 import ./road { Vector, Wind }
-import ./samples { flat }
+import ./samples { flat, random_tactics }
 
 // What Finn needs, far behind the leader, at 9 m/s and with only his 335 W left.
 fn need_at(pace: Speed) -> Int {
@@ -46,4 +48,17 @@ test "each rider has the slope and the wind where they are, and the wakes of tho
   // At a crawl, Bastien feels the wind from too far round for Anders to be in its way.
   team.cyclists[Int(Rider.bastien)].speed = 1000
   expect team.conditions(:bastien, road).shelter == 0
+}
+
+// A speed stops rising once the spare power buys under a millimeter a second, which is under 3 W.
+test "a rehearsal goes at the speed that the leader's effort holds" (course: Course, seed: u64) {
+  tactics = random_tactics(seed)
+  for stretch in course.road().stretches {
+    team = rehearsal(stretch, tactics)
+    leader = team.leader()
+    conditions = team.conditions(leader, Road { stretches: [stretch] })
+    spare = tactics.power_on_front(leader) - power_to_hold(leader, conditions, team.pace())
+    expect spare.abs() <= 3
+    expect team.cyclists.all(cyclist => cyclist.speed == team.pace())
+  }
 }
