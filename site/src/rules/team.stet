@@ -48,7 +48,10 @@ pub fn rehearsal(stretch: Stretch, tactics: Tactics) -> Team {
   road = Road { stretches: [stretch] }
   var team = Team(road, tactics)
   leader = team.leader()
-  pace = cruising_speed(leader, team.conditions(leader, road), tactics.power_on_front(leader))
+
+  // A tailwind may shelter the leader on the start line, but not once they're going faster than it.
+  in_the_open = Conditions { ..team.conditions(leader, road), shelter: 0 }
+  pace = cruising_speed(leader, in_the_open, tactics.power_on_front(leader))
   for edit cyclist in team.cyclists { cyclist.speed = pace }
   team
 }
