@@ -54,6 +54,14 @@ test "a ride's time isn't given away early, and counts even if it's left half wa
   expect best(tab) == "11:14.3"
 }
 
+test "a ride counts even if the page is reloaded just before the line" {
+  tab = open_tab("/")
+  tab.click("Start the race")
+  tab.type("Race time", "670")
+  tab.reload()
+  expect best(tab) == "11:14.3"
+}
+
 test "the team car names the stretches where the formation was wrong" {
   tab = open_tab("/")
   tab.click("Start the race")
