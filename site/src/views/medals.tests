@@ -62,6 +62,34 @@ test "a ride counts even if the page is reloaded just before the line" {
   expect best(tab) == "11:14.3"
 }
 
+type Exit = finish | replan | other_course | reload | close
+
+test "a new best is hidden while it's ridden, and kept however the ride is left" {
+  set_time_limit(180s)
+  exit = each(Exit.all)
+  tab = open_tab("/")
+  tab.set_frame_rate(2)
+  _ = verdict_on_a_ride(tab)
+  plan_for_silver(tab)
+  tab.click("Start the race")
+  expect best(tab) == "11:14.3" and tab.count(css(".masthead .medal")) == 0
+
+  match exit {
+    :finish => tab.click("Finish")
+    :replan => tab.click("Change the plan")
+    :other_course => tab.click("The Polders")
+    :reload => tab.reload()
+    :close => tab.close()
+  }
+
+  if exit != :close { expect tab.count(css(".masthead .medal-silver")) == 1 }
+
+  later = open_tab("/")
+  later.click("Reset")
+  later.click("Best plan")
+  expect best(later) == "10:22.3" and later.value("Effort") == "160"
+}
+
 test "the team car names the stretches where the formation was wrong" {
   tab = open_tab("/")
   tab.click("Start the race")
