@@ -3,7 +3,6 @@ import widgets/tabs
 import widgets/toasts
 import widgets/tooltips
 import ./rules/courses { Course }
-import ./state/notebook
 import ./state/planner
 import ./state/replay
 import ./views/badges { MedalIcon }
@@ -34,7 +33,7 @@ view Page() {
       >
         view label(course) {
           {course.label}
-          if notebook.best_time(course) is some(best) and course.medal_for(best) is some(medal) {
+          if replay.known_best(course) is some(best) and course.medal_for(best) is some(medal) {
             <MedalIcon medal={medal}/>
           }
         }

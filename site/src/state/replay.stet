@@ -45,6 +45,15 @@ pub live incidents = (@ride?.incidents else []).filter(
   incident => @has_seen_finish or incident.second * 1000 <= @clock
 )
 
+// The best time that the player may know of. A ride is saved as it starts, in case the tab closes.
+pub fn known_best(course: Course) -> Milliseconds? {
+  if @latest is some(latest) and latest.course == course and not @has_seen_finish {
+    return latest.best_before
+  }
+
+  notebook.best_time(course)
+}
+
 pub fn Ride.team_at(self, time: Milliseconds) -> read Team { @race.seconds[time / 1000] }
 
 pub fn start() {
@@ -57,6 +66,7 @@ pub fn start() {
     best_before: notebook.best_time(planner.course),
   })
 
+  notebook.record(planner.course, planner.plan, race.time())
   @clock = 0
   @has_seen_finish = false
   @is_watching = true
@@ -97,7 +107,6 @@ fn seek(time: Milliseconds) {
   @clock = time.clamp(0, finish)
   if @clock < finish { return }
   @is_playing = false
-  if not @has_seen_finish { notebook.record(shown.course, shown.plan, finish) }
   @has_seen_finish = true
 }
 

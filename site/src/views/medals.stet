@@ -3,7 +3,6 @@ import ./badges { MedalIcon }
 import ./words
 import ../rules/advice { advice }
 import ../rules/courses { Medal }
-import ../state/notebook
 import ../state/planner
 import ../state/replay { Ride }
 
@@ -17,7 +16,7 @@ pub view Targets() {
     }
     <div>
       <dt>"Your best"</dt>
-      <dd>{notebook.best_time(planner.course).map(words.clock) else "–"}</dd>
+      <dd>{replay.known_best(planner.course).map(words.clock) else "–"}</dd>
     </div>
   </dl>
 }

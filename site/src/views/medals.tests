@@ -1,4 +1,4 @@
-import test_tabs { BrowserTab, css, open_tab }
+import test_tabs { BrowserTab, css, open_blank_tab, open_tab }
 
 with test_tabs
 
@@ -67,10 +67,12 @@ type Exit = finish | replan | other_course | reload | close
 test "a new best is hidden while it's ridden, and kept however the ride is left" {
   set_time_limit(180s)
   exit = each(Exit.all)
-  tab = open_tab("/")
-  tab.set_frame_rate(2)
-  _ = verdict_on_a_ride(tab)
-  plan_for_silver(tab)
+  stretches = ["line-160", "echelon_right-145", "echelon_right-115", "stagger_left-130"]
+  code = stretches.map(stretch => "{stretch}-A3B3C3D3E3F3").join(".")
+  tab = open_blank_tab()
+  tab.store(:local, "turns-at-the-front", `{"bests":{"harbor":{"code":"","time":674276}}}`)
+  tab.visit("/?course=harbor&plan={code}")
+  tab.click("Open it")
   tab.click("Start the race")
   expect best(tab) == "11:14.3" and tab.count(css(".masthead .medal")) == 0
 
@@ -82,7 +84,10 @@ test "a new best is hidden while it's ridden, and kept however the ride is left"
     :close => tab.close()
   }
 
-  if exit != :close { expect tab.count(css(".masthead .medal-silver")) == 1 }
+  if exit != :close {
+    expect tab.count(css(".masthead .medal-silver")) == 1
+    tab.close()
+  }
 
   later = open_tab("/")
   later.click("Reset")
