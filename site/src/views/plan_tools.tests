@@ -40,6 +40,32 @@ test "Undo doesn't reach into another course, or over another tab's work" {
   expect tab.is_disabled("Undo")
 }
 
+test "a reset can still be undone after a look at another course" {
+  tab = open_tab("/")
+  tab.type("Effort", "150")
+  tab.click("Reset")
+  tab.click("The Polders")
+  tab.click("Harbor Loop")
+  tab.click("Undo")
+  expect tab.value("Effort") == "150"
+}
+
+// A browser sends no change event for a drag that ends where it began.
+test "a drag that changes nothing doesn't stop the next change from being undone" {
+  tab = open_tab("/")
+  width = tab.bounding_box("Effort").width
+  tab.point_at("Effort", width * 0.58, 8.0)
+  tab.pointer_down()
+  for share in [0.2, 0.58] { tab.point_at("Effort", width * share, 8.0) }
+  tab.pointer_up()
+  expect tab.value("Effort") == "120"
+
+  tab.click("The Polders")
+  tab.press_in("Effort", "left")
+  tab.click("Undo")
+  expect tab.value("Effort") == "120"
+}
+
 test "the plan that set the best time can be brought back" {
   tab = open_tab("/")
   expect tab.is_disabled("Best plan")
