@@ -14,11 +14,7 @@ Best is Json
 data Notebook { plans: Map<Text, Text> = Map(), bests: Map<Text, Best> = Map() }
 Notebook is Json
 
-// How many times another tab has saved since this one opened.
-pub var outside_changes = 0
-
-live saved =
-  storage.slot("turns-at-the-front", Notebook {}, on.outside_change: @outside_changes += 1)
+live saved = storage.slot("turns-at-the-front", Notebook {})
 
 pub live is_newcomer = @saved.value.bests.size == 0
 

@@ -9,7 +9,10 @@ import ../rules/riders { Rider }
 pub var course = Course.harbor
 pub var stretch_index: Size = 0
 
-var history = History<Plan>.new()
+// The way back from `plan`, which is what this tab last saved for a course.
+type Trail { history: History<Plan> = History<Plan>.new(), plan: Plan = [] }
+
+var trails: List<Trail> = Course.all.map(_ => Trail {})
 
 // However far a slider is dragged, that's one step to undo.
 var is_sliding = false
@@ -18,17 +21,14 @@ pub live road = @course.road()
 pub live plan = notebook.plan_for(@course)
 pub live stretch = @road.stretches[@stretch_index]
 pub live tactics = @plan[@stretch_index]
-pub live can_undo = @history.can_undo()
 
-// Otherwise Undo would wipe out what another tab has just saved.
-task forget_history {
-  restart on notebook.outside_changes
+live trail = @trails[Int(@course)]
 
-  @history.clear()
-}
+// Undo must never wipe out what another tab has saved.
+pub live can_undo = @trail.plan == @plan and @trail.history.can_undo()
 
 pub fn choose_course(chosen: Course) {
-  @history.clear()
+  end_slide()
   @stretch_index = 0
   @course = chosen
 }
@@ -51,10 +51,14 @@ pub fn slide_turn(rider: Rider, turn: Turn) {
 
 pub fn end_slide() { @is_sliding = false }
 
+// Each move of a slider replaces the last. One that's back where it began has no step to replace,
+// and the browser won't say when it's let go.
 fn slide_to(take changed: Tactics) {
-  if not @is_sliding { @history.record(@plan) }
-  @is_sliding = true
-  notebook.save_plan(@course, plan_with(changed))
+  next = plan_with(changed)
+  if @is_sliding { take_back() }
+  has_moved = next != @plan
+  set_plan(next)
+  @is_sliding = has_moved
 }
 
 // The plan, with other tactics for the stretch that's open.
@@ -67,12 +71,18 @@ fn plan_with(take changed: Tactics) -> Plan {
 pub fn set_plan(next: [Tactics]) {
   end_slide()
   if next == @plan { return }
-  @history.record(@plan)
-  notebook.save_plan(@course, next)
+  if @trail.plan != @plan { @trails[Int(@course)].history.clear() }
+  @trails[Int(@course)].history.record(@plan)
+  save(next)
 }
 
 pub fn take_back() {
   end_slide()
   var earlier = copy @plan
-  if @history.undo(edit earlier) { notebook.save_plan(@course, earlier) }
+  if @can_undo and @trails[Int(@course)].history.undo(edit earlier) { save(earlier) }
+}
+
+fn save(next: [Tactics]) {
+  @trails[Int(@course)].plan = next
+  notebook.save_plan(@course, next)
 }
