@@ -137,3 +137,21 @@ test "a finger that scrolls over the chart doesn't leave the plan, or start a dr
   tab.point_at(css("#strips"), 200.0, 50.0)
   expect tab.is_visible("Pause")
 }
+
+fn started_on_a_phone() -> BrowserTab {
+  tab = open_blank_tab()
+  tab.add_touch_screen()
+  tab.resize(390, 700)
+  tab.visit("/")
+  tab.click("Start the race")
+  tab.hover(css(".legend"))
+  tab
+}
+
+test "a finger that scrolls over the chart doesn't skip the race that's playing" {
+  tab = started_on_a_phone()
+  tab.finger_down(css("#strips"), 300.0, 200.0)
+  tab.finger_move(css("#strips"), 300.0, 120.0)
+  tab.finger_up()
+  expect tab.is_visible("Pause") and tab.has_text(css(".situation"), "8.0 km to go")
+}
