@@ -155,3 +155,32 @@ test "a finger that scrolls over the chart doesn't skip the race that's playing"
   tab.finger_up()
   expect tab.is_visible("Pause") and tab.has_text(css(".situation"), "8.0 km to go")
 }
+
+// Each gesture is where the finger goes, in pixels from where it lands. Fingers wobble and slant.
+test "a finger moves the replay just when it taps the chart or slides along it" {
+  set_time_limit(180s)
+  gestures: List<(Bool, List<(F64, F64)>)> = [
+    (false, [(0.0, 70.0)]),
+    (false, [(4.0, 1.0), (4.0, -70.0)]),
+    (false, [(-45.0, -100.0)]),
+    (true, []),
+    (true, [(2.0, 3.0)]),
+    (true, [(1.0, 4.0), (-80.0, 10.0)]),
+    (true, [(60.0, 0.0), (0.0, -60.0)]),
+  ]
+
+  tab = started_on_a_phone()
+  for (moves_replay, path) in gestures {
+    tab.type("Race time", "0")
+    tab.hover(css(".legend"))
+    (x, y) = (x_of(tab, 4.0), 150.0)
+    reached = if moves_replay { (x + (path.last()?.0 else 0.0)) / x_of(tab, 1.0) } else { 0.0 }
+    to_go = "{(8.0 - reached).to_fixed(1)} km to go"
+
+    tab.finger_down(css("#strips"), x, y)
+    for (right, down) in path { tab.finger_move(css("#strips"), x + right, y + down) }
+    if path.size > 1 { expect tab.has_text(css(".situation"), to_go) }
+    tab.finger_up()
+    expect tab.has_text(css(".situation"), to_go)
+  }
+}
