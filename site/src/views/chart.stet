@@ -10,6 +10,9 @@ import ../rules/riders { Rider }
 import ../state/planner
 import ../state/replay { Ride }
 
+// A finger that has gone fewer pixels than this along the chart may be about to scroll the page.
+const finger_slack = 10.0
+
 // The canvases are drawn again whenever this changes.
 var chart_width = 0
 
@@ -93,8 +96,10 @@ view Gauges(ride: Frozen<Ride>) {
   </ul>
 }
 
+type Press = up | down(x: F64, y: F64) | dragging
+
 view Strips(ride: Frozen<Ride>) {
-  var is_pressed = false
+  var press = Press.up
   live second = replay.clock / 1000
 
   task paint {
@@ -111,18 +116,27 @@ view Strips(ride: Frozen<Ride>) {
     replay.show_point((event.x / event.width * F64(ride.race.road.length())).to_int_clamped())
   }
 
-  // From the plan, the replay opens only when the press ends, since a finger may just be scrolling.
+  fn follow(event: PointerEvent) {
+    if @press is :down(x, y) {
+      is_sideways = (event.x - x).abs() > max((event.y - y).abs(), finger_slack)
+      if is_sideways or not (event.touch or event.pen) { @press = :dragging }
+    }
+
+    // From the plan, the replay opens only when the press ends.
+    if @press is :dragging and replay.watched is not none { scrub(event) }
+  }
+
   <canvas
     id="strips"
     role="img"
     aria-label="Each rider's reserve along the course"
-    on.pointerdown={@is_pressed = event.button == 0}
-    on.pointermove={if @is_pressed and replay.watched is not none { scrub(event) }}
+    on.pointerdown={@press = if event.button == 0 { :down(event.x, event.y) } else { :up }}
+    on.pointermove={follow(event)}
     on.pointerup={
-      if @is_pressed { scrub(event) }
-      @is_pressed = false
+      if @press is not :up { scrub(event) }
+      @press = :up
     }
-    on.pointercancel={@is_pressed = false}
+    on.pointercancel={@press = :up}
   ></canvas>
 }
 
