@@ -3,17 +3,16 @@ import test_tabs { BrowserTab, css, open_tab }
 
 with test_tabs
 
-fn tab_to(tab: BrowserTab, target: Str) {
-  for _ in 0..60 {
-    if tab.count(target) == 1 and tab.is_focused(target) { return }
-    tab.press("tab")
+fn tab_to(tab: BrowserTab, target: Str, key: Str) {
+  for _ in 0..12 {
+    if not tab.is_focused(target) { tab.press(key) }
   }
 
-  panic("Tab never gets to {target}")
+  expect tab.is_focused(target)
 }
 
-fn activate(tab: BrowserTab, target: Str) {
-  tab_to(tab, target)
+fn reopen_by_keys(tab: BrowserTab) {
+  tab_to(tab, "Your last ride", "tab")
   tab.press("enter")
 }
 
@@ -23,8 +22,37 @@ test "the last ride's radio and results can be seen again after the plan has cha
   tab.click("Start the race")
   tab.click("Change the plan")
   tab.type("Finn's turn", "0")
-  activate(tab, "See it again")
+  reopen_by_keys(tab)
   expect tab.count(css(".radio li")) == 12 and tab.is_visible("4th")
-  activate(tab, "Change the plan")
+  tab.click("Change the plan")
   expect tab.value("Finn's turn") == "0"
+}
+
+// The markup check doesn't see what a canvas does with the pointer.
+test "wherever a click on a canvas leads, the keys lead too" {
+  set_time_limit(300s)
+  last_press = each("Finish", "Change the plan")
+  tab = open_tab("/")
+  tab.resize(1360, 1000)
+  tab.set_frame_rate(1)
+  tab.click("Start the race")
+  tab.click(last_press)
+  (before, page) = (tab.screen(), tab.bounding_box(css(".page")))
+  for canvas in tab.bounding_boxes(css("canvas")) {
+    tab.point_at(css(".page"), canvas.x - page.x + 3.0, canvas.y - page.y + canvas.height / 2.0)
+    tab.pointer_down()
+    tab.pointer_up()
+    clicked = tab.screen()
+    if clicked == before { continue }
+
+    second = tab.value("Race time").to_int() else panic("not a number")
+    tab.click(last_press)
+    expect tab.screen() == before
+
+    if not tab.is_visible("Race time") { reopen_by_keys(tab) }
+    tab_to(tab, "Race time", "shift+tab")
+    tab.press("home")
+    for _ in 0..second { tab.press("right") }
+    expect tab.screen() == clicked
+  }
 }
