@@ -78,6 +78,8 @@ pub fn leave() {
   @is_watching = false
 }
 
+pub fn reopen() { @is_watching = true }
+
 pub fn play_or_pause() {
   if @is_over { @clock = 0 }
   @is_playing = not @is_playing

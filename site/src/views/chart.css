@@ -44,8 +44,8 @@ small { color: var(--muted-foreground); font-size: 0.76rem; }
 
 .legend { display: flex; flex-wrap: wrap; grid-column: 1 / -1; gap: 2px 13px; justify-content: end; margin: 2px 0 0; padding: 0; color: var(--muted-foreground); font-size: 0.78rem; list-style: none; }
 .legend li { display: flex; gap: 5px; align-items: center; margin: 0; }
-.legend li:has(strong) { margin-right: auto; }
-.legend b, .legend strong { color: var(--chalk); }
+.legend li:has(button) { margin-right: auto; }
+.legend b { color: var(--chalk); }
 .legend i { width: 11px; height: 11px; border-radius: 2px; }
 .legend .turn { height: 3px; background: var(--chalk); }
 

@@ -142,7 +142,11 @@ view Strips(ride: Frozen<Ride>) {
 
 view Legend() {
   <ul class="legend">
-    if replay.watched is none { <li><strong>"Your last ride"</strong></li> }
+    if replay.watched is none {
+      <li>
+        <button class="small" on.click={replay.reopen()}>"Your last ride"</button>
+      </li>
+    }
     <li><i class="turn"></i>"On the front"</li>
     <li><i style.background-color={state_color(:recovering)}></i>"Recovering"</li>
     <li><i style.background-color={state_color(:spending)}></i>"Spending reserve"</li>
