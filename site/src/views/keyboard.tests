@@ -56,3 +56,16 @@ test "wherever a click on a canvas leads, the keys lead too" {
     expect tab.screen() == clicked
   }
 }
+
+fn is_under_start_button(tab: BrowserTab, target: Str) -> Bool {
+  (box, start) = (tab.bounding_box(target), tab.bounding_box("Start the race"))
+  box.y < start.y + start.height and start.y < box.y + box.height
+}
+
+test "in a short window, the last rider's turn can be seen while it's set" {
+  tab = open_tab("/")
+  tab.resize(1366, 620)
+  tab.focus("Dario's turn")
+  tab_to(tab, "Finn's turn", "tab")
+  expect not is_under_start_button(tab, "Finn's turn")
+}
