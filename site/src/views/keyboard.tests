@@ -69,3 +69,17 @@ test "in a short window, the last rider's turn can be seen while it's set" {
   tab_to(tab, "Finn's turn", "tab")
   expect not is_under_start_button(tab, "Finn's turn")
 }
+
+test "each of the plan's controls is in sight when Tab gets to it" {
+  set_time_limit(180s)
+  (width, height) = each((1366, 480), (1366, 660), (390, 800))
+  tab = open_tab("/")
+  tab.resize(width, height)
+  tab.click("Echelon left")
+  while not tab.is_focused("Start the race") {
+    box = tab.bounding_box(css(":focus"))
+    expect 0.0 <= box.y <= F64(height) - box.height
+    expect not is_under_start_button(tab, css(":focus"))
+    tab.press("tab")
+  }
+}
