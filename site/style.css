@@ -16,6 +16,9 @@
 
 html, body { background: var(--ink); }
 
+/* Whatever takes the focus is scrolled clear of the sticky start button. */
+html { scroll-padding-bottom: 90px; }
+
 .page { max-width: 1480px; margin: 0 auto; padding: 10px 18px 28px; background: none; }
 
 .masthead { display: flex; flex-wrap: wrap; gap: 6px 28px; align-items: center; margin-bottom: 10px; }
