@@ -85,6 +85,7 @@ spec fn has_reached(
 pub fn Race.new(road: Road, plan: [Tactics]) -> Race {
   require plan.size == road.stretches.size
   claim terminates
+  claim result.road == road
   claim is_prompt(result.seconds, road, plan)
 
   seconds = ride_to_the_finish(road, plan)

@@ -20,10 +20,14 @@ pub type Team {
   // Nobody ever rides on another's legs.
   claim every rider: Rider { @cyclists[Int(rider)].legs.rider == rider }
 
-// Everyone has a full reserve, and is on the start line or at most five wheels behind it.
+// Everyone is fresh and at a walk, on the start line or at most five wheels behind it.
 pub spec fn is_at_the_start(team: Team) -> Bool {
   every rider: Rider {
-    team.cyclist(rider).legs.reserve == rider.reserve and -10_500 <= team.distance_of(rider) <= 0
+    cyclist = team.cyclist(rider)
+    cyclist.legs.reserve == rider.reserve
+      and not cyclist.legs.is_cracked
+      and cyclist.speed == 1000
+      and -10_500 <= team.distance_of(rider) <= 0
   }
 }
 
