@@ -18,8 +18,8 @@ It's written in Stet, whose pages are experimental. It has been tried only in Ch
 - Only tested: how strong a wake is elsewhere, as in a crosswind, and what a second wake adds.
 
 **Riders pay for their speed, and get the speed that they pay for.**
-- Proved: everyone starts at a walk, with a full reserve. Nobody ever gives more than they have left, which is their threshold plus their whole reserve, up to their sprint. Every watt over the threshold comes out of their own reserve. Their speed is what that power buys in their own conditions, to within a watt and a millimeter a second, and they move just that far. The exceptions are that a rider who isn't pedaling may brake, and that nobody goes slower than a walk.
-- Only tested: the formula for the power that holds a speed against the air, the slope and the tires, which the claims share with the code. So are how fast a reserve refills, and when a cracked rider has recovered.
+- Proved: everyone starts at a walk, with a full reserve. Nobody ever gives more than they have left, which is their threshold plus their whole reserve, up to their sprint. Every watt over the threshold comes out of their own reserve. Their speed is what that power buys in their own conditions, to within a watt and a millimeter a second, and they move just that far along the road. The exceptions are that a rider who isn't pedaling may brake, and that nobody goes slower than a walk.
+- Only tested: the formula for the power that holds a speed against the air, the slope and the tires, which the claims share with the code. So are how fast a reserve refills, when a cracked rider has recovered, and how riders move across the road.
 
 **A rider is dropped only when keeping up demands more power than they have left.**
 - Proved: in any race, whoever is dropped would have needed more power than they had left to ride that second at the leader's speed, on their own slope and in their own wind and shelter. That counts the power to speed up. They gave all that they had, still went slower than the leader, and ended the second more than 10 m behind their spot. Each lost wheel among the radio's incidents happened at that second and place, with the power that it says they had. The need that it gives is more than that, and a watt less wouldn't have kept them up. It's either enough to keep up for that second, or just what holds the leader's speed.

@@ -45,6 +45,7 @@ test "any plan on any road is ridden honestly" (seeds: [u64; 6]) {
       expect after.legs.reserve <= before.legs.reserve + rider.threshold - after.power
       expect after.position.along == before.position.along + after.speed
       expect after.position.across.abs() <= gutter(:wide)
+      expect (after.position.across - before.position.across).abs() <= 550
     }
 
     home = Rider.all.count(rider => race.seconds[second].distance_of(rider) >= road.length())

@@ -63,19 +63,21 @@ fn wake_strength(downwind: Millimeters, aside: Millimeters) -> Shelter {
 }
 
 // With the wind from the other side, the shelter is on the other side.
-pub proof fn wakes_follow_the_wind(along: i16, across: i16, air_along: i16, air_across: i16) {
-  spec here = Vector { along: 0, across: 0 }
-  claim wake_of(Vector { along, across }, here, Vector { along: air_along, across: air_across })
-    == wake_of(Vector { along, across: -Int(across) }, here, Vector {
-      along: air_along,
-      across: -Int(air_across),
-    })
+pub proof fn wakes_follow_the_wind(
+  other: (Vector, Vector),
+  position: (Vector, Vector),
+  air: (Vector, Vector),
+) {
+  require are_mirrored(other), are_mirrored(position), are_mirrored(air)
+  claim wake_of(other.0, position.0, air.0) == wake_of(other.1, position.1, air.1)
+}
+
+spec fn are_mirrored(pair: (Vector, Vector)) -> Bool {
+  pair.1.along == pair.0.along and pair.1.across == -pair.0.across
 }
 
 // With the air coming straight down the road, a wheel within three meters is always worth having.
-pub proof fn a_close_wheel_shelters(gap: Millimeters, air_speed: u16) {
-  require 0 < gap <= 3000, air_speed > 0
-
-  spec air = Vector { along: air_speed, across: 0 }
-  claim wake_of(Vector { along: gap, across: 0 }, Vector { along: 0, across: 0 }, air) >= 33
+pub proof fn a_close_wheel_shelters(wheel: Vector, position: Vector, air_speed: u16) {
+  require 0 < wheel.along - position.along <= 3000, wheel.across == position.across, air_speed > 0
+  claim wake_of(wheel, position, Vector { along: air_speed, across: 0 }) >= 33
 }
