@@ -26,8 +26,8 @@ It's written in Stet, whose pages are experimental. It has been tried only in Ch
 - Only tested: that a dropped rider rejoins, and which of those two needs the radio gives.
 
 **A follower who is over 10 m behind their spot, flat out and still losing ground is never shown as in the line.**
-- Proved: no second of any race ends with such a rider in the line, measuring from where they and the leader really are. A rider's state is "dropped" exactly when they're out of the line.
-- Only tested: that the radio leaves out no lost wheel, and that the chart and the road show who is out of the line.
+- Proved: no second of any race ends with such a rider in the line, measuring from where they and the leader really are. A rider's state is "dropped" exactly when they're out of the line. The radio's incidents have every wheel that a rider lost before the finish, and each crack, recovery and return among them really happened then and there.
+- Only tested: that they leave out no crack, recovery or return, and that the radio, the chart and the road show what they're given.
 
 **The time is always the fourth finisher's.**
 - Proved: a race has one finish for each of the six riders. Each is the first millisecond at which that rider is at or over the line, going steadily within each second. The race's time is one of them, and is the first millisecond at which at least four riders are home. The results have each rider once, with their own time, fastest first.

@@ -35,34 +35,79 @@ pub fn incidents(race: Race) -> List<Incident> {
     if incident.change is :lost_the_wheel(needed, had) { needed > had }
   }
 
-  // Each lost wheel that's reported was lost at that second and that place, with those figures.
+  // Each incident happened at that second and that place, with those figures.
   claim every incident in result { is_true_of(race, incident) }
 
+  // No wheel is lost before the line without being reported.
+  claim every rider: Rider {
+    reports_until(result, race, rider, race.finishes[Int(rider)].time / 1000)
+  }
+
   var found = List<Incident>()
-  for rider in Rider.all {
-    for index, team in seconds_raced(race, rider) {
-      for change in changes(race, rider, race.seconds[index], team) {
-        found.push(Incident { second: index + 1, distance: team.distance_of(rider), rider, change })
+  for done, rider in Rider.all {
+    invariant every other: Rider {
+      if Int(other) < done {
+        reports_until(found, race, other, race.finishes[Int(other)].time / 1000)
       }
     }
+
+    found.extend(incidents_of(race, rider))
   }
 
   found.sorted_by(incident => incident.second)
 }
 
-spec fn loses_wheel(race: Race, rider: Rider, second: Int) -> Bool {
-  0 < second < race.seconds.size
-    and race.seconds[second].is_dropped(rider)
-    and not race.seconds[second - 1].is_dropped(rider)
+fn incidents_of(race: Race, rider: Rider) -> List<Incident> {
+  claim every incident in result { is_true_of(race, incident) }
+  claim reports_until(result, race, rider, race.finishes[Int(rider)].time / 1000)
+
+  var found = List<Incident>()
+  for index, team in seconds_raced(race, rider) {
+    invariant reports_until(found, race, rider, index)
+
+    (second, distance) = (index + 1, team.distance_of(rider))
+    news = changes(race, rider, race.seconds[index], team)
+    found.extend(news.map(change => Incident { second, distance, rider, change }))
+  }
+
+  found
+}
+
+spec fn loses_wheel(rider: Rider, before: Team, after: Team) -> Bool {
+  after.is_dropped(rider) and not before.is_dropped(rider)
+}
+
+// `heard` has every wheel that the rider lost, up to the second `last`.
+spec fn reports_until(heard: [Incident], race: Race, rider: Rider, last: Int) -> Bool {
+  every second in 1..race.seconds.size {
+    if second <= last and loses_wheel(rider, race.seconds[second - 1], race.seconds[second]) {
+      any incident in heard {
+        incident.rider == rider
+          and incident.second == second
+          and incident.change is :lost_the_wheel(_, _)
+      }
+    }
+  }
 }
 
 spec fn is_true_of(race: Race, incident: Incident) -> Bool {
   (rider, second) = (incident.rider, incident.second)
-  if incident.change is :lost_the_wheel(needed, had) {
-    loses_wheel(race, rider, second)
-      and incident.distance == race.seconds[second].distance_of(rider)
-      and had == race.seconds[second].cyclist(rider).power
-      and is_the_need(needed, rider, race.seconds[second - 1], race.seconds[second], race.road)
+  0 < second < race.seconds.size
+    and incident.distance == race.seconds[second].distance_of(rider)
+    and happens(incident.change, rider, race.seconds[second - 1], race.seconds[second], race.road)
+}
+
+spec fn happens(change: Change, rider: Rider, before: Team, after: Team, road: Road) -> Bool {
+  (was_cracked, is_cracked) =
+    (before.cyclist(rider).legs.is_cracked, after.cyclist(rider).legs.is_cracked)
+  match change {
+    :cracked => is_cracked and not was_cracked
+    :recovered => was_cracked and not is_cracked
+    :lost_the_wheel(needed, had) => loses_wheel(rider, before, after)
+      and had == after.cyclist(rider).power
+      and needed > had
+      and is_the_need(needed, rider, before, after, road)
+    :rejoined => before.is_dropped(rider) and not after.is_dropped(rider)
   }
 }
 
@@ -80,16 +125,9 @@ spec fn is_the_need(needed: Int, rider: Rider, before: Team, after: Team, road: 
 
 fn changes(race: Race, rider: Rider, before: Team, after: Team) -> List<Change> {
   proved require drops_fairly(before, after), drops_only_the_outpaced(before, after, race.road)
-  claim every change in result {
-    if change is :lost_the_wheel(needed, had) {
-      needed > had and is_the_need(needed, rider, before, after, race.road)
-    }
-  }
-
-  claim every change in result {
-    if change is :lost_the_wheel(_, had) {
-      after.is_dropped(rider) and not before.is_dropped(rider) and had == after.cyclist(rider).power
-    }
+  claim every change in result { happens(change, rider, before, after, race.road) }
+  claim if loses_wheel(rider, before, after) {
+    any change in result { change is :lost_the_wheel(_, _) }
   }
 
   var found = List<Change>()
