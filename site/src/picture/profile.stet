@@ -11,8 +11,9 @@ const base_height = 19.0
 
 pub fn draw_profile(surface: Surface, road: Road, current: Size) {
   heights = heights_of(road)
-  lowest = heights.min() else 0
-  relief = max((heights.max() else 0) - lowest, least_relief)
+  lowest = heights.min() else panic("a road has a start")
+  highest = heights.max() else panic("a road has a start")
+  relief = max(highest - lowest, least_relief)
   corners = List.filled_by(heights.size, index => {
     x = surface.width * F64(road.start_of(index)) / F64(road.length())
     rise = F64(heights[index] - lowest) / F64(relief)

@@ -97,7 +97,8 @@ fn draw_wake(pen: Pen, shot: Shot, figure: Figure) {
 
 // Streaks show which way the air is moving past the riders.
 fn draw_air(pen: Pen, shot: Shot, reach: F64) {
-  nearest = shot.figures.min_by(figure => (figure.along - shot.camera).abs()) else return
+  nearest = shot.figures.min_by(figure => (figure.along - shot.camera).abs())
+    else panic("a shot has six riders")
   pen.save()
   pen.rotate(nearest.air_angle)
   for streak in 0..8 + shot.stretch.wind.kmh {

@@ -30,7 +30,8 @@ pub fn advice(race: Race) -> List<Advice> {
   lead = race.time() - summaries[0].time
   if lead > wasteful_lead { found.push(:keep_four_together(lead)) }
 
-  reserve_left = summaries[..counting_place].map(summary => summary.reserve_left).min() else 0
+  reserves = summaries[..counting_place].map(summary => summary.reserve_left)
+  reserve_left = reserves.min() else panic("four riders count")
   if reserve_left > wasteful_reserve { found.push(:ride_harder(reserve_left)) }
   found
 }
