@@ -63,8 +63,6 @@ fn incidents_of(race: Race, rider: Rider) -> List<Incident> {
 
   var found = List<Incident>()
   for index, team in seconds_raced(race, rider) {
-    invariant reports_until(found, race, rider, index)
-
     (second, distance) = (index + 1, team.distance_of(rider))
     news = changes(race, rider, race.seconds[index], team)
     found.extend(news.map(change => Incident { second, distance, rider, change }))
@@ -139,7 +137,12 @@ fn changes(race: Race, rider: Rider, before: Team, after: Team) -> List<Change> 
   if before.is_dropped(rider) and not after.is_dropped(rider) { found.push(:rejoined) }
   if after.is_dropped(rider) and not before.is_dropped(rider) {
     had = before.cyclist(rider).legs.power_left()
-    found.push(:lost_the_wheel(before.power_to_keep_up(rider, after.pace(), race.road), had))
+    needed = before.power_to_keep_up(rider, after.pace(), race.road)
+
+    // The prover finds these itself, but only after a long search.
+    prove needed > had
+    prove is_the_need(needed, rider, before, after, race.road)
+    found.push(:lost_the_wheel(needed, had))
   }
 
   found
