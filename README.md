@@ -16,7 +16,7 @@ It's written in Stet, whose pages are experimental. It has been tried only in Ch
 The spec doesn't settle these. The counts are from 4,000 random plans on the four courses.
 
 - **Should a follower brake harder, rather than ride past the leader?** A follower sheds spare speed gently, and keeps pedaling meanwhile. So one who catches a slow line can go far up the road while shown as in it. In 141 plans somebody was over 20 m ahead of the leader. In `?course=harbor&plan=echelon_right-85-A7D7C9F0B4E0.echelon_left-165-D2C0A8B7F9E6.line-50-D0F9C8E9B7A8.line-130-D4B0E0F1C3A8`, Camilo is 62 m ahead at 7:13. Holding anyone who is 12 m ahead of their spot to the leader's speed, in `hold_spot`, ends all 141, and each gold can still be won. But it changes one plan's time in seven, by up to 16 s.
-- **Should a rider who is still on a wheel be dropped?** The 10 m are measured from their spot, which jumps when the order changes. In 6 plans a rider "lost the wheel" while ahead of one who stayed in the line. They could be measured from the last rider in the line instead.
+- **Should a rider who is still up with the back of the line be dropped?** The 10 m are measured from their own spot, which may be near the front. In 9 plans a rider lost the wheel and was back a second later. The gap could be measured from the last place in the line instead.
 - **Should a saved best be ridden again when the rules change?** It keeps the time that it had, so **Best plan** may no longer ride in the time shown as **Your best**. Riding it again could take a medal away.
 - **Should the replay go on after the clock stops?** It ends there, so picking a later incident on the radio shows the finish instead. That happened in 5 plans, within 1.4 s of the finish.
 - **Should Undo outlast a reload?** It doesn't, so a plan that was replaced before one is gone, unless it set the best time.
