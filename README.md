@@ -16,10 +16,6 @@ It's written in Stet, whose pages are experimental. It has been tried only in Ch
 The spec doesn't settle these. The counts are from 4,000 random plans on the four courses.
 
 - **Should a follower brake harder, rather than ride past the leader?** A follower sheds spare speed gently, and keeps pedaling meanwhile. So one who catches a slow line can go far up the road while shown as in it. In 141 plans somebody was over 20 m ahead of the leader. In `?course=harbor&plan=echelon_right-85-A7D7C9F0B4E0.echelon_left-165-D2C0A8B7F9E6.line-50-D0F9C8E9B7A8.line-130-D4B0E0F1C3A8`, Camilo is 62 m ahead at 7:13. Holding anyone who is 12 m ahead of their spot to the leader's speed, in `hold_spot`, ends all 141, and each gold can still be won. But it changes one plan's time in seven, by up to 16 s.
-- **Should a rider who is still up with the back of the line be dropped?** The 10 m are measured from their own spot, which may be near the front. In 9 plans a rider lost the wheel and was back a second later. The gap could be measured from the last place in the line instead.
-- **Should a saved best be ridden again when the rules change?** It keeps the time that it had, so **Best plan** may no longer ride in the time shown as **Your best**. Riding it again could take a medal away.
-- **Should the replay go on after the clock stops?** It ends there, so picking a later incident on the radio shows the finish instead. That happened in 5 plans, within 1.4 s of the finish.
-- **Should Undo outlast a reload?** It doesn't, so a plan that was replaced before one is gone, unless it set the best time.
 
 ## The rules that it keeps
 
@@ -58,14 +54,15 @@ The tests ride random plans over the real courses and over random roads, and hol
 - A rider **cracks** when their reserve is empty. They go to the back, and miss their turns until a quarter of it has returned.
 - A rider is **on the front** from the second that their turn begins, wherever they are. Those ahead of them drift back.
 - A turn of nothing means that the rider **sits on**. If no worker is fit to lead, those sitting on take turns of 20 seconds. If everyone in the line has cracked, they take turns anyway.
-- A follower **loses the wheel**, or is dropped, at the first second when they're more than 10 m behind their spot, and in that second gave all the power that they had left and still went slower than the leader. Nobody loses it at any other time. The spots of those behind move up a place at once, so one lost wheel can bring another in the same second. The chart, the radio and the road show it from that second, and on the road the rider carries the chart's ▼ until they rejoin.
+- A follower **loses the wheel**, or is dropped, at the first second when they're more than 10 m behind their spot, and in that second gave all the power that they had left and still went slower than the leader. Nobody loses it at any other time. The 10 m are measured from the rider's own spot, even if they're back in the line a second later. The spots of those behind move up a place at once, so one lost wheel can bring another in the same second. The chart, the radio and the road show it from that second, and on the road the rider carries the chart's ▼ until they rejoin.
 - The radio gives what the rider **had**, which is all that they could give in that second, and what keeping up **needed**. That's the power to hold the leader's speed, on the rider's own slope and in their own wind and shelter as that second began. If they had that much but were going too slowly, as after a summit, it's the least power that would have had them at the leader's speed in that second. It's never more than that. A need beyond the rider's sprint is put in words, with no figure.
 - A dropped rider rides on at their threshold, and **rejoins** when they're less than 3 m behind the last place in the line. For one who lost a wheel near the front, that can be the very next second. The team never waits for a dropped rider.
 - Nobody goes slower than a **walk**, which is a meter a second, however steep the road.
 - Nobody crashes or brakes for corners. Riders steer round each other, but overlap where the road has no lane to spare, which on rare plans lasts most of a minute. One may be off the edge briefly where a lane narrows.
 - The race is worked out in whole numbers, with no luck in it, so a plan always gives the same time. Times are shown rounded up to a tenth.
-- A ride counts toward **your best** as soon as it starts, though its time isn't shown until it's finished or left.
-- Each course has its own **Undo**, which lasts until the page is reloaded or another tab changes that course's plan.
+- A ride counts toward **your best** as soon as it starts, though its time isn't shown until it's finished or left. A saved best keeps its time and medal when the rules change, so **Best plan** may no longer ride in that time.
+- The **replay** ends when the clock stops, so picking a later incident on the radio shows the finish.
+- Each course has its own **Undo**, which doesn't outlast a reload, or a change to that course's plan in another tab.
 
 ## The code
 

@@ -44,6 +44,16 @@ test "a better plan wins a medal, which a worse ride doesn't take away" {
   expect best(tab) == "–"
 }
 
+test "a saved best keeps its time and medal, though its plan now rides slower" {
+  code = List.filled(4, "line-120-A3B3C3D3E3F3").join(".")
+  saved = `{"bests":{"harbor":{"code":"CODE","time":615000}}}`.replace("CODE", code)
+  tab = open_blank_tab()
+  tab.store(:local, "turns-at-the-front", saved)
+  tab.visit("/")
+  expect verdict_on_a_ride(tab)[2] == "59.3 s slower than your best."
+  expect best(tab) == "10:15.0" and tab.count(css(".masthead .medal-gold")) == 1
+}
+
 test "a ride's time isn't given away early, and counts even if it's left half watched" {
   tab = open_tab("/")
   tab.click("Start the race")

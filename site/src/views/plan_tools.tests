@@ -40,6 +40,14 @@ test "Undo doesn't reach into another course, or over another tab's work" {
   expect tab.is_disabled("Undo")
 }
 
+test "Undo doesn't outlast a reload" {
+  tab = open_tab("/")
+  tab.type("Effort", "150")
+  expect not tab.is_disabled("Undo")
+  tab.reload()
+  expect tab.value("Effort") == "150" and tab.is_disabled("Undo")
+}
+
 test "a reset can still be undone after a look at another course" {
   tab = open_tab("/")
   tab.type("Effort", "150")

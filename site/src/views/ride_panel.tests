@@ -79,6 +79,24 @@ test "the radio tells of a lost wheel from that second, with no figure beyond a 
     == ["Needs more than a flat-out sprint to keep up, and has 360 W.", "5.1 km"]
 }
 
+// The radio's latest incident is at 14:27 or after, for a rider who is still short of the line.
+test "the replay ends when the clock stops, even if the radio has more to tell" {
+  stretches = [
+    "stagger_left-80-D3E6F3C3A0B3",
+    "stagger_left-55-E8A3B7C2D4F3",
+    "line-75-F9B4D6C0A0E5",
+    "echelon_right-140-E1D4B6F0C9A0",
+  ]
+
+  tab = open_tab("/?course=harbor&plan={stretches.join(".")}")
+  tab.click("Open it")
+  tab.click("Start the race")
+  tab.click("Finish")
+  tab.type("Race time", "400")
+  tab.click(css(".radio li:first-child button"))
+  expect clock(tab) == "14:26.7" and tab.is_disabled("Finish")
+}
+
 test "opening another course in mid-race ends the replay, and the next race starts from nothing" {
   tab = started()
   wait(2s)
