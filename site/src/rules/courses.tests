@@ -1,12 +1,11 @@
 import ./advice
 import ./plan { starting_plan }
-import ./plan_code
 import ./race { Race }
-import ./samples { random_tactics }
+import ./samples { clock, race_of, random_tactics }
 import ./story
 
 // A search found these. Each is at least eight seconds inside the time for gold.
-fn winning_stretches(course: Course) -> List<Text> {
+fn winning_stretches(course: Course) -> List<Str> {
   match course {
     :harbor => [
       "line-170-C5E7D1F2B8A7",
@@ -43,8 +42,9 @@ fn winning_stretches(course: Course) -> List<Text> {
 test "gold can be won on every course, and the starting plan wins nothing" {
   course = each(Course.all)
   road = course.road()
-  winning = plan_code.read(winning_stretches(course).join("."), road) else panic("a bad code")
-  expect course.medal_for(Race(road, winning).time() + 8000) == :gold
+  winning = race_of(course, winning_stretches(course))
+  expect clock(winning) == ["10:08.5", "14:22.9", "15:46.1", "21:21.7"][Int(course)]
+  expect course.medal_for(winning.time() + 8000) == :gold
   expect course.medal_for(Race(road, starting_plan(road)).time()) is none
 }
 

@@ -1,7 +1,10 @@
-// Roads and plans for the tests to share.
+// Roads, plans and races for the tests to share.
 import random
+import ./courses { Course }
 import ./formation { Formation }
 import ./plan { Tactics }
+import ./plan_code
+import ./race { Race }
 import ./riders { Rider }
 import ./road { Quarter, Road, Stretch, Width, Wind }
 
@@ -31,4 +34,15 @@ pub fn random_stretch(seed: u64) -> Stretch {
     wind: Wind { from: Quarter.all[dice.below(8)], kmh: dice.below(50) },
     width: Width.all[dice.below(2)],
   }
+}
+
+// The race that a link gives, from the code for each of its stretches.
+pub fn race_of(course: Course, stretches: [Str]) -> Race {
+  road = course.road()
+  Race(road, plan_code.read(stretches.join("."), road) else panic("a bad code"))
+}
+
+pub fn clock(race: Race) -> Text {
+  tenths = race.time().ceil_div(100)
+  "{tenths / 600}:{(tenths / 10 % 60).zero_pad(2)}.{tenths % 10}"
 }

@@ -1,9 +1,8 @@
 import ./courses { Course }
 import ./formation { Formation }
 import ./plan { Effort, Tactics }
-import ./plan_code
 import ./road { Road }
-import ./samples { flat, random_stretch, random_tactics }
+import ./samples { clock, flat, race_of, random_stretch, random_tactics }
 
 test "a rider who is asked too much cracks, and then loses the wheel" {
   order: List<Rider> = [:finn, :anders, :bastien, :camilo, :dario, :eyob]
@@ -92,11 +91,6 @@ fn lost_wheels(race: Race) -> List<Text> {
   })
 }
 
-fn clock(race: Race) -> Text {
-  tenths = race.time().ceil_div(100)
-  "{tenths / 600}:{(tenths / 10 % 60).zero_pad(2)}.{tenths % 10}"
-}
-
 test "a wheel that's lost at a summit is marked there, and not down the far side" {
   race = ride(:col, 130, [:stagger_right, :line, :line, :echelon_left, :line])
   expect lost_wheels(race)[3] == "Bastien 8:01, 5.0 km"
@@ -112,8 +106,7 @@ test "a wheel that's lost on a descent is marked there, and not on the next clim
     "line-120-A2B4C0F2D4E2",
   ]
 
-  road = Course.col.road()
-  race = Race(road, plan_code.read(stretches.join("."), road) else panic("a bad code"))
+  race = race_of(:col, stretches)
   expect lost_wheels(race)[3] == "Dario 8:15, 5.1 km"
   expect clock(race) == "17:18.8"
 }
@@ -150,8 +143,7 @@ test "a sheltered team at a modest effort loses nobody" {
 }
 
 fn radio_at(second: Int, course: Course, stretches: [Str]) -> List<(Rider, Change)> {
-  plan = plan_code.read(stretches.join("."), course.road()) else panic("a bad code")
-  heard = incidents(Race(course.road(), plan)).filter(incident => incident.second == second)
+  heard = incidents(race_of(course, stretches)).filter(incident => incident.second == second)
   heard.map(incident => (incident.rider, incident.change))
 }
 
