@@ -22,3 +22,30 @@ test "a new leader is on the front while those ahead have yet to drift back" {
   expect (team.leader(), meters_past_leader(team, :camilo)) == (:anders, 8.0)
   expect clock(race) == "16:55.1"
 }
+
+test "a rider who catches a slow line brakes and slots in" {
+  race = race_of(:harbor, [
+    "echelon_right-85-A7D7C9F0B4E0",
+    "echelon_left-165-D2C0A8B7F9E6",
+    "line-50-D0F9C8E9B7A8",
+    "line-130-D4B0E0F1C3A8",
+  ])
+
+  team = race.seconds[7 * 60 + 13]
+  expect (team.leader(), meters_past_leader(team, :camilo)) == (:bastien, -6.0)
+  expect Rider.all.all(rider => team.distance_of(rider) <= team.distance_of(:bastien))
+  expect clock(race) == "14:23.1"
+}
+
+test "a rider who catches a slow echelon brakes, even though it costs the team time" {
+  race = race_of(:harbor, [
+    "echelon_right-170-D6B5E2A0C2F0",
+    "echelon_left-100-D0B0A3C8F0E7",
+    "echelon_right-50-B2C0E0A0D6F5",
+    "echelon_right-75-C4B9F8A3E0D6",
+  ])
+
+  team = race.seconds[6 * 60 + 51]
+  expect (team.leader(), meters_past_leader(team, :camilo)) == (:bastien, -4.0)
+  expect clock(race) == "14:46.2"
+}

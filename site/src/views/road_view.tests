@@ -75,3 +75,23 @@ test "a rider is marked on the road from the second that they lose the wheel" {
     expect (pixel_at(tab, 405.0, 127.0) == chalk) == (second == 452)
   }
 }
+
+// Bastien leads up Beacon Hill at half his threshold, and the others have just chased back on.
+test "riders who catch a slow line are in the picture, behind the leader" {
+  stretches = [
+    "echelon_right-85-A7D7C9F0B4E0",
+    "echelon_left-165-D2C0A8B7F9E6",
+    "line-50-D0F9C8E9B7A8",
+    "line-130-D4B0E0F1C3A8",
+  ]
+
+  tab = open_tab("/?course=harbor&plan={stretches.join(".")}")
+  tab.resize(1360, 860)
+  expect tab.is_visible("This plan rides Harbor Loop in 14:23.1")
+  tab.click("Open it")
+  tab.click("Start the race")
+  tab.type("Race time", "433")
+  expect pixel_at(tab, 310.0, 191.0) == jersey(:camilo)
+  expect pixel_at(tab, 520.0, 173.0) == jersey(:anders)
+  expect pixel_at(tab, 632.0, 163.0) == jersey(:bastien)
+}
