@@ -6,7 +6,7 @@ import ./riding { next_second }
 import ./road { Millimeters, Road }
 import ./rulebook {
   drops_fairly, drops_only_far_back, drops_only_the_outpaced, drops_promptly, feels_the_road,
-  rides_honestly,
+  nobody_overbrakes, nobody_rides_away, rides_honestly,
 }
 import ./team { Team, is_at_the_start }
 import ./timing { Finish, Milliseconds, counting_finish }
@@ -23,6 +23,7 @@ pub type Race {
 }
   claim is_honest(@seconds)
   claim is_physical(@seconds, @road)
+  claim is_orderly(@seconds)
   claim is_fair(@seconds, @road)
   claim every rider: Rider { @finishes[Int(rider)].rider == rider }
   claim every finish in @finishes {
@@ -42,6 +43,14 @@ spec fn is_honest(seconds: [Team]) -> Bool {
 // Nobody is ever sped up or slowed down but by their own power and the road.
 spec fn is_physical(seconds: [Team], road: Road) -> Bool {
   every second in 1..seconds.size { feels_the_road(seconds[second - 1], seconds[second], road) }
+}
+
+// A follower who is ahead of the leader never gains on them, and brakes no harder than that takes.
+spec fn is_orderly(seconds: [Team]) -> Bool {
+  every second in 1..seconds.size {
+    nobody_rides_away(seconds[second - 1], seconds[second])
+      and nobody_overbrakes(seconds[second - 1], seconds[second])
+  }
 }
 
 // Nobody starts out dropped, and nobody is dropped who could keep up.
@@ -99,6 +108,7 @@ pub fn Race.new(road: Road, plan: [Tactics]) -> Race {
 fn ride_to_the_finish(road: Road, plan: [Tactics]) -> List<Team> {
   claim is_honest(result)
   claim is_physical(result, road)
+  claim is_orderly(result)
   claim is_fair(result, road)
   claim is_prompt(result, road, plan)
   claim every rider: Rider { result[result.size - 1].distance_of(rider) >= road.length() }

@@ -8,7 +8,8 @@ import ./road { Road, Speed }
 import ./rotation { Rotation }
 import ./rulebook {
   behind_spot, cannot_keep_up, drops_fairly, drops_only_far_back, drops_only_the_outpaced,
-  drops_promptly, feels_the_road, fell_back_flat_out, holds_on, is_far_back, rides_honestly,
+  drops_promptly, feels_the_road, fell_back_flat_out, holds_on, is_far_back, nobody_overbrakes,
+  nobody_rides_away, rides_honestly,
 }
 import ./team { Team, duty }
 
@@ -25,6 +26,8 @@ const emergency_turn = 20
 pub fn next_second(before: Team, road: Road, plan: [Tactics]) -> Team {
   claim rides_honestly(before, result)
   claim feels_the_road(before, result, road)
+  claim nobody_rides_away(before, result)
+  claim nobody_overbrakes(before, result)
   claim drops_fairly(before, result)
   claim drops_only_the_outpaced(before, result, road)
   claim drops_promptly(before, result, road, plan)
@@ -91,6 +94,8 @@ fn pedal(edit team: Team, road: Road, tactics: Tactics) {
   claim team.rotation == old team.rotation and team.stretch == old team.stretch
   claim rides_honestly(old team, team)
   claim feels_the_road(old team, team, road)
+  claim nobody_rides_away(old team, team)
+  claim nobody_overbrakes(old team, team)
   claim holds_on(old team, team, road, tactics)
 
   leader = team.leader()

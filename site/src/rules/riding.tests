@@ -105,6 +105,52 @@ test "a rider who loses a wheel near the front can take the last place at once" 
   expect teams[55].cyclist(:finn).power == Rider.finn.sprint
 }
 
+// Anders leads at 8 m/s, and Finn comes by at 12 m/s.
+test "a millimeter's lead is enough to brake for, but not for a rider who is dropped" {
+  (lead, is_dropped) = (each(-1, 0, 1, 60_000), each(false, true))
+  road = Road { stretches: [flat(9000)] }
+  var team = Team(road, Tactics())
+  var cyclists = team.cyclists.map(cyclist => Cyclist { ..cyclist, speed: 8000 })
+  cyclists[Int(Rider.finn)].speed = 12_000
+  cyclists[Int(Rider.finn)].position.along = lead
+  team.set_cyclists(cyclists)
+  if is_dropped { team.rotation.drop(:finn) }
+
+  after = next_second(team, road, [Tactics()])
+  finn = after.cyclist(:finn)
+  if is_dropped {
+    expect finn.power == Rider.finn.threshold
+  } else if lead > 0 {
+    expect (finn.speed, finn.power) == (after.pace(), 0)
+  } else {
+    expect finn.speed == after.pace() + 3800
+  }
+}
+
+test "on any road, a follower brakes just when they're ahead of the leader and would gain" (
+  seeds: [u64; 6],
+) {
+  set_time_limit(120s)
+  (road, plan) =
+    (Road { stretches: seeds[..3].map(random_stretch) }, seeds[3..].map(random_tactics))
+  teams = ride(road.stretches, plan, 400)
+  for second, after in teams[1..] {
+    before = line_up(teams[second], road, plan)
+    for rider in before.rotation.line[1..] {
+      (cyclist, conditions) = (before.cyclist(rider), before.conditions(rider, road))
+      behind = gap(before, rider, road, plan[before.stretch])
+      unbraked = following.hold_spot(cyclist, conditions, behind, before.pace(), after.pace())
+      ridden = after.cyclist(rider)
+      if cyclist.position.along <= before.distance_of(after.leader())
+          or unbraked.speed <= after.pace() {
+        expect (ridden.speed, ridden.power) == (unbraked.speed, unbraked.power)
+      } else {
+        expect ridden.speed == after.pace()
+      }
+    }
+  }
+}
+
 // Who should be in the line after a second, from how everyone rode in it. `order` is the line that
 // began the second.
 fn line_by_the_rules(before: Team, after: Team, order: [Rider], spots: [Int]) -> List<Rider> {

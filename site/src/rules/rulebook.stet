@@ -25,6 +25,27 @@ pub spec fn feels_the_road(before: Team, after: Team, road: Road) -> Bool {
   }
 }
 
+// A follower who begins a second ahead of that second's leader is no further ahead when it ends.
+pub spec fn nobody_rides_away(before: Team, after: Team) -> Bool {
+  every rider: Rider {
+    lead = before.distance_of(rider) - before.distance_of(after.leader())
+    if not before.is_dropped(rider) and lead > 0 {
+      after.distance_of(rider) - after.distance_of(after.leader()) <= lead
+    }
+  }
+}
+
+// Short of being flat out, a follower falls below the leader's speed only by drifting back, which
+// sheds at most 20 cm/s more in a second than the leader does.
+pub spec fn nobody_overbrakes(before: Team, after: Team) -> Bool {
+  every rider: Rider {
+    if not before.is_dropped(rider) and not fell_back_flat_out(before, after, rider) {
+      gaining = before.cyclist(rider).speed - before.cyclist(after.leader()).speed
+      after.cyclist(rider).speed - after.pace() >= min(0, gaining - 200)
+    }
+  }
+}
+
 // Whoever is newly dropped in `after` gave all that they had left, and still couldn't keep up.
 pub spec fn drops_fairly(before: Team, after: Team) -> Bool {
   every rider: Rider {
