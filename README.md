@@ -11,12 +11,6 @@ It's written in Stet, whose pages are experimental. It has been tried only in Ch
     stet test --thorough --scripts    # runs the tests, of which the page's need Chromium
     stet release                      # writes the site to site/dist
 
-## Open questions for the owner
-
-The spec doesn't settle these. The counts are from 4,000 random plans on the four courses.
-
-- **Should a follower brake harder, rather than ride past the leader?** A follower sheds spare speed gently, and keeps pedaling meanwhile. So one who catches a slow line can go far up the road while shown as in it. In 141 plans somebody was over 20 m ahead of the leader. In `?course=harbor&plan=echelon_right-85-A7D7C9F0B4E0.echelon_left-165-D2C0A8B7F9E6.line-50-D0F9C8E9B7A8.line-130-D4B0E0F1C3A8`, Camilo is 62 m ahead at 7:13. Holding anyone who is 12 m ahead of their spot to the leader's speed, in `hold_spot`, ends all 141, and each gold can still be won. But it changes one plan's time in seven, by up to 16 s.
-
 ## The rules that it keeps
 
 **Shelter depends on actual position and wind direction.** Each rider trails a wake along the wind that's felt on the bike, and shelter is worked out every second from where all six are.
@@ -34,6 +28,10 @@ The spec doesn't settle these. The counts are from 4,000 random plans on the fou
 **A follower who is over 10 m behind their spot, flat out and still losing ground is never shown as in the line.**
 - Proved: no second of any race ends with such a rider in the line, measuring from where they and the leader really are. A rider's state is "dropped" exactly when they're out of the line. The radio's incidents have every wheel that a rider lost before the finish, and each crack, recovery and return among them really happened then and there.
 - Only tested: that they leave out no crack, recovery or return, and that the radio, the chart and the road show what they're given.
+
+**A follower who is ahead of the leader never gains on the leader.**
+- Proved: in any race, a rider in the line who begins a second further along the road than that second's leader is no further ahead when it ends. Nobody brakes harder than that takes, either. A follower who rides a second slower than the leader is flat out, or else is drifting back, and has shed at most 20 cm/s more in that second than the leader did.
+- Only tested: that one who has to brake goes at exactly the leader's speed, that nobody else is held to it, and that they then drift back into the line.
 
 **The time is always the fourth finisher's.**
 - Proved: a race has one finish for each of the six riders. Each is the first millisecond at which that rider is at or over the line, going steadily within each second. The race's time is one of them, and is the first millisecond at which at least four riders are home. The results have each rider once, with their own time, fastest first.
@@ -53,12 +51,13 @@ The tests ride random plans over the real courses and over random roads, and hol
 - A plan also has an **effort** for each stretch, as a share of the leader's own threshold.
 - A rider **cracks** when their reserve is empty. They go to the back, and miss their turns until a quarter of it has returned.
 - A rider is **on the front** from the second that their turn begins, wherever they are. Those ahead of them drift back.
+- A follower in the line who begins a second ahead of that second's leader rides it no faster than the leader does. They **brake** as hard as that takes, and no harder. That holds for any lead at all, whether it came from catching a slow line, swinging off or a new stretch's order. It doesn't touch one who would go slower than the leader anyway, one who is level or behind, or a dropped rider. So a fast arrival can still pass the leader, and brakes in the next second.
 - A turn of nothing means that the rider **sits on**. If no worker is fit to lead, those sitting on take turns of 20 seconds. If everyone in the line has cracked, they take turns anyway.
 - A follower **loses the wheel**, or is dropped, at the first second when they're more than 10 m behind their spot, and in that second gave all the power that they had left and still went slower than the leader. Nobody loses it at any other time. The 10 m are measured from the rider's own spot, even if they're back in the line a second later. The spots of those behind move up a place at once, so one lost wheel can bring another in the same second. The chart, the radio and the road show it from that second, and on the road the rider carries the chart's ▼ until they rejoin.
 - The radio gives what the rider **had**, which is all that they could give in that second, and what keeping up **needed**. That's the power to hold the leader's speed, on the rider's own slope and in their own wind and shelter as that second began. If they had that much but were going too slowly, as after a summit, it's the least power that would have had them at the leader's speed in that second. It's never more than that. A need beyond the rider's sprint is put in words, with no figure.
 - A dropped rider rides on at their threshold, and **rejoins** when they're less than 3 m behind the last place in the line. For one who lost a wheel near the front, that can be the very next second. The team never waits for a dropped rider.
 - Nobody goes slower than a **walk**, which is a meter a second, however steep the road.
-- Nobody crashes or brakes for corners. Riders steer round each other, but overlap where the road has no lane to spare, which on rare plans lasts most of a minute. One may be off the edge briefly where a lane narrows.
+- Nobody crashes or brakes for corners. Riders steer round each other, but overlap where the road has no lane to spare, which lasted up to 11 seconds in 4,000 random plans. One may be off the edge briefly where a lane narrows.
 - The race is worked out in whole numbers, with no luck in it, so a plan always gives the same time. Times are shown rounded up to a tenth.
 - A ride counts toward **your best** as soon as it starts, though its time isn't shown until it's finished or left. A saved best keeps its time and medal when the rules change, so **Best plan** may no longer ride in that time.
 - The **replay** ends when the clock stops, so picking a later incident on the radio shows the finish.

@@ -61,6 +61,7 @@ pub fn Cyclist.follow(self, wanted: Speed, conditions: Conditions) -> Cyclist {
   proved require wanted >= 0
   claim pays_and_moves(self, result)
   claim earns_speed(self, result, conditions)
+  claim result.speed <= max(wanted, walking_pace)
   claim if result.speed < wanted { is_beyond(self, result.speed + 1, conditions) }
   claim if @can_reach(wanted, conditions) {
     result.speed >= wanted

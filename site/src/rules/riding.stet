@@ -1,5 +1,5 @@
 // One second of the race: the team changes its order, rides, and sees who is still there.
-import ./cyclist { Cyclist, earns_speed, is_beyond, only_steers, pays_and_moves }
+import ./cyclist { Cyclist, earns_speed, is_beyond, only_steers, pays_and_moves, walking_pace }
 import ./following
 import ./physics { Conditions }
 import ./plan { Tactics }
@@ -109,6 +109,7 @@ fn pedal(edit team: Team, road: Road, tactics: Tactics) {
 
 // The next second of anyone but the leader, who rides it at `pace`.
 fn ride_behind(team: Team, rider: Rider, pace: Speed, road: Road, tactics: Tactics) -> Cyclist {
+  proved require pace >= walking_pace
   claim pays_and_moves(team.cyclist(rider), result)
   claim earns_speed(team.cyclist(rider), result, team.conditions(rider, road))
   claim if not team.is_dropped(rider)
@@ -118,7 +119,12 @@ fn ride_behind(team: Team, rider: Rider, pace: Speed, road: Road, tactics: Tacti
 
   (cyclist, conditions) = (team.cyclist(rider), team.conditions(rider, road))
   if team.is_dropped(rider) { return cyclist.push(rider.threshold, conditions) }
-  following.hold_spot(cyclist, conditions, gap(team, rider, road, tactics), team.pace(), pace)
+  unbraked =
+    following.hold_spot(cyclist, conditions, gap(team, rider, road, tactics), team.pace(), pace)
+
+  // Holding a spot sheds speed so gently that one who is past the leader would ride away.
+  is_ahead = team.distance_of(rider) > team.distance_of(team.leader())
+  if is_ahead and unbraked.speed > pace { cyclist.follow(pace, conditions) } else { unbraked }
 }
 
 fn gap(team: Team, rider: Rider, road: Road, tactics: Tactics) -> Int {

@@ -113,8 +113,8 @@ test "a wheel that's lost on a descent is marked there, and not on the next clim
 
 test "a wheel that's lost on the flat is marked at once" {
   race = ride(:polder, 110, [:line, :line, :line, :line, :line])
-  expect lost_wheels(race)[2] == "Camilo 9:54, 7.4 km"
-  expect clock(race) == "16:32.3"
+  expect lost_wheels(race) == ["Finn 6:44, 4.9 km", "Dario 9:32, 7.1 km", "Camilo 10:24, 7.9 km"]
+  expect clock(race) == "16:32.9"
 }
 
 test "wheels are lost on both sides of a hill" {
@@ -127,10 +127,10 @@ test "a single line loses a rider to the crosswind, and four more to the hill" {
   race = ride(:harbor, 120, [:line, :line, :line, :line])
   expect lost_wheels(race) == [
     "Finn 5:31, 4.1 km",
-    "Dario 7:19, 5.2 km",
-    "Camilo 7:32, 5.3 km",
-    "Anders 7:44, 5.4 km",
-    "Bastien 8:26, 5.7 km",
+    "Dario 7:18, 5.2 km",
+    "Camilo 7:31, 5.3 km",
+    "Anders 7:45, 5.4 km",
+    "Bastien 8:27, 5.7 km",
   ]
 
   expect clock(race) == "11:14.3"

@@ -44,9 +44,24 @@ test "the strips show where each rider led, recovered, cracked and lost the whee
   expect strip(tab, :finn, 7.9) == [blank, blank, gray]
   expect color(tab, "#strips", 3.77, 229.0) == red
   expect color(tab, "#strips", 4.07, 228.0) == white
+}
 
-  // Bastien catches the leader again just before the line.
-  expect color(tab, "#strips", 7.89, 64.0) == white
+test "the strips show where a rider got back on" {
+  stretches = [
+    "echelon_right-85-A7D7C9F0B4E0",
+    "echelon_left-165-D2C0A8B7F9E6",
+    "line-50-D0F9C8E9B7A8",
+    "line-130-D4B0E0F1C3A8",
+  ]
+
+  tab = open_tab("/?course=harbor&plan={stretches.join(".")}")
+  tab.resize(1360, 900)
+  tab.click("Open it")
+  tab.click("Start the race")
+  tab.click("Finish")
+
+  // Camilo catches the line at the foot of Beacon Hill.
+  expect [4.5, 4.72].map(at => color(tab, "#strips", at, 106.0)) == [blank, white]
 }
 
 test "the chart gives nothing away before the replay gets there" {

@@ -23,7 +23,7 @@ test "the last ride's radio and results can be seen again after the plan has cha
   tab.click("Change the plan")
   tab.type("Finn's turn", "0")
   reopen_by_keys(tab)
-  expect tab.count(css(".radio li")) == 12 and tab.is_visible("4th")
+  expect tab.count(css(".radio li")) == 11 and tab.is_visible("4th")
   tab.click("Change the plan")
   expect tab.value("Finn's turn") == "0"
 }

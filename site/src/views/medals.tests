@@ -12,7 +12,7 @@ fn verdict_on_a_ride(tab: BrowserTab) -> List<Text> {
 
 fn best(tab: BrowserTab) -> Text { tab.texts(css(".targets dd"))[3] }
 
-// The rules give this plan 622.299 s, and the starting plan 674.276 s.
+// The rules give this plan 622.299 s, and the starting plan 674.273 s.
 fn plan_for_silver(tab: BrowserTab) {
   choices = [
     ("Single line", "160"), ("Echelon right", "145"), ("Echelon right", "115"),
@@ -109,8 +109,18 @@ test "the team car names the stretches where the formation was wrong" {
   tab = open_tab("/")
   tab.click("Start the race")
   tab.click("Finish")
-  [sea_wall, run_home, spread] = tab.texts(css(".tips li")) else panic("there should be three tips")
+  [sea_wall, spread] = tab.texts(css(".tips li")) else panic("there should be two tips")
   expect sea_wall.starts_with("Sea Wall: the followers had only")
-  expect run_home.starts_with("Run Home: the followers had only")
   expect spread.starts_with("The first rider was home 7 s before the fourth.")
+
+  // Eyob rode Run Home alone. At an easier pace he has followers there, who fan out the wrong way.
+  tab.click("Change the plan")
+  tab.type("Effort", "100")
+  tab.click("Copy to all")
+  tab.click("Stretch 4")
+  tab.click("Echelon right")
+  tab.click("Start the race")
+  tab.click("Finish")
+  exposed = tab.texts(css(".tips li")).filter(tip => tip.contains(": the followers had only"))
+  expect exposed.map(tip => tip.cut(':').0) == ["Sea Wall", "Run Home"]
 }

@@ -39,7 +39,7 @@ test "the team rides to the finish without help, and the plan can't be changed m
   expect tab.is_visible("Anders stopped the clock, fourth over the line.")
 
   tab.click("Replay")
-  expect clock(tab) == "0:00.0" and tab.count(css(".radio li")) == 12
+  expect clock(tab) == "0:00.0" and tab.count(css(".radio li")) == 11
   tab.click("Change the plan")
   expect tab.is_visible("Effort") and tab.is_focused("Start the race")
 }

@@ -56,7 +56,7 @@ test "a climb rises ahead of the riders" {
 }
 
 // With the starting plan, Finn loses the wheel at 5:31, off the left of the picture. Camilo does at
-// 7:32, when the camera is on him. Both have cracked by then.
+// 7:31, when the camera is on him. Both have cracked by then.
 test "a rider is marked on the road from the second that they lose the wheel" {
   tab = open_tab("/")
   tab.resize(1360, 860)
@@ -70,9 +70,9 @@ test "a rider is marked on the road from the second that they lose the wheel" {
     expect described.ends_with("Finn 0% (dropped)") == (second == 331)
   }
 
-  for second in [451, 452] {
+  for second in [450, 451] {
     tab.type("Race time", "{second}")
-    expect (pixel_at(tab, 405.0, 127.0) == chalk) == (second == 452)
+    expect (pixel_at(tab, 447.0, 123.0) == chalk) == (second == 451)
   }
 }
 

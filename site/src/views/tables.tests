@@ -19,9 +19,9 @@ test "the results list all six as they finished, and the team's time is the four
   rows = tab.texts(css(".sheet tbody td")).chunks(6).map(cells => cells.join(" | "))
   expect tab.texts(css(".sheet .jersey")) == ["E", "B", "C", "A", "D", "F"]
   expect tab.texts(css(".sheet tbody td:nth-child(2)"))
-    == ["11:06.4", "11:06.6", "11:13.1", "11:14.3", "11:40.1", "12:00.9"]
+    == ["11:06.5", "11:07.2", "11:13.7", "11:14.3", "11:40.8", "12:00.9"]
   expect tab.texts(css(".gauges small"))
-    == ["11:14.3", "11:06.6", "11:13.1", "11:40.1", "11:06.4", "12:00.9"]
+    == ["11:14.3", "11:07.2", "11:13.7", "11:40.8", "11:06.5", "12:00.9"]
 
   // Anders took four turns of 30 seconds before he cracked.
   road = Course.harbor.road()
