@@ -72,6 +72,7 @@ pub fn Cyclist.follow(self, wanted: Speed, conditions: Conditions) -> Cyclist {
   if @can_reach(wanted, conditions) {
     @moved(wanted, power_to_reach(@rider(), conditions, @speed, wanted))
   } else {
+    proof physics.never_overshoots(@rider(), conditions, @speed, wanted, @legs.power_left())
     @push(@legs.power_left(), conditions)
   }
 }

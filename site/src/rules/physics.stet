@@ -75,6 +75,24 @@ pub fn speed_after(rider: Rider, conditions: Conditions, from: Speed, power: Wat
   max(0, from * from + surplus * 2_000_000 / mass(rider)).isqrt()
 }
 
+// Rounding never carries a rider past a speed that they haven't the power to reach.
+pub proof fn never_overshoots(
+  rider: Rider,
+  conditions: Conditions,
+  from: Speed,
+  to: Speed,
+  power: Watts,
+) {
+  require to >= 0, power < power_to_reach(rider, conditions, from, to)
+  claim speed_after(rider, conditions, from, power) <= to
+
+  surplus = power - power_to_hold(rider, conditions, from)
+  reached = speed_after(rider, conditions, from, power)
+  prove surplus * 2_000_000 < mass(rider) * (to * to - from * from)
+  prove surplus * 2_000_000 / mass(rider) <= to * to - from * from
+  prove reached * reached <= to * to
+}
+
 // The speed that a rider settles at with this power.
 pub fn cruising_speed(rider: Rider, conditions: Conditions, power: Watts) -> Speed {
   var speed = 10_000
