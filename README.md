@@ -30,7 +30,7 @@ It's written in Stet, whose pages are experimental. It has been tried only in Ch
 - Only tested: that they leave out no crack, recovery or return, and that the radio, the chart and the road show what they're given.
 
 **A follower who is ahead of the leader never gains on the leader.**
-- Proved: in any race, a rider in the line who begins a second further along the road than that second's leader is no further ahead when it ends. Nobody brakes harder than that takes, either. A follower who rides a second slower than the leader is flat out, or else is drifting back, and has shed at most 20 cm/s more in that second than the leader did.
+- Proved: in any race, a rider in the line who begins a second further along the road than that second's leader is no further ahead when it ends. Nobody brakes sharply to below the leader's speed, either: a follower who goes slower than the leader is flat out, or has shed at most 20 cm/s more in that second than the leader did.
 - Only tested: that one who has to brake goes at exactly the leader's speed, that nobody else is held to it, and that they then drift back into the line.
 
 **The time is always the fourth finisher's.**
