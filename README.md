@@ -2,7 +2,7 @@
 
 A team time trial that's won before the start. You write the rotation plan for six riders, and then watch hills and crosswinds reveal who was asked to do too much.
 
-For each stretch of road, choose a formation, the order, each rider's turn on the front and how hard the leader rides. Press **Start the race**, and the team is on its own. You get a time, and a strip chart of where each rider recovered, cracked or lost the wheel. Drag along the chart to see any moment again, and then change the plan. There are four courses, each with three medals. Your plans and best times stay in the browser, and **Share plan** copies a link for a friend to beat.
+For each stretch of road, choose a formation, the order, each rider's turn on the front, how hard the leader rides and how many riders to keep together. Press **Start the race**, and the team is on its own. You get a time, and a strip chart of where each rider recovered, cracked or lost the wheel. Drag along the chart to see any moment again, and then change the plan. There are four courses, each with three medals. Your plans and best times stay in the browser, and **Share plan** copies a link for a friend to beat.
 
 It's written in Stet, whose pages are experimental. It has been tried only in Chromium.
 
@@ -10,6 +10,19 @@ It's written in Stet, whose pages are experimental. It has been tried only in Ch
     stet prove --thorough             # proves the claims
     stet test --thorough --scripts    # runs the tests, of which the page's need Chromium
     stet release                      # writes the site to site/dist
+
+## Keep together
+
+Each stretch has a **Keep together** choice of Off, Four, Five or All six. With Off, which is the default, the leader rides the planned effort whoever falls behind. Otherwise each second is judged as it begins, once its stretch, order and leader are settled.
+
+- The team **waits** while the line has fewer riders than the chosen number. The leader's planned effort becomes 50%, and turns go on as usual.
+- A follower in the line can **hold** a speed if, flat out in their own conditions, they would match it in that second, or would still end the second level with or ahead of their spot.
+- The leader rides at the greatest speed, up to what the planned effort gives, that enough followers can hold to keep the chosen number, counting the leader. While waiting, that's all of them. If it's less than the planned effort gives, the team **eases**. The leader pays only for that speed, and brakes if need be.
+- Everyone else follows, cracks, loses the wheel and rejoins as usual, so under Four, two riders can still be used up.
+
+The radio tells of a wait in its first second, and one that runs on into the next stretch is one wait. It tells of easing the first time for each rider under each stretch's tactics, and names the follower who set the speed, or in a tie the one furthest back in the line. The leader's bar on the chart is blue in those seconds, and the road's picture says so. After a ride, each stretch's plan says who was already dropped when the team reached it, and how long it eased and waited there before the clock stopped. A second of both counts there as waiting.
+
+In a link, a stretch ends in `-4`, `-5` or `-6`, or has no ending for Off. Any other ending is damaged.
 
 ## The rules that it keeps
 
@@ -55,7 +68,7 @@ The tests ride random plans over the real courses and over random roads, and hol
 - A turn of nothing means that the rider **sits on**. If no worker is fit to lead, those sitting on take turns of 20 seconds. If everyone in the line has cracked, they take turns anyway.
 - A follower **loses the wheel**, or is dropped, at the first second when they're more than 10 m behind their spot, and in that second gave all the power that they had left and still went slower than the leader. Nobody loses it at any other time. The 10 m are measured from the rider's own spot, even if they're back in the line a second later. The spots of those behind move up a place at once, so one lost wheel can bring another in the same second. The chart, the radio and the road show it from that second, and on the road the rider carries the chart's ▼ until they rejoin.
 - The radio gives what the rider **had**, which is all that they could give in that second, and what keeping up **needed**. That's the power to hold the leader's speed, on the rider's own slope and in their own wind and shelter as that second began. If they had that much but were going too slowly, as after a summit, it's the least power that would have had them at the leader's speed in that second. It's never more than that. A need beyond the rider's sprint is put in words, with no figure.
-- A dropped rider rides on at their threshold, and **rejoins** when they're less than 3 m behind the last place in the line. For one who lost a wheel near the front, that can be the very next second. The team never waits for a dropped rider.
+- A dropped rider rides on at their threshold, and **rejoins** when they're less than 3 m behind the last place in the line. For one who lost a wheel near the front, that can be the very next second. The team waits for a dropped rider only under Keep together.
 - Nobody goes slower than a **walk**, which is a meter a second, however steep the road.
 - Nobody crashes or brakes for corners. Riders steer round each other, but overlap where the road has no lane to spare, which lasted up to 11 seconds in 4,000 random plans. One may be off the edge briefly where a lane narrows.
 - The race is worked out in whole numbers, with no luck in it, so a plan always gives the same time. Times are shown rounded up to a tenth.
