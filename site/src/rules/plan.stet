@@ -17,8 +17,22 @@ pub type Effort = Int where easiest_effort <= it <= hardest_effort and it % effo
 
 pub type Order = List<Rider> where it.size == team_size and Rider.all.all(rider => it.has(rider))
 
+// How many `riders` the team keeps in the line. With Off, the leader alone is enough.
+pub table Together | label: Str | riders: Int {
+  off  | "Off"     | 1
+  four | "Four"    | 4
+  five | "Five"    | 5
+  six  | "All six" | 6
+}
+
 // The plan for one stretch of road.
-pub data Tactics { order: Order, turns: PerRider<Turn>, formation: Formation, effort: Effort }
+pub data Tactics {
+  order: Order,
+  turns: PerRider<Turn>,
+  formation: Formation,
+  effort: Effort,
+  together: Together = :off,
+}
 
 // Everyone shares the work equally, in single file, whatever the road does.
 pub fn Tactics.new() -> Tactics {

@@ -2,7 +2,7 @@
 import random
 import ./courses { Course }
 import ./formation { Formation }
-import ./plan { Tactics }
+import ./plan { Tactics, Together }
 import ./plan_code
 import ./race { Race }
 import ./riders { Rider }
@@ -21,6 +21,7 @@ pub fn random_tactics(seed: u64) -> Tactics {
   for rider in Rider.all { tactics.turns[Int(rider)] = max(0, dice.below(12) - 2) * 10 }
   tactics.formation = Formation.all[dice.below(5)]
   tactics.effort = 50 + dice.below(25) * 5
+  if dice.below(2) == 0 { tactics.together = Together.all[1 + dice.below(3)] }
   tactics
 }
 
