@@ -1,6 +1,6 @@
 // The proofs take the formulas for the air and the legs, and the order of turns, from the code.
 // These tests hold whole races against plain versions of those, in meters and newtons.
-import ./physics { power_to_hold }
+import ./physics { power_to_hold, power_to_reach }
 import ./plan { Plan, Tactics }
 import ./race { Race }
 import ./riders { Rider }
@@ -96,6 +96,8 @@ fn fittest_first(line: [Rider], team: Team, tactics: Tactics) -> List<Rider> {
     + line.filter(rider => not fit.has(rider))
 }
 
+fn chosen_number(tactics: Tactics) -> Int { [0, 4, 5, 6][Int(tactics.together)] }
+
 test "any plan's order, turns and effort are followed, whoever cracks or is dropped" (
   seeds: [u64; 6],
 ) {
@@ -122,9 +124,55 @@ test "any plan's order, turns and effort are followed, whoever cracks or is drop
     expect line_up(before, race.road, plan).rotation.line == line
     expect (after.stretch, after.leader()) == (stretch, line[0])
     for rider in before.rotation.dropped + [line[0]] {
-      effort = if rider == line[0] { tactics.effort } else { 100 }
+      // The next test has what a leader pays while easing.
+      if rider == line[0] and after.eases_for is not none { continue }
+      planned_effort = if line.size < chosen_number(tactics) { 50 } else { tactics.effort }
+      effort = if rider == line[0] { planned_effort } else { 100 }
       expect after.cyclist(rider).power
         == min(rider.threshold * effort / 100, before.cyclist(rider).legs.power_left())
     }
+  }
+}
+
+// The followers who, flat out, would match a speed or still end the second up with their spot.
+fn holding(team: Team, speed: Int, road: Road, tactics: Tactics) -> List<Rider> {
+  var found = List<Rider>()
+  for place, rider in team.rotation.line {
+    flat_out = team.cyclist(rider).push(rider.sprint, team.conditions(rider, road))
+    spot = tactics.formation.spot(place, road.stretches[team.stretch].width).along
+    is_up = flat_out.position.along >= team.distance_of(team.leader()) + speed + spot
+    if place > 0 and (flat_out.speed >= speed or is_up) { found.push(rider) }
+  }
+
+  found
+}
+
+test "under Keep together, the leader rides the greatest speed that enough followers can hold" (
+  seeds: [u64; 6],
+) {
+  set_time_limit(120s)
+  (race, plan) = random_race(seeds)
+  for second, after in race.seconds[1..] {
+    team = line_up(race.seconds[second], race.road, plan)
+    (tactics, leader, pace) = (plan[team.stretch], team.leader(), after.pace())
+    kept = min(chosen_number(tactics), team.rotation.line.size)
+    expect after.rotation.line.size >= kept
+    expect after.is_waiting == (team.rotation.line.size < chosen_number(tactics))
+
+    (cyclist, conditions) = (team.cyclist(leader), team.conditions(leader, race.road))
+    effort = if after.is_waiting { 50 } else { tactics.effort }
+    planned = cyclist.push(leader.threshold * effort / 100, conditions)
+    holders = holding(team, pace, race.road, tactics)
+    expect pace <= planned.speed and holders.size + 1 >= kept
+    if pace == planned.speed {
+      expect after.eases_for is none
+      continue
+    }
+
+    faster = holding(team, pace + 1, race.road, tactics)
+    expect faster.size + 1 < kept
+    expect after.eases_for == holders.last_where(rider => not faster.has(rider))
+    expect after.cyclist(leader).power == power_to_reach(leader, conditions, cyclist.speed, pace)
+    expect after.cyclist(leader).power <= planned.power
   }
 }

@@ -15,14 +15,16 @@ pub type Turn = Int where 0 <= it <= longest_turn and it % turn_step == 0
 // How hard whoever is on the front rides, as a percentage of their own threshold.
 pub type Effort = Int where easiest_effort <= it <= hardest_effort and it % effort_step == 0
 
+pub fn power_at(effort: Effort, rider: Rider) -> Watts { rider.threshold * effort / 100 }
+
 pub type Order = List<Rider> where it.size == team_size and Rider.all.all(rider => it.has(rider))
 
 // How many `riders` the team keeps in the line. With Off, the leader alone is enough.
 pub table Together | label: Str | riders: Int {
-  off  | "Off"     | 1
-  four | "Four"    | 4
-  five | "Five"    | 5
-  six  | "All six" | 6
+  off              | "Off"      | 1
+  four             | "Four"     | 4
+  five             | "Five"     | 5
+  six              | "All six"  | 6
 }
 
 // The plan for one stretch of road.
@@ -50,7 +52,7 @@ pub fn Tactics.place_of(self, rider: Rider) -> Size {
   @order.find(rider) else panic("an order has every rider")
 }
 
-pub fn Tactics.power_on_front(self, rider: Rider) -> Watts { rider.threshold * @effort / 100 }
+pub fn Tactics.power_on_front(self, rider: Rider) -> Watts { power_at(@effort, rider) }
 
 // The tactics for each stretch of a road.
 pub type Plan = List<Tactics>

@@ -1,6 +1,7 @@
 // One second of the race: the team changes its order, rides, and sees who is still there.
 import ./cyclist { Cyclist, earns_speed, is_beyond, only_steers, pays_and_moves, walking_pace }
 import ./following
+import ./leading
 import ./physics { Conditions }
 import ./plan { Tactics }
 import ./riders { Rider }
@@ -98,13 +99,15 @@ fn pedal(edit team: Team, road: Road, tactics: Tactics) {
   claim nobody_overbrakes(old team, team)
   claim holds_on(old team, team, road, tactics)
 
-  leader = team.leader()
-  leading = team.cyclist(leader).push(tactics.power_on_front(leader), team.conditions(leader, road))
+  lead = leading.lead(team, road, tactics)
+  (leader, pace) = (team.leader(), lead.cyclist.speed)
   cyclists = Rider.all.map(rider => {
-    if rider == leader { leading } else { ride_behind(team, rider, leading.speed, road, tactics) }
+    if rider == leader { lead.cyclist } else { ride_behind(team, rider, pace, road, tactics) }
   })
 
   team.set_cyclists(cyclists)
+  team.is_waiting = lead.is_waiting
+  team.eases_for = lead.eases_for
 }
 
 // The next second of anyone but the leader, who rides it at `pace`.

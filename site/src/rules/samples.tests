@@ -47,3 +47,8 @@ pub fn clock(race: Race) -> Text {
   tenths = race.time().ceil_div(100)
   "{tenths / 600}:{(tenths / 10 % 60).zero_pad(2)}.{tenths % 10}"
 }
+
+// The starting plan, with a choice of Keep together for each stretch.
+pub fn kept_together(course: Course, choices: [Together]) -> Race {
+  Race(course.road(), choices.map(together => Tactics { ..Tactics(), together }))
+}

@@ -10,12 +10,14 @@ import ./shelter { is_in_wake, shelter_at, wake_of }
 import ./timing { counting_place }
 
 // `stretch` is the one whose tactics the team is following, and `turn_seconds` is how long the
-// leader has been on the front.
+// leader has been on the front. `is_waiting` and `eases_for` are about the last second.
 pub type Team {
   pub readonly cyclists: PerRider<Cyclist>,
   pub rotation: Rotation,
   pub stretch: Size,
   pub turn_seconds: Int,
+  pub is_waiting: Bool = false,
+  pub eases_for: Rider? = none,
 }
   // Nobody ever rides on another's legs.
   claim every rider: Rider { @cyclists[Int(rider)].legs.rider == rider }

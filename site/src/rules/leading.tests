@@ -1,0 +1,72 @@
+import ./plan { Together }
+import ./samples { clock, flat, kept_together }
+
+test "keeping together changes the starting plan's time" {
+  expect clock(kept_together(:harbor, [:four, :four, :four, :four])) == "11:10.5"
+  expect clock(kept_together(:harbor, [:six, :six, :six, :six])) == "11:53.2"
+  expect clock(kept_together(:harbor, [:off, :off, :off, :four])) == "11:14.5"
+  expect clock(kept_together(:harbor, [:off, :off, :six, :off])) == "11:48.7"
+  expect clock(kept_together(:worlds, [:off, :off, :off, :four, :four, :four, :four])) == "22:55.3"
+  expect clock(kept_together(:worlds, List.filled(7, Together.off))) == "23:37.6"
+}
+
+test "a choice that's never needed rides just as Off does" {
+  expect kept_together(:harbor, [:off, :five, :off, :off])
+    == kept_together(:harbor, [:off, :off, :off, :off])
+}
+
+const calm_road = Road { stretches: [flat(9000)] }
+
+// Everyone is on their spot at 14 m/s, except that the `slow` are at a walk, which they can't turn
+// into more than 6 m/s in a second.
+fn team_with(slow: [Rider]) -> Team {
+  var team = Team(calm_road, Tactics())
+  team.set_cyclists(team.cyclists.map(cyclist => {
+    Cyclist { ..cyclist, speed: if slow.has(cyclist.rider()) { 1000 } else { 14_000 } }
+  }))
+
+  team
+}
+
+fn lead_of(team: Team, together: Together) -> Lead {
+  lead(team, calm_road, Tactics { ..Tactics(), together })
+}
+
+// Flat out, Finn's 78 kg get 998 J, which makes 5.156 m/s. Camilo's 66 kg get 898 J, for 5.311 m/s.
+test "the leader brakes for the slowest who is needed, and pays nothing for it" {
+  team = team_with([:camilo, :finn])
+  leads = Together.all.map(together => lead_of(team, together))
+  expect leads.map(it => it.eases_for) == [none, none, :camilo, :finn]
+  expect leads.map(it => it.cyclist.power) == [528, 528, 0, 0]
+  expect leads[2..].map(it => it.cyclist.speed) == [5311, 5156]
+}
+
+fn move_up(edit team: Team, rider: Rider, millimeters: Int) {
+  var cyclists = copy team.cyclists
+  cyclists[Int(rider)].position.along += millimeters
+  team.set_cyclists(cyclists)
+}
+
+test "a follower may use up their lead over their spot, but needn't close a gap" {
+  (ahead, speed) = each((-5000, 5156), (0, 5156), (1, 5157), (1500, 6656))
+  var team = team_with([:finn])
+  move_up(edit team, :finn, ahead)
+  expect lead_of(team, :six).cyclist.speed == speed
+}
+
+test "in a tie, the team eases for the rider who is furthest back" {
+  var team = team_with([:camilo, :finn])
+  move_up(edit team, :finn, 5311 - 5156)
+  expect lead_of(team, each(Together.five, :six)).eases_for == :finn
+}
+
+test "a team that's waiting rides at half effort, and eases for anyone who is left" {
+  var team = team_with([:finn])
+  for rider in [Rider.bastien, :camilo, :dario] { team.rotation.drop(rider) }
+  expect lead_of(team, :four) is Lead { is_waiting: true, eases_for: some(:finn), .. }
+
+  team.rotation.drop(:finn)
+  waiting = lead_of(team, :four)
+  expect (waiting.is_waiting, waiting.eases_for, waiting.cyclist.power) == (true, none, 220)
+  expect lead_of(team, :off).cyclist.power == 528
+}
