@@ -19,7 +19,14 @@ pub fn state_of(team: Team, rider: Rider) -> State {
   if cyclist.power > rider.threshold { :spending } else { :recovering }
 }
 
-pub type Change = cracked | recovered | lost_the_wheel(needed: Int, had: Int) | rejoined
+// A wait is told of the rider who leads as it begins.
+pub type Change =
+  | cracked
+  | recovered
+  | lost_the_wheel(needed: Int, had: Int)
+  | rejoined
+  | eased_for
+  | began_wait
 
 pub data Incident { second: Size, distance: Millimeters, rider: Rider, change: Change }
 
@@ -61,11 +68,17 @@ fn incidents_of(race: Race, rider: Rider) -> List<Incident> {
   claim every incident in result { is_true_of(race, incident) }
   claim reports_until(result, race, rider, race.finishes[Int(rider)].time / 1000)
 
-  var found = List<Incident>()
+  var found = List<Incident>(), last_eased_on: Size? = none
   for index, team in seconds_raced(race, rider) {
     (second, distance) = (index + 1, team.distance_of(rider))
     news = changes(race, rider, race.seconds[index], team)
     found.extend(news.map(change => Incident { second, distance, rider, change }))
+
+    // Easing comes and goes by the second, so it's news only once under each stretch's tactics.
+    if team.eases_for == rider and last_eased_on != team.stretch {
+      found.push(Incident { second, distance, rider, change: :eased_for })
+      last_eased_on = team.stretch
+    }
   }
 
   found
@@ -106,6 +119,8 @@ spec fn happens(change: Change, rider: Rider, before: Team, after: Team, road: R
       and needed > had
       and is_the_need(needed, rider, before, after, road)
     :rejoined => before.is_dropped(rider) and not after.is_dropped(rider)
+    :eased_for => after.eases_for == rider
+    :began_wait => after.is_waiting and not before.is_waiting and after.leader() == rider
   }
 }
 
@@ -129,6 +144,10 @@ fn changes(race: Race, rider: Rider, before: Team, after: Team) -> List<Change> 
   }
 
   var found = List<Change>()
+  if after.is_waiting and not before.is_waiting and after.leader() == rider {
+    found.push(:began_wait)
+  }
+
   legs = after.cyclist(rider).legs
   if legs.is_cracked != before.cyclist(rider).legs.is_cracked {
     found.push(if legs.is_cracked { :cracked } else { :recovered })

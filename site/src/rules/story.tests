@@ -1,8 +1,8 @@
 import ./courses { Course }
 import ./formation { Formation }
 import ./plan { Effort, Tactics }
-import ./road { Road }
-import ./samples { clock, flat, race_of, random_stretch, random_tactics }
+import ./road { Road, Stretch }
+import ./samples { clock, flat, kept_together, race_of, random_stretch, random_tactics }
 
 test "a rider who is asked too much cracks, and then loses the wheel" {
   order: List<Rider> = [:finn, :anders, :bastien, :camilo, :dario, :eyob]
@@ -59,6 +59,7 @@ test "the radio alone tells who is cracked and who is dropped, at every second" 
           :recovered => is_cracked = false
           :lost_the_wheel(_, _) => is_dropped = true
           :rejoined => is_dropped = false
+          :eased_for | :began_wait => {}
         }
       }
 
@@ -173,4 +174,102 @@ test "the radio's need is no more than would have kept up with a leader who is s
   ])
 
   expect heard == [(:camilo, :lost_the_wheel(636, 350))]
+}
+
+// What the radio says of who is in the line, and of easing and waiting.
+fn news_of_the_line(race: Race) -> List<Text> {
+  incidents(race).filter_map(incident => {
+    what = match incident.change {
+      :cracked | :recovered => return none
+      :lost_the_wheel(_, _) => "lost"
+      :rejoined => "back"
+      :eased_for => "ease for"
+      :began_wait => "wait behind"
+    }
+
+    "{incident.second / 60}:{(incident.second % 60).zero_pad(2)} {what} {incident.rider.label}"
+  })
+}
+
+test "under Four, two riders are used up, and the team eases for the rest" {
+  expect news_of_the_line(kept_together(:harbor, [:four, :four, :four, :four])) == [
+    "5:31 lost Finn",
+    "7:16 ease for Camilo",
+    "7:19 lost Dario",
+    "7:52 ease for Anders",
+    "8:50 ease for Anders",
+  ]
+}
+
+test "under All six, the team eases for Finn once on each stretch that tires him" {
+  expect news_of_the_line(kept_together(:harbor, [:six, :six, :six, :six]))
+    == ["5:07 ease for Finn", "6:27 ease for Finn", "9:34 ease for Finn"]
+}
+
+test "a lone leader waits until three are back" {
+  race = kept_together(:harbor, [:off, :off, :off, :four])
+  expect race.seconds[..521] == kept_together(:harbor, [:off, :off, :off, :off]).seconds[..521]
+  expect news_of_the_line(race)[5..]
+    == ["8:41 wait behind Eyob", "9:00 back Bastien", "9:22 back Camilo", "9:47 back Anders"]
+  expect race.seconds[587].is_waiting and not race.seconds[588].is_waiting
+}
+
+test "a rider who is waited for on one stretch can be lost on the next" {
+  expect news_of_the_line(kept_together(:harbor, [:off, :off, :six, :off])) == [
+    "5:31 lost Finn",
+    "6:09 wait behind Anders",
+    "6:33 back Finn",
+    "6:47 ease for Finn",
+    "9:41 lost Finn",
+  ]
+}
+
+test "a team that has regrouped on The Worlds loses nobody else" {
+  news = news_of_the_line(kept_together(:worlds, [:off, :off, :off, :four, :four, :four, :four]))
+  wait = news.find_where(line => line.contains("wait")) else panic("no wait")
+  expect news[wait].starts_with("9:09 ")
+  expect news[wait + 1..] == [
+    "9:33 back Camilo",
+    "9:53 back Anders",
+    "14:23 ease for Camilo",
+    "16:44 ease for Camilo",
+    "18:24 ease for Eyob",
+    "19:48 ease for Eyob",
+  ]
+}
+
+test "under Five, the sixth rider is let go" {
+  news = news_of_the_line(kept_together(:harbor, [:off, :five, :off, :off]))
+  expect news[0] == "5:31 lost Finn" and news.all(line => line.contains("lost"))
+}
+
+test "a wait that runs on into the next stretch is one wait" {
+  hill = Stretch { ..flat(1500), gradient: 8 }
+  (attack, regroup) =
+    (Tactics { ..Tactics(), effort: 150 }, Tactics { ..Tactics(), together: :six })
+  race = Race(Road { stretches: [hill, flat(50), flat(3000)] }, [attack, regroup, regroup])
+  expect [1, 2].all(index => race.seconds.any(team => team.stretch == index and team.is_waiting))
+  expect incidents(race).count(incident => incident.change == :began_wait) == 1
+}
+
+test "the radio has each wait, and the first easing for each rider on each stretch" (
+  seeds: [u64; 6],
+) {
+  set_time_limit(120s)
+  race = Race(Road { stretches: seeds[..3].map(random_stretch) }, seeds[3..].map(random_tactics))
+  var expected = List<(Size, Rider, Change)>(), told = Set<(Rider, Int)>()
+  for second, team in race.seconds[1..] {
+    if team.is_waiting and not race.seconds[second].is_waiting {
+      expected.push((second + 1, team.leader(), :began_wait))
+    }
+
+    rider = team.eases_for else continue
+    if team.distance_of(rider) > race.road.length() or told.has((rider, team.stretch)) { continue }
+    told.add((rider, team.stretch))
+    expected.push((second + 1, rider, :eased_for))
+  }
+
+  heard = incidents(race).filter(incident => incident.change is :eased_for | :began_wait)
+  expect heard.map(incident => (incident.second, incident.rider, incident.change))
+    == expected.sorted_by(entry => (entry.0, Int(entry.1)))
 }

@@ -106,3 +106,20 @@ test "opening another course in mid-race ends the replay, and the next race star
   tab.click("Start the race")
   expect clock(tab) == "0:00.0" and tab.has_text(css(".situation"), "9.5 km to go")
 }
+
+test "the radio tells of a wait with the leader's jersey, and of easing with the follower's" {
+  code = ["", "", "-6", ""].map(ending => "line-120-A3B3C3D3E3F3{ending}").join(".")
+  tab = open_tab("/?course=harbor&plan={code}")
+  expect tab.is_visible("This plan rides Harbor Loop in 11:48.7")
+  tab.click("Open it")
+  tab.click("Start the race")
+  for (news, jersey, time) in [
+    ("The team sits up and waits.", "A", "6:09.0"),
+    ("The team eases for Finn.", "F", "6:47.0"),
+  ] {
+    tab.type("Race time", "410")
+    tab.click(css(".radio button", showing: news))
+    expect clock(tab) == time and tab.texts(css(".radio .news"))[0] == news
+    expect tab.texts(css(".radio .jersey"))[0] == jersey
+  }
+}

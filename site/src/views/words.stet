@@ -36,6 +36,8 @@ pub fn headline(incident: Incident) -> Text {
     :recovered => "{name} has recovered."
     :lost_the_wheel(_, _) => "{name} loses the wheel."
     :rejoined => "{name} is back in the line."
+    :eased_for => "The team eases for {name}."
+    :began_wait => "The team sits up and waits."
   }
 }
 
