@@ -3,7 +3,7 @@ import extra/undo { History }
 import ./notebook
 import ../rules/courses { Course }
 import ../rules/formation { Formation }
-import ../rules/plan { Effort, Order, Plan, Tactics, Turn }
+import ../rules/plan { Effort, Order, Plan, Tactics, Together, Turn }
 import ../rules/riders { Rider }
 
 pub var course = Course.harbor
@@ -38,6 +38,8 @@ pub fn choose_stretch(index: Size) { @stretch_index = index }
 pub fn set_formation(formation: Formation) {
   set_plan(plan_with(Tactics { ..@tactics, formation }))
 }
+
+pub fn set_together(together: Together) { set_plan(plan_with(Tactics { ..@tactics, together })) }
 
 pub fn set_order(order: Order) { set_plan(plan_with(Tactics { ..@tactics, order })) }
 

@@ -13,7 +13,7 @@
 
 .stretch-tabs :global([aria-selected="true"]) { background: var(--yellow); color: var(--ink); }
 
-.tactics { display: grid; gap: 12px; padding: 0; }
+.tactics { display: grid; gap: 8px; padding: 0; }
 
 .formations { display: grid; grid-template-columns: repeat(5, 1fr); gap: 4px; }
 
@@ -31,14 +31,18 @@
   word-spacing: 100px;
 }
 
-.formations button[aria-pressed="true"] { box-shadow: inset 0 0 0 2px var(--yellow); color: var(--yellow); }
 .formations svg { width: 48px; height: 21px; fill: currentColor; }
+
+.together { display: grid; grid-template-columns: repeat(4, 1fr); gap: 4px; }
+.together button { justify-content: center; min-height: 28px; border-radius: 7px; background: var(--raised); font-size: 0.85rem; text-align: center; }
+
+.formations button[aria-pressed="true"], .together button[aria-pressed="true"] { box-shadow: inset 0 0 0 2px var(--yellow); color: var(--yellow); }
 
 .effort { display: grid; grid-template-columns: 1fr 3.4rem; gap: 8px; align-items: center; }
 .reading { font-weight: 600; font-variant-numeric: tabular-nums; text-align: right; }
 
 .order { gap: 0; }
-.order :global(li) { gap: 2px; padding: 3px 0; border: 0; background: var(--panel); }
+.order :global(li) { gap: 2px; padding: 1px 0; border: 0; background: var(--panel); }
 
 .turn { display: grid; flex: 1; grid-template-columns: auto 6.6rem minmax(0, 1fr) 3.4rem; gap: 8px; align-items: center; line-height: 1.2; }
 .turn small { display: block; color: var(--muted-foreground); font-size: 0.78rem; }

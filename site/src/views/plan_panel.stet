@@ -6,7 +6,9 @@ import ./help { Briefing }
 import ./medals { Targets }
 import ./plan_tools { PlanTools }
 import ../rules/formation { Formation }
-import ../rules/plan { easiest_effort, effort_step, hardest_effort, longest_turn, turn_step }
+import ../rules/plan {
+  Together, easiest_effort, effort_step, hardest_effort, longest_turn, turn_step,
+}
 import ../rules/riders { Rider }
 import ../state/notebook
 import ../state/planner
@@ -33,6 +35,7 @@ pub view PlanPanel() {
     <tabs.Panel id="stretches" class="tactics">
       <Formations/>
       <EffortSlider/>
+      <KeepTogether/>
       <Turns/>
     </tabs.Panel>
     <PlanTools/>
@@ -95,6 +98,23 @@ view EffortSlider() {
         on.pointerdown={planner.end_slide()}
       />
       <span class="reading">"{planner.tactics.effort}%"</span>
+    </div>
+  </div>
+}
+
+view KeepTogether() {
+  <div role="group" aria-label="Keep together">
+    <h3>"Keep together" <small>"The leader eases or waits for this many"</small></h3>
+    <div class="together">
+      for together in Together.all {
+        <button
+          class="plain"
+          aria-pressed={together == planner.tactics.together}
+          on.click={planner.set_together(together)}
+        >
+          {together.label}
+        </button>
+      }
     </div>
   </div>
 }

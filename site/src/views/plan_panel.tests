@@ -79,3 +79,13 @@ test "the picture's shelter in a tailwind is for the speed that the team will re
   expect tab.attribute(css("#scene"), "aria-label")
     == "The team's shelter: Anders 0%, Bastien 0%, Camilo 0%, Dario 0%, Eyob 0%, Finn 4%"
 }
+
+test "a newcomer sees the whole plan and the start button at 1280 by 800" {
+  tab = open_tab("/")
+  tab.resize(1280, 800)
+  tab.click(each("Harbor Loop", "The Worlds"))
+  tab.click("Stretch 4")
+  (tools, start) = (tab.bounding_box("Reset"), tab.bounding_box("Start the race"))
+  expect tab.bounding_box(css("h1")).y >= 0.0
+  expect tools.y + tools.height <= start.y and start.y + start.height <= 800.0
+}

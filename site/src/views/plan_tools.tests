@@ -1,4 +1,4 @@
-import test_tabs { css, open_tab }
+import test_tabs { BrowserTab, css, open_tab }
 
 with test_tabs
 
@@ -85,4 +85,58 @@ test "the plan that set the best time can be brought back" {
 
   tab.click("Best plan")
   expect tab.value("Effort") == "130"
+}
+
+fn choices(tab: BrowserTab) -> List<Text> {
+  [1, 2, 3, 4].flat_map(number => {
+    tab.click("Stretch {number}")
+    tab.texts(css(".together [aria-pressed=true]"))
+  })
+}
+
+test "Keep together is copied, saved, shared, reset and undone with the rest of the plan" {
+  set_time_limit(120s)
+  tab = open_tab("/")
+  tab.click("Five")
+  expect choices(tab) == ["Five", "Off", "Off", "Off"]
+  tab.click("Stretch 1")
+  tab.click("Copy to all")
+  tab.reload()
+  expect choices(tab) == ["Five", "Five", "Five", "Five"]
+
+  tab.click("Share plan")
+  code = List.filled(4, "line-120-A3B3C3D3E3F3-5").join(".")
+  expect (tab.copied() else "").ends_with("?course=harbor&plan={code}")
+
+  tab.click("Reset")
+  expect choices(tab) == ["Off", "Off", "Off", "Off"]
+  tab.click("Undo")
+  expect choices(tab) == ["Five", "Five", "Five", "Five"]
+}
+
+test "the best plan brings back its Keep together" {
+  set_time_limit(120s)
+  tab = open_tab("/")
+  tab.click("Four")
+  tab.click("Copy to all")
+  tab.click("Start the race")
+  tab.click("Change the plan")
+  tab.click("All six")
+  tab.click("Best plan")
+  expect choices(tab) == ["Four", "Four", "Four", "Four"]
+}
+
+test "a plan and a best that were saved before Keep together open with Off" {
+  (plan, best) = (List.filled(4, "line-150-A3B3C3D3E3F3"), List.filled(4, "line-130-A3B3C3D3E3F3"))
+  saved = `{"plans":{"harbor":"PLAN"},"bests":{"harbor":{"code":"BEST","time":615000}}}`
+  tab = open_tab("/")
+  tab.store(
+    :local,
+    "turns-at-the-front",
+    saved.replace("PLAN", plan.join(".")).replace("BEST", best.join(".")),
+  )
+  tab.reload()
+  expect tab.value("Effort") == "150" and choices(tab) == ["Off", "Off", "Off", "Off"]
+  tab.click("Best plan")
+  expect tab.value("Effort") == "130" and choices(tab) == ["Off", "Off", "Off", "Off"]
 }

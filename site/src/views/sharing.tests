@@ -1,4 +1,4 @@
-import test_tabs { open_tab }
+import test_tabs { css, open_tab }
 
 with test_tabs
 
@@ -30,4 +30,17 @@ test "a link that was cut short says so" {
   tab = open_tab("/?course=harbor&plan=line-160-A3B3C3")
   expect tab.is_visible("The plan in that link is damaged, so here is your own.")
   expect tab.value("Effort") == "120"
+}
+
+test "a link with a bad ending on one stretch is damaged, and the player's own plan stays" {
+  set_time_limit(120s)
+  tab = open_tab("/")
+  tab.click("Five")
+  for bad in ["-3", "-7", "-0", "-04", "-4-4", "-"] {
+    code = ["-4", bad, "", "-6"].map(ending => "line-160-A3B3C3D3E3F3{ending}").join(".")
+    tab.visit("/?course=harbor&plan={code}")
+    expect tab.is_visible("The plan in that link is damaged, so here is your own.")
+    expect tab.value("Effort") == "120"
+    expect tab.texts(css(".together [aria-pressed=true]")) == ["Five"]
+  }
 }
