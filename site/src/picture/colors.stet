@@ -6,6 +6,9 @@ pub const ink = "#12161d"
 pub const chalk = "#f4f1e8"
 pub const yellow = "#ffd23f"
 
+// For seconds of easing or waiting.
+pub const held_back = "#3d9bff"
+
 pub table jersey(rider: Rider) -> Literal {
   :anders  => "#5fb2ff"
   :bastien => "#ffd23f"

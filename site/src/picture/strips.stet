@@ -1,7 +1,7 @@
 // The strip chart. Each rider has a strip that runs the length of the course, whose height is their
 // reserve and whose color is their state.
 import browser
-import ./colors { chalk, state_color }
+import ./colors { chalk, held_back, state_color }
 import ./pen { Pen, Point, Surface, disc, line, polygon, rectangle }
 import ../rules/race { Race }
 import ../rules/riders { Rider, team_size }
@@ -66,11 +66,18 @@ fn reserve_point(strip: Strip, team: Team) -> Point {
 }
 
 fn draw_turns(pen: Pen, strip: Strip, seconds: [Team]) {
-  for (first, last) in runs(seconds, team => team.leader()) {
-    if seconds[first].leader() != strip.rider { continue }
+  draw_bars(pen, strip, seconds, chalk, team => team.leader() == strip.rider)
+  draw_bars(pen, strip, seconds, held_back, team => {
+    team.leader() == strip.rider and (team.is_waiting or team.eases_for is not none)
+  })
+}
+
+fn draw_bars(pen: Pen, strip: Strip, seconds: [Team], color: Str, is_marked: fn(Team) -> Bool) {
+  for (first, last) in runs(seconds, team => is_marked(team)) {
+    if not is_marked(seconds[first]) { continue }
     left = strip.x(seconds[first].distance_of(strip.rider))
     right = strip.x(seconds[last].distance_of(strip.rider))
-    rectangle(pen, chalk, (left, strip.top + 3.0), max(right - left, 1.0), 3.0)
+    rectangle(pen, color, (left, strip.top + 3.0), max(right - left, 1.0), 3.0)
   }
 }
 

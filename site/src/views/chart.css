@@ -42,8 +42,8 @@ small { color: var(--muted-foreground); font-size: 0.76rem; }
 
 #strips { width: 100%; height: 252px; cursor: col-resize; touch-action: pan-y; }
 
-.legend { display: flex; flex-wrap: wrap; grid-column: 1 / -1; gap: 2px 13px; justify-content: end; margin: 2px 0 0; padding: 0; color: var(--muted-foreground); font-size: 0.78rem; list-style: none; }
-.legend li { display: flex; gap: 5px; align-items: center; margin: 0; }
+.legend { display: flex; flex-wrap: wrap; grid-column: 1 / -1; gap: 2px 10px; justify-content: end; margin: 2px 0 0; padding: 0; color: var(--muted-foreground); font-size: 0.76rem; list-style: none; }
+.legend li { display: flex; gap: 4px; align-items: center; margin: 0; }
 .legend li:has(button) { margin-right: auto; }
 .legend b { color: var(--chalk); }
 .legend i { width: 11px; height: 11px; border-radius: 2px; }

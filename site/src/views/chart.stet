@@ -2,7 +2,7 @@
 import browser
 import ./badges { Jersey, WindArrow }
 import ./words
-import ../picture/colors { state_color }
+import ../picture/colors { held_back, state_color }
 import ../picture/pen { surface_of }
 import ../picture/profile { draw_profile }
 import ../picture/strips { draw_playhead, draw_strips }
@@ -148,6 +148,7 @@ view Legend() {
       </li>
     }
     <li><i class="turn"></i>"On the front"</li>
+    <li><i class="turn" style.background-color={held_back}></i>"Easing or waiting"</li>
     <li><i style.background-color={state_color(:recovering)}></i>"Recovering"</li>
     <li><i style.background-color={state_color(:spending)}></i>"Spending reserve"</li>
     <li><b style.color={state_color(:cracked)}>"✖"</b>"Cracked"</li>

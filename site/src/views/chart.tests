@@ -9,6 +9,7 @@ const amber = "f0a830"
 const red = "f0484f"
 const gray = "7c8698"
 const white = "f4f1e8"
+const blue = "3d9bff"
 const blank = "141920"
 
 fn started() -> BrowserTab {
@@ -62,6 +63,25 @@ test "the strips show where a rider got back on" {
 
   // Camilo catches the line at the foot of Beacon Hill.
   expect [4.5, 4.72].map(at => color(tab, "#strips", at, 106.0)) == [blank, white]
+}
+
+// With All six on Beacon Hill, Anders waits from its foot at 4.6 km. Dario eases at 5.3 km.
+test "the leader's bar has a second color while the team waits or eases, and the key has it too" {
+  code = ["", "", "-6", ""].map(ending => "line-120-A3B3C3D3E3F3{ending}").join(".")
+  tab = open_tab("/?course=harbor&plan={code}")
+  tab.resize(1360, 900)
+  tab.click("Open it")
+  tab.click("Start the race")
+  tab.click("Finish")
+  expect strip(tab, :anders, 0.15)[0] == white
+  expect Rider.all.map(rider => strip(tab, rider, 4.66)[0])
+    == [blue, blank, blank, blank, blank, blank]
+  expect Rider.all.map(rider => strip(tab, rider, 5.3)[0])
+    == [blank, blank, blank, blue, blank, blank]
+
+  expect tab.texts(css(".legend li"))[1] == "Easing or waiting"
+  expect tab.attribute(css(".legend li:nth-child(2) i"), "style")
+    == "background-color: rgb(61, 155, 255);"
 }
 
 test "the chart gives nothing away before the replay gets there" {

@@ -15,6 +15,9 @@ figcaption p {
   font-size: 0.85rem;
 }
 
+.held-back { display: flex; flex-basis: 100%; justify-content: center; }
+.held-back p { border: 2px solid; font-weight: 600; }
+
 .key { position: absolute; bottom: 0; left: 50%; translate: -50%; padding: 1px 8px; border-radius: 6px 6px 0 0; background: rgb(18 22 29 / 0.85); font-size: 0.75rem; }
 
 @media (max-width: 600px) {

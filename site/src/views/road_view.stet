@@ -3,6 +3,7 @@ import browser
 import ./badges { WindArrow }
 import ./words
 import ../picture/broadcast { shot_at }
+import ../picture/colors { held_back }
 import ../picture/pen { surface_of }
 import ../picture/scene { draw_scene }
 import ../picture/shot { Figure, Shot, preview }
@@ -33,6 +34,10 @@ pub view RoadView() {
     <figcaption>
       <p><strong>{@stretch.name}</strong><span>{words.terrain(@stretch)}</span></p>
       <p><WindArrow wind={@stretch.wind}/><span>{words.wind(@stretch)}</span></p>
+      if replay.watched is some(ride)
+          and words.holding_back(ride.team_at(replay.clock)) is some(why) {
+        <div class="held-back"><p style.border-color={held_back}>{why}</p></div>
+      }
     </figcaption>
   </figure>
 }

@@ -95,3 +95,19 @@ test "riders who catch a slow line are in the picture, behind the leader" {
   expect pixel_at(tab, 520.0, 173.0) == jersey(:anders)
   expect pixel_at(tab, 632.0, 163.0) == jersey(:bastien)
 }
+
+test "the picture says that the team is waiting or easing, in just those seconds" {
+  code = ["", "", "-6", ""].map(ending => "line-120-A3B3C3D3E3F3{ending}").join(".")
+  tab = open_tab("/?course=harbor&plan={code}")
+  tab.click("Open it")
+  tab.click("Start the race")
+  said = [368, 369, 393, 394, 406, 407].map(second => {
+    tab.type("Race time", "{second}")
+    tab.texts(css(".held-back")).join("")
+  })
+
+  waiting = "The team is waiting"
+  expect said == ["", waiting, waiting, "", "", "The team is easing for Finn"]
+  tab.click("Change the plan")
+  expect tab.count(css(".held-back")) == 0
+}

@@ -3,6 +3,7 @@ import ../rules/advice { Advice }
 import ../rules/riders { Rider }
 import ../rules/road { Millimeters, Road, Speed, Stretch }
 import ../rules/story { Incident }
+import ../rules/team { Team }
 import ../rules/timing { Milliseconds }
 
 pub fn kilometers(distance: Millimeters) -> Text { "{(F64(distance) / 1e6).to_fixed(1)} km" }
@@ -39,6 +40,12 @@ pub fn headline(incident: Incident) -> Text {
     :eased_for => "The team eases for {name}."
     :began_wait => "The team sits up and waits."
   }
+}
+
+// Why the leader rode the last second below the planned effort, if they did.
+pub fn holding_back(team: Team) -> Text? {
+  if team.is_waiting { return "The team is waiting" }
+  team.eases_for.map(rider => "The team is easing for {rider.label}")
 }
 
 // Why a rider lost the wheel. A need that's beyond their sprint gets no figure.
