@@ -167,6 +167,22 @@ fn changes(race: Race, rider: Rider, before: Team, after: Team) -> List<Change> 
   found
 }
 
+// Who was `dropped` when the team reached a stretch, and the seconds that it eased and waited there
+// before the clock stopped. A second of both counts as waiting.
+pub data Passage { dropped: List<Rider>, eased: Int, waited: Int }
+
+pub fn passage(race: Race, stretch: Size) -> Passage {
+  arriving = race.seconds[race.seconds[1..].partition_point(team => team.stretch < stretch)]
+  timed = race.seconds[1..=race.time() / 1000]
+  Passage {
+    dropped: Rider.all.filter(rider => arriving.is_dropped(rider)),
+    eased: timed.count(
+      team => team.stretch == stretch and team.eases_for is not none and not team.is_waiting
+    ),
+    waited: timed.count(team => team.stretch == stretch and team.is_waiting),
+  }
+}
+
 // One rider's race in numbers. `shelter` is an average, and it and `reserve_left` are percentages.
 pub data Summary {
   rider: Rider,

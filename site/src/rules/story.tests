@@ -273,3 +273,33 @@ test "the radio has each wait, and the first easing for each rider on each stret
   expect heard.map(incident => (incident.second, incident.rider, incident.change))
     == expected.sorted_by(entry => (entry.0, Int(entry.1)))
 }
+
+test "a stretch tells who was already dropped, and how long the team eased and waited" {
+  race = kept_together(:harbor, [:off, :off, :off, :four])
+  expect [0, 1, 2, 3].map(stretch => passage(race, stretch)) == [
+    Passage { dropped: [], eased: 0, waited: 0 },
+    Passage { dropped: [], eased: 0, waited: 0 },
+    Passage { dropped: [:finn], eased: 0, waited: 0 },
+    Passage { dropped: [:anders, :bastien, :camilo, :dario, :finn], eased: 0, waited: 67 },
+  ]
+}
+
+test "each second before the clock stops counts for one stretch, and as waiting if it's both" (
+  seeds: [u64; 6],
+) {
+  set_time_limit(120s)
+  race = Race(Road { stretches: seeds[..3].map(random_stretch) }, seeds[3..].map(random_tactics))
+  var expected = List.filled(3, Passage { dropped: [], eased: 0, waited: 0 })
+  for second in 1..race.seconds.size {
+    (before, after) = (race.seconds[second - 1], race.seconds[second])
+    edit here = expected[after.stretch]
+    if after.stretch != before.stretch {
+      here.dropped = before.rotation.dropped.sorted_by(rider => Int(rider))
+    }
+
+    if second * 1000 > race.time() { continue }
+    if after.is_waiting { here.waited += 1 } else if after.eases_for is not none { here.eased += 1 }
+  }
+
+  expect [0, 1, 2].map(stretch => passage(race, stretch)) == expected
+}

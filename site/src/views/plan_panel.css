@@ -15,6 +15,10 @@
 
 .tactics { display: grid; gap: 8px; padding: 0; }
 
+/* It has room for two lines, so that the controls stay put from one stretch to the next. */
+.last-ride { min-height: 2lh; color: var(--muted-foreground); font-size: 0.82rem; line-height: 1.3; }
+.last-ride strong { color: var(--chalk); }
+
 .formations { display: grid; grid-template-columns: repeat(5, 1fr); gap: 4px; }
 
 .formations button {

@@ -5,14 +5,16 @@ import ./badges { Jersey }
 import ./help { Briefing }
 import ./medals { Targets }
 import ./plan_tools { PlanTools }
+import ./words
 import ../rules/formation { Formation }
 import ../rules/plan {
   Together, easiest_effort, effort_step, hardest_effort, longest_turn, turn_step,
 }
 import ../rules/riders { Rider }
+import ../rules/story
 import ../state/notebook
 import ../state/planner
-import ../state/replay
+import ../state/replay { Ride }
 
 pub view PlanPanel() {
   live indexes: List<Size> = List.filled_by(planner.road.stretches.size, index => index)
@@ -33,6 +35,7 @@ pub view PlanPanel() {
       </tabs.Tabs>
     </header>
     <tabs.Panel id="stretches" class="tactics">
+      if replay.ride is some(ride) { <LastRide ride={ride}/> }
       <Formations/>
       <EffortSlider/>
       <KeepTogether/>
@@ -48,6 +51,15 @@ pub view PlanPanel() {
 fn start_race() {
   replay.start()
   Window.scroll_into_view("scene")
+}
+
+view LastRide(ride: Frozen<Ride>) {
+  live passage = story.passage(ride.race, planner.stretch_index)
+
+  <p class="last-ride">
+    <strong>"Last ride: "</strong>
+    "{words.already_dropped(@passage.dropped)} {words.time_given_up(@passage.eased, @passage.waited)}"
+  </p>
 }
 
 view Formations() {

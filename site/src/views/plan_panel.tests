@@ -80,12 +80,41 @@ test "the picture's shelter in a tailwind is for the speed that the team will re
     == "The team's shelter: Anders 0%, Bastien 0%, Camilo 0%, Dario 0%, Eyob 0%, Finn 4%"
 }
 
+// From the top of a page that's 800 pixels high, with nothing under the sticky start button.
+fn shows_the_whole_plan(tab: BrowserTab) -> Bool {
+  (tools, start) = (tab.bounding_box("Reset"), tab.bounding_box("Start the race"))
+  top = tab.bounding_box(css(".page")).y
+  tools.y + tools.height <= start.y and start.y + start.height - top <= 800.0
+}
+
 test "a newcomer sees the whole plan and the start button at 1280 by 800" {
   tab = open_tab("/")
   tab.resize(1280, 800)
   tab.click(each("Harbor Loop", "The Worlds"))
   tab.click("Stretch 4")
-  (tools, start) = (tab.bounding_box("Reset"), tab.bounding_box("Start the race"))
-  expect tab.bounding_box(css("h1")).y >= 0.0
-  expect tools.y + tools.height <= start.y and start.y + start.height <= 800.0
+  expect shows_the_whole_plan(tab)
+}
+
+test "after a ride, each stretch's plan says who was dropped and what keeping together cost" {
+  set_time_limit(120s)
+  tab = open_tab("/")
+  tab.resize(1280, 800)
+  tab.click("Stretch 4")
+  tab.click("Four")
+  expect tab.count(css(".last-ride")) == 0
+  tab.click("Start the race")
+  tab.click("Change the plan")
+
+  // It's about the ride, whatever has been planned since.
+  tab.click("Off")
+  expect tab.texts(css(".last-ride")) == [
+    "Last ride: Anders, Bastien, Camilo, Dario and Finn were already dropped. The team waited 67 s and never eased.",
+  ]
+
+  expect shows_the_whole_plan(tab)
+  tab.click("Stretch 3")
+  expect tab.texts(css(".last-ride"))
+    == ["Last ride: Finn was already dropped. The team never eased or waited."]
+  tab.click("The Worlds")
+  expect tab.count(css(".last-ride")) == 0
 }

@@ -60,6 +60,38 @@ test shortfall {
   :dario, 1001, 360 => "Needs 1001 W to keep up, and has 360 W."
 }
 
+pub fn already_dropped(riders: [Rider]) -> Text {
+  names = riders.map(rider => rider.label)
+  match names {
+    [] => "Nobody was already dropped."
+    [only] => "{only} was already dropped."
+    [.., last] => "{names[..names.size - 1].join(", ")} and {last} were already dropped."
+  }
+}
+
+test already_dropped {
+  []                       => "Nobody was already dropped."
+  [:finn]                  => "Finn was already dropped."
+  [:dario, :finn]          => "Dario and Finn were already dropped."
+  [:anders, :dario, :finn] => "Anders, Dario and Finn were already dropped."
+}
+
+pub fn time_given_up(eased: Int, waited: Int) -> Text {
+  match (eased, waited) {
+    (0, 0) => "The team never eased or waited."
+    (0, _) => "The team waited {waited} s and never eased."
+    (_, 0) => "The team eased {eased} s and never waited."
+    else => "The team waited {waited} s and eased {eased} s."
+  }
+}
+
+test time_given_up {
+  0, 0  => "The team never eased or waited."
+  0, 67 => "The team waited 67 s and never eased."
+  1, 0  => "The team eased 1 s and never waited."
+  9, 25 => "The team waited 25 s and eased 9 s."
+}
+
 // The difference between two times, as the clock shows them.
 pub fn margin(one: Milliseconds, other: Milliseconds) -> Text {
   difference = (tenths(one) - tenths(other)).abs()
