@@ -17,7 +17,7 @@ test "a newcomer is briefed until they have ridden, and help is always there" {
   expect not tab.is_visible(css(".briefing"))
 
   tab.click("How to play")
-  expect tab.is_visible("Four riders count")
+  expect tab.is_visible("Four riders count") and tab.has_text(css(".help"), "Keep together")
   tab.click("Got it")
   expect not tab.is_visible("Four riders count")
 }

@@ -20,7 +20,7 @@ pub view HelpButton() {
       <h2 tabindex="-1" autofocus>"How to play"</h2>
       <Topic title="Four riders count">
         "The team's time is its fourth finisher's, so you can use two riders up. "
-        "Once they start, they follow your plan to the letter and wait for nobody."
+        "Once they start, they follow your plan to the letter, and wait only if it says so."
       </Topic>
       <Topic title="Shelter lies downwind">
         "Each rider trails a blue wake, and the tag over a rider says how much of the wind they're spared. "
@@ -34,6 +34,11 @@ pub view HelpButton() {
       <Topic title="Gaps open">
         "A rider who is over ten meters adrift, flat out and still losing ground, is dropped. "
         "Hills hurt the heavy, and wind hurts the light."
+      </Topic>
+      <Topic title="Keep together">
+        "Choose Four, Five or All six for a stretch, and the leader eases just enough for that many to hold on. "
+        "If the line is already short of that, the leader sits up at 50% effort until enough are back. "
+        "Both cost time, and show in blue on the chart. With Off, nobody is looked after."
       </Topic>
       <Topic title="Turns have a price">
         "Each change costs a bike length, and a sprint to get back on the last wheel. "

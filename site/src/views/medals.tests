@@ -112,6 +112,7 @@ test "the team car names the stretches where the formation was wrong" {
   [sea_wall, spread] = tab.texts(css(".tips li")) else panic("there should be two tips")
   expect sea_wall.starts_with("Sea Wall: the followers had only")
   expect spread.starts_with("The first rider was home 7 s before the fourth.")
+  expect spread.ends_with("Try Keep together.")
 
   // Eyob rode Run Home alone. At an easier pace he has followers there, who fan out the wrong way.
   tab.click("Change the plan")
@@ -123,4 +124,14 @@ test "the team car names the stretches where the formation was wrong" {
   tab.click("Finish")
   exposed = tab.texts(css(".tips li")).filter(tip => tip.contains(": the followers had only"))
   expect exposed.map(tip => tip.cut(':').0) == ["Sea Wall", "Run Home"]
+}
+
+test "the team car says what reserve the first four finished with" {
+  tab = open_tab("/")
+  tab.click("Stretch 3")
+  tab.click("All six")
+  tab.click("Start the race")
+  tab.click("Finish")
+  expect tab.texts(css(".tips li")).last()
+    == "The first four all finished with at least 56% of their reserve. Ask for more."
 }

@@ -114,8 +114,8 @@ pub fn tip(advice: Advice, road: Road) -> Text {
       "{place}: the followers had only {shelter}% shelter. Try another formation, or longer turns."
     }
     :keep_four_together(lead) => {
-      "The first rider was home {lead / 1000} s before the fourth. That strength could have towed the others."
+      "The first rider was home {lead / 1000} s before the fourth. That strength could have towed the others. Try Keep together."
     }
-    :ride_harder(left) => "The first four all kept at least {left}% of their reserve. Ask for more."
+    :ride_harder(left) => "The first four all finished with at least {left}% of their reserve. Ask for more."
   }
 }
