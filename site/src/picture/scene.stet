@@ -142,7 +142,8 @@ fn draw_out_of_sight(surface: Surface, shot: Shot, side: F64, scale: F64) {
   for row, figure in unseen.sorted_by(figure => figure.along) {
     (x, y) = (middle + side * (middle - 68.0), surface.height - 18.0 - F64(row) * 21.0)
     away = "{figure.rider.label} {(figure.along - shot.camera).abs().to_fixed(0)} m"
-    line(surface.pen, ink, 18.0, [(x - 50.0, y), (x + 50.0, y)])
+    inner_end = if figure.state == :dropped { 63.0 } else { 50.0 }
+    line(surface.pen, ink, 18.0, [(x - side * inner_end, y), (x + side * 50.0, y)])
     if figure.state == :dropped { draw_dropped(surface.pen, (x - side * 58.0, y)) }
     label(
       surface.pen,

@@ -32,8 +32,16 @@ small { color: var(--muted-foreground); font-size: 0.76rem; }
 .profile small { display: flex; gap: 3px; align-items: center; margin-left: 5px; }
 .profile b { position: relative; margin: auto 0 1px; font-size: 0.74rem; text-align: center; text-shadow: 0 0 3px var(--ink), 0 0 3px var(--ink); }
 
+.crowded strong, .crowded small { margin-left: 3px; font-size: 0.7rem; }
+.crowded small { gap: 2px; }
+.crowded small :global(svg) { width: 13px; }
+
 @container (max-width: 64px) {
-  .profile span { display: none; }
+  .profile:not(.crowded) span { display: none; }
+}
+
+@container (max-width: 57px) {
+  .crowded span { display: none; }
 }
 
 .gauges { display: grid; grid-auto-rows: 1fr; margin: 0; padding: 0; list-style: none; }

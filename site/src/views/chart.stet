@@ -13,6 +13,9 @@ import ../state/replay { Ride }
 // A finger that has gone fewer pixels than this along the chart may be about to scroll the page.
 const finger_slack = 10.0
 
+// A course with more stretches than this names them in smaller type.
+const roomy_stretches = 5
+
 // The canvases are drawn again whenever this changes.
 var chart_width = 0
 
@@ -54,7 +57,7 @@ view Profile() {
   <div class="length">
     <h2>{words.kilometers(planner.road.length())}</h2><small>{planner.course.label}</small>
   </div>
-  <div class="profile">
+  <div class="profile" class.crowded={planner.road.stretches.size > roomy_stretches}>
     <canvas id="profile" aria-hidden="true"></canvas>
     for index, stretch in planner.road.stretches key index {
       <button

@@ -1,6 +1,7 @@
 // These ride the starting plan round the 8 km of Harbor Loop. Anders leads for the first 0.3 km.
 // Finn sits in until 1.7 km, has no shelter after 2 km, cracks at 3.8 km and is dropped at 4.1 km.
 import test_tabs { BrowserTab, css, open_blank_tab, open_tab, wait }
+import ../rules/courses { Course }
 
 with test_tabs
 
@@ -217,5 +218,23 @@ test "a finger moves the replay just when it taps the chart or slides along it" 
     if path.size > 1 { expect tab.has_text(css(".situation"), to_go) }
     tab.finger_up()
     expect tab.has_text(css(".situation"), to_go)
+  }
+}
+
+// A scroll bar may take 15 pixels of the window.
+test "at 1280 pixels, every stretch has its whole name and its wind speed" {
+  set_time_limit(120s)
+  tab = open_tab("/")
+  tab.resize(each(1265, 1280), 800)
+  for course in Course.all {
+    tab.click(course.label)
+    for index, stretch in course.road().stretches {
+      button = ".profile button:nth-of-type({index + 1})"
+      expect tab.texts(css("{button} span")) == [stretch.name, "{stretch.wind.kmh} km/h"]
+      room = tab.bounding_box(css(button))
+      for box in tab.bounding_boxes(css("{button} span")) {
+        expect box.width > 0.0 and box.x + box.width <= room.x + room.width
+      }
+    }
   }
 }

@@ -30,7 +30,7 @@ pub view RoadView() {
       aria-label="The team's shelter: {@shelters}"
       on.mount={await animate(element)}
     ></canvas>
-    <small class="key">"% = shelter"</small>
+    <small class="key">"Tags show how much of the wind each rider is spared"</small>
     <figcaption>
       <p><strong>{@stretch.name}</strong><span>{words.terrain(@stretch)}</span></p>
       <p><WindArrow wind={@stretch.wind}/><span>{words.wind(@stretch)}</span></p>

@@ -1,5 +1,5 @@
 import test_tabs { BrowserTab, css, open_tab, wait }
-import ../picture/colors { chalk, jersey }
+import ../picture/colors { chalk, ink, jersey }
 
 with test_tabs
 
@@ -110,4 +110,29 @@ test "the picture says that the team is waiting or easing, in just those seconds
   expect said == ["", waiting, waiting, "", "", "The team is easing for Finn"]
   tab.click("Change the plan")
   expect tab.count(css(".held-back")) == 0
+}
+
+// At 8:40, Finn is out of view behind, and Camilo ahead. Each mark is 126 pixels from the side.
+test "the mark of a dropped rider who is out of view is inside their label" {
+  tab = open_tab("/")
+  tab.resize(1280, 800)
+  tab.click("Start the race")
+  tab.type("Race time", "520")
+  box = tab.bounding_box(css("#scene"))
+  for (mark, inward) in [(126.0, 1.0), (box.width - 126.0, -1.0)] {
+    expect pixel_at(tab, mark, box.height - 18.0) == chalk
+
+    // These go round the label's end, clear of the mark's own disc.
+    for (along, down) in [(7.0, -8.0), (11.0, 0.0), (7.0, 7.0)] {
+      expect pixel_at(tab, mark + inward * along, box.height - 18.0 + down) == ink
+    }
+  }
+}
+
+test "the key says what the tags mean, and leaves the corners to the labels" {
+  tab = open_tab("/")
+  tab.resize(each(360, 1000, 1280), 800)
+  expect tab.texts(css(".key")) == ["Tags show how much of the wind each rider is spared"]
+  (key, scene) = (tab.bounding_box(css(".key")), tab.bounding_box(css("#scene")))
+  expect key.y >= scene.y + scene.height or key.x - scene.x > 140.0
 }
