@@ -61,6 +61,10 @@ test shortfall {
 }
 
 pub fn already_dropped(riders: [Rider]) -> Text {
+  if Rider.all.filter(rider => not riders.has(rider)) is [survivor] {
+    return "All but {survivor.label} were already dropped."
+  }
+
   names = riders.map(rider => rider.label)
   match names {
     [] => "Nobody was already dropped."
@@ -74,6 +78,7 @@ test already_dropped {
   [:finn]                  => "Finn was already dropped."
   [:dario, :finn]          => "Dario and Finn were already dropped."
   [:anders, :dario, :finn] => "Anders, Dario and Finn were already dropped."
+  [:anders, :bastien, :camilo, :dario, :finn] => "All but Eyob were already dropped."
 }
 
 pub fn time_given_up(eased: Int, waited: Int) -> Text {
@@ -116,6 +121,7 @@ pub fn tip(advice: Advice, road: Road) -> Text {
     :keep_four_together(lead) => {
       "The first rider was home {lead / 1000} s before the fourth. That strength could have towed the others. Try Keep together."
     }
-    :ride_harder(left) => "The first four all finished with at least {left}% of their reserve. Ask for more."
+    :ride_harder(left) =>
+      "The first four all finished with at least {left}% of their reserve. Ask for more."
   }
 }
