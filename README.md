@@ -42,6 +42,14 @@ In a link, a stretch ends in `-4`, `-5` or `-6`, or has no ending for Off. Any o
 - Proved: no second of any race ends with such a rider in the line, measuring from where they and the leader really are. A rider's state is "dropped" exactly when they're out of the line. The radio's incidents have every wheel that a rider lost before the finish, and each crack, recovery and return among them really happened then and there.
 - Only tested: that they leave out no crack, recovery or return, and that the radio, the chart and the road show what they're given.
 
+**Under Keep together, the line never ends a second with fewer riders than the chosen number, or than it began with if that was fewer.**
+- Proved: for every second of any race, with the number of the stretch whose tactics the team is following.
+- Only tested: that a wait gets riders back.
+
+**The leader never eases more than the rule of holding a speed requires.**
+- Proved: in every second, enough followers can hold the leader's speed. Either the leader gives the planned effort, or all that they have left if that's less, or else they go slower than that would take them and too few followers could hold anything faster. So with Off they never ease. The planned effort is 50%, and the second is marked as waiting, just when the line is short. A second is marked as easing just when the leader goes slower, and for a follower who can hold that speed and no more. Each wait and each easing among the radio's incidents began or happened in that second.
+- Only tested: who is named in a tie, that the radio has every wait and just the first easing, and what each stretch's plan says of the last ride.
+
 **A follower who is ahead of the leader never gains on the leader.**
 - Proved: in any race, a rider in the line who begins a second further along the road than that second's leader is no further ahead when it ends. Nobody brakes sharply to below the leader's speed, either: a follower who goes slower than the leader is flat out, or has shed at most 20 cm/s more in that second than the leader did.
 - Only tested: that one who has to brake goes at exactly the leader's speed, that nobody else is held to it, and that they then drift back into the line.
@@ -51,13 +59,13 @@ In a link, a stretch ends in `-4`, `-5` or `-6`, or has no ending for Off. Any o
 
 **The rotation never loses or duplicates a rider.**
 - Proved: at all times, each of the six is either in the line or dropped, exactly once, and the line has a leader. The cyclist whom a team keeps for a rider is that rider.
-- Only tested: that the team follows the right stretch's tactics, that turns come in the planned order and last the planned time, and that the leader rides at the planned effort. The claims about 10 m take the stretch and the order from the code.
+- Only tested: that the team follows the right stretch's tactics, and that turns come in the planned order and last the planned time. The claims about 10 m and Keep together take the stretch and the order from the code.
 
 **Every race ends.**
 - Proved: working out a race never goes on forever, for any road or plan.
 - Only tested: that it doesn't end in a panic. Overflow, and that the plan fits the road, are checked at run time, and the claims above say nothing of a race that fails such a check.
 
-The tests ride random plans over the real courses and over random roads, and hold whole races against plain models of the air, the legs and the turns. All that the page shows, draws, saves and shares is only tested, as is the fact that each gold can be won.
+The tests ride random plans over the real courses and over random roads, and hold whole races against plain models of the air, the legs, the turns and Keep together. All that the page shows, draws, saves and shares is only tested, as is the fact that each gold can be won.
 
 ## What was decided here
 
@@ -69,6 +77,7 @@ The tests ride random plans over the real courses and over random roads, and hol
 - A follower **loses the wheel**, or is dropped, at the first second when they're more than 10 m behind their spot, and in that second gave all the power that they had left and still went slower than the leader. Nobody loses it at any other time. The 10 m are measured from the rider's own spot, even if they're back in the line a second later. The spots of those behind move up a place at once, so one lost wheel can bring another in the same second. The chart, the radio and the road show it from that second, and on the road the rider carries the chart's ▼ until they rejoin.
 - The radio gives what the rider **had**, which is all that they could give in that second, and what keeping up **needed**. That's the power to hold the leader's speed, on the rider's own slope and in their own wind and shelter as that second began. If they had that much but were going too slowly, as after a summit, it's the least power that would have had them at the leader's speed in that second. It's never more than that. A need beyond the rider's sprint is put in words, with no figure.
 - A dropped rider rides on at their threshold, and **rejoins** when they're less than 3 m behind the last place in the line. For one who lost a wheel near the front, that can be the very next second. The team waits for a dropped rider only under Keep together.
+- The radio tells of **easing** even in a second of waiting, when the road's picture says only that the team is waiting. A stretch's seconds of easing and waiting are the whole ones before the clock stopped. They're for the course's last ride, whatever has been planned since, and don't outlast a reload or a ride on another course.
 - Nobody goes slower than a **walk**, which is a meter a second, however steep the road.
 - Nobody crashes or brakes for corners. Riders steer round each other, but overlap where the road has no lane to spare, which lasted up to 11 seconds in 4,000 random plans. One may be off the edge briefly where a lane narrows.
 - The race is worked out in whole numbers, with no luck in it, so a plan always gives the same time. Times are shown rounded up to a tenth.
@@ -78,6 +87,6 @@ The tests ride random plans over the real courses and over random roads, and hol
 
 ## The code
 
-In site/src, rules/ has the race and its claims, and knows nothing of the page. Start at race.stet and riding.stet. rulebook.stet says what each second is proved to keep, and rules/proofs/ has the lemmas. state/ has the plan, the replay and what's saved, picture/ draws on the canvases, and views/ has the markup.
+In site/src, rules/ has the race and its claims, and knows nothing of the page. Start at race.stet and riding.stet, and see leading.stet for Keep together. rulebook.stet says what each second is proved to keep, and rules/proofs/ has the lemmas. state/ has the plan, the replay and what's saved, picture/ draws on the canvases, and views/ has the markup.
 
 The page uses Stet's look, tabs, dialogs, toasts, tooltips, icons, sortable list, data table and undo. It leaves out widgets/shortcuts, since it has no shortcuts beyond its controls' own keys.

@@ -77,6 +77,22 @@ pub fn Cyclist.follow(self, wanted: Speed, conditions: Conditions) -> Cyclist {
   }
 }
 
+// A rider has the power for any speed that's under one that they can push to.
+pub proof fn slower_is_in_reach(
+  cyclist: Cyclist,
+  asked: Watts,
+  speed: Speed,
+  conditions: Conditions,
+) {
+  require walking_pace <= speed < cyclist.push(asked, conditions).speed
+  claim cyclist.can_reach(speed, conditions)
+
+  power = min(asked, cyclist.legs.power_left())
+  if not cyclist.can_reach(speed, conditions) {
+    physics.never_overshoots(cyclist.rider(), conditions, cyclist.speed, speed, power)
+  }
+}
+
 fn Cyclist.moved(self, reached: Speed, power: Watts) -> Cyclist {
   proved require power <= @legs.power_left()
 

@@ -35,6 +35,10 @@ pub fn hold_spot(
 
   // Nobody lets a gap grow while they have power to spare.
   claim if gap >= 0 and result.speed < pace { result.power == cyclist.legs.power_left() }
+  claim if gap >= 0 and result.speed < pace {
+    result == cyclist.push(cyclist.legs.power_left(), conditions)
+  }
+
   claim if gap >= 0 and result.speed < pace { is_beyond(cyclist, pace, conditions) }
 
   gaining = cyclist.speed - last_pace

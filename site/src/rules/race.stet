@@ -6,7 +6,7 @@ import ./riding { next_second }
 import ./road { Millimeters, Road }
 import ./rulebook {
   drops_fairly, drops_only_far_back, drops_only_the_outpaced, drops_promptly, feels_the_road,
-  nobody_overbrakes, nobody_rides_away, rides_honestly,
+  leads_as_told, nobody_overbrakes, nobody_rides_away, rides_honestly, stays_together,
 }
 import ./team { Team, is_at_the_start }
 import ./timing { Finish, Milliseconds, counting_finish }
@@ -69,6 +69,14 @@ spec fn is_prompt(seconds: [Team], road: Road, plan: [Tactics]) -> Bool {
   }
 }
 
+// The team keeps the chosen number together, and gives up no more speed for that than it has to.
+spec fn is_loyal(seconds: [Team], road: Road, plan: [Tactics]) -> Bool {
+  every second in 1..seconds.size {
+    stays_together(seconds[second - 1], seconds[second], plan)
+      and leads_as_told(seconds[second - 1], seconds[second], road, plan)
+  }
+}
+
 // The rider is short of the point until this very millisecond, and never again.
 spec fn passes_at(seconds: [Team], rider: Rider, point: Millimeters, time: Milliseconds) -> Bool {
   end = (seconds.size - 1) * 1000
@@ -96,6 +104,7 @@ pub fn Race.new(road: Road, plan: [Tactics]) -> Race {
   claim terminates
   claim result.road == road
   claim is_prompt(result.seconds, road, plan)
+  claim is_loyal(result.seconds, road, plan)
 
   seconds = ride_to_the_finish(road, plan)
   finishes = Rider.all.map(rider => {
@@ -111,6 +120,7 @@ fn ride_to_the_finish(road: Road, plan: [Tactics]) -> List<Team> {
   claim is_orderly(result)
   claim is_fair(result, road)
   claim is_prompt(result, road, plan)
+  claim is_loyal(result, road, plan)
   claim every rider: Rider { result[result.size - 1].distance_of(rider) >= road.length() }
 
   var seconds: List<Team> = [Team(road, plan[0])]

@@ -8,9 +8,10 @@ import ./riders { Rider }
 import ./road { Road, Speed }
 import ./rotation { Rotation }
 import ./rulebook {
-  behind_spot, cannot_keep_up, drops_fairly, drops_only_far_back, drops_only_the_outpaced,
-  drops_promptly, feels_the_road, fell_back_flat_out, holds_on, is_far_back, nobody_overbrakes,
-  nobody_rides_away, rides_honestly,
+  behind_spot, can_hold, chosen_number, enough_can_hold, gives_chase, leads_as_told, falls_short,
+  sets_the_pace, stays_together, cannot_keep_up, drops_fairly, drops_only_far_back,
+  drops_only_the_outpaced, drops_promptly, feels_the_road, fell_back_flat_out, holds_on,
+  is_far_back, nobody_overbrakes, nobody_rides_away, rides_honestly,
 }
 import ./team { Team, duty }
 
@@ -33,6 +34,8 @@ pub fn next_second(before: Team, road: Road, plan: [Tactics]) -> Team {
   claim drops_only_the_outpaced(before, result, road)
   claim drops_promptly(before, result, road, plan)
   claim drops_only_far_back(before, result, road, plan)
+  claim leads_as_told(before, result, road, plan)
+  claim stays_together(before, result, plan)
 
   var team = line_up(before, road, plan)
   spec lined_up = team
@@ -55,6 +58,17 @@ pub fn next_second(before: Team, road: Road, plan: [Tactics]) -> Team {
     }
   }
 
+  prove every rider: Rider {
+    if not before.is_dropped(rider) and can_hold(lined_up, rider, after.pace(), road, tactics) {
+      not after.is_dropped(rider)
+    }
+  } by {
+    if after.is_dropped(rider) and not before.is_dropped(rider) {
+      could_not_hold(before, lined_up, pedaled, after, rider, road, tactics)
+    }
+  }
+
+  proof holders_keep_the_number(lined_up, after, road, tactics)
   after
 }
 
@@ -92,12 +106,15 @@ fn take_turns(edit team: Team, tactics: Tactics) {
 
 // The leader sets the pace, the line follows it, and the dropped ride on at their threshold.
 fn pedal(edit team: Team, road: Road, tactics: Tactics) {
+  require team.stretch < road.stretches.size
   claim team.rotation == old team.rotation and team.stretch == old team.stretch
   claim rides_honestly(old team, team)
   claim feels_the_road(old team, team, road)
   claim nobody_rides_away(old team, team)
   claim nobody_overbrakes(old team, team)
   claim holds_on(old team, team, road, tactics)
+  claim gives_chase(old team, team, road, tactics)
+  claim sets_the_pace(old team, team, road, tactics)
 
   lead = leading.lead(team, road, tactics)
   (leader, pace) = (team.leader(), lead.cyclist.speed)
@@ -120,6 +137,21 @@ fn ride_behind(team: Team, rider: Rider, pace: Speed, road: Road, tactics: Tacti
     result.speed >= pace or cannot_keep_up(team, rider, pace, road)
   }
 
+  claim if not team.is_dropped(rider)
+      and behind_spot(team, rider, team.rotation.place_of(rider), road, tactics) >= 0 {
+    result.speed >= pace
+      or falls_short(team, rider, team.cyclist(rider).legs.power_left(), pace, road)
+  }
+
+  claim if not team.is_dropped(rider)
+      and team.distance_of(rider) > team.distance_of(team.leader()) {
+    result.speed <= pace
+  }
+
+  claim if not team.is_dropped(rider) and result.power != team.cyclist(rider).legs.power_left() {
+    result.speed - pace >= min(0, team.cyclist(rider).speed - team.pace() - 200)
+  }
+
   (cyclist, conditions) = (team.cyclist(rider), team.conditions(rider, road))
   if team.is_dropped(rider) { return cyclist.push(rider.threshold, conditions) }
   unbraked =
@@ -138,6 +170,7 @@ fn gap(team: Team, rider: Rider, road: Road, tactics: Tactics) -> Int {
 
 fn steer(edit team: Team, road: Road, tactics: Tactics) {
   claim team.rotation == old team.rotation and team.stretch == old team.stretch
+  claim team.is_waiting == old team.is_waiting and team.eases_for == old team.eases_for
   claim team.stretch < road.stretches.size
   claim every rider: Rider { only_steers((old team).cyclist(rider), team.cyclist(rider)) }
 
@@ -152,6 +185,7 @@ fn steer(edit team: Team, road: Road, tactics: Tactics) {
 
 fn take_back(edit team: Team, road: Road, tactics: Tactics) {
   claim team.cyclists == old team.cyclists and team.stretch == old team.stretch
+  claim team.is_waiting == old team.is_waiting and team.eases_for == old team.eases_for
   claim every rider: Rider {
     if team.is_dropped(rider) { (old team).is_dropped(rider) }
   }
@@ -170,6 +204,7 @@ fn take_back(edit team: Team, road: Road, tactics: Tactics) {
 // Riders go one at a time from the front, since each moves the spots of those behind up a place.
 fn drop_stragglers(before: Team, ridden: Team, road: Road, tactics: Tactics) -> Team {
   claim result.cyclists == ridden.cyclists and result.stretch == ridden.stretch
+  claim result.is_waiting == ridden.is_waiting and result.eases_for == ridden.eases_for
   claim result.leader() == ridden.leader()
   claim every rider: Rider {
     if result.is_dropped(rider) {

@@ -2,7 +2,7 @@
 // with the team `after` it. None of this runs, and riding.stet has the code.
 import ./cyclist { earns_speed, is_beyond, pays_and_moves }
 import ./plan { Tactics }
-import ./riders { Rider }
+import ./riders { Rider, Watts }
 import ./riding { line_up }
 import ./road { Road, Speed }
 import ./rotation { Rotation }
@@ -127,6 +127,112 @@ pub spec fn holds_on(before: Team, after: Team, road: Road, tactics: Tactics) ->
         and behind_spot(before, rider, before.rotation.place_of(rider), road, tactics) >= 0
         and after.cyclist(rider).speed < after.pace() {
       cannot_keep_up(before, rider, after.pace(), road)
+    }
+  }
+}
+
+// The leader counts, so Off asks for nobody else.
+pub spec fn chosen_number(tactics: Tactics) -> Int {
+  match tactics.together {
+    :off => 1
+    :four => 4
+    :five => 5
+    :six => 6
+  }
+}
+
+// The line never ends a second with fewer than the chosen number, or than it began with if that was
+// fewer.
+pub spec fn stays_together(before: Team, after: Team, plan: [Tactics]) -> Bool {
+  after.stretch < plan.size
+    and after.rotation.line.size
+      >= min(chosen_number(plan[after.stretch]), before.rotation.line.size)
+}
+
+// The leader waits and eases as the stretch's tactics say, and the team's marks tell when.
+pub spec fn leads_as_told(before: Team, after: Team, road: Road, plan: [Tactics]) -> Bool {
+  after.stretch < min(plan.size, road.stretches.size)
+    and if line_up(before, road, plan) returns lined_up {
+      sets_the_pace(lined_up, after, road, plan[after.stretch])
+    }
+}
+
+pub spec fn sets_the_pace(lined_up: Team, after: Team, road: Road, tactics: Tactics) -> Bool {
+  leading = after.cyclist(lined_up.leader())
+  after.leader() == lined_up.leader()
+    and after.is_waiting == is_short(lined_up, tactics)
+    and enough_can_hold(lined_up, leading.speed, road, tactics)
+    and holds_nothing_back(lined_up, leading.speed, leading.power, after.eases_for, road, tactics)
+}
+
+pub spec fn is_short(team: Team, tactics: Tactics) -> Bool {
+  team.rotation.line.size < chosen_number(tactics)
+}
+
+// The leader rides at the planned effort, which is 50% in a wait. Or else they go slower, at just
+// the limit of the follower whom they ease for, and too few could hold anything faster.
+pub spec fn holds_nothing_back(
+  team: Team,
+  pace: Speed,
+  power: Int,
+  eases_for: Rider?,
+  road: Road,
+  tactics: Tactics,
+) -> Bool {
+  opaque
+
+  leader = team.leader()
+  effort = if is_short(team, tactics) { 50 } else { tactics.effort }
+  asked = leader.threshold * effort / 100
+  if eases_for is some(rider) {
+    not falls_short(team, leader, asked, pace + 1, road)
+      and team.rotation.line[1..].has(rider)
+      and can_hold(team, rider, pace, road, tactics)
+      and not can_hold(team, rider, pace + 1, road, tactics)
+      and every faster: Speed {
+        if faster > pace { not enough_can_hold(team, faster, road, tactics) }
+      }
+  } else {
+    not falls_short(team, leader, asked, pace, road)
+      and falls_short(team, leader, asked, pace + 1, road)
+      and power == min(asked, team.cyclist(leader).legs.power_left())
+  }
+}
+
+// That's enough to keep the chosen number, counting the leader, or everyone if the line is short.
+pub spec fn enough_can_hold(team: Team, speed: Int, road: Road, tactics: Tactics) -> Bool {
+  opaque
+
+  holding = team.rotation.line[1..].count(rider => can_hold(team, rider, speed, road, tactics))
+  1 + holding >= min(chosen_number(tactics), team.rotation.line.size)
+}
+
+// Flat out, the follower would match this speed, or still end the second up with their spot.
+pub spec fn can_hold(team: Team, rider: Rider, speed: Int, road: Road, tactics: Tactics) -> Bool {
+  opaque
+
+  if team.stretch >= road.stretches.size { return false }
+  all_they_have = team.cyclist(rider).legs.power_left()
+  to_spot = speed + behind_spot(team, rider, team.rotation.place_of(rider), road, tactics)
+  not falls_short(team, rider, all_they_have, speed, road)
+    or not falls_short(team, rider, all_they_have, to_spot, road)
+}
+
+// At this power, in their own conditions, the rider would ride the next second slower than this.
+pub spec fn falls_short(team: Team, rider: Rider, power: Watts, speed: Int, road: Road) -> Bool {
+  if team.conditions(rider, road) returns conditions {
+    if team.cyclist(rider).push(power, conditions) returns ridden { ridden.speed < speed }
+  }
+}
+
+// A follower at or behind their spot matches the leader's speed whenever they would flat out.
+pub spec fn gives_chase(before: Team, after: Team, road: Road, tactics: Tactics) -> Bool {
+  every rider: Rider {
+    if before.stretch < road.stretches.size
+        and not before.is_dropped(rider)
+        and behind_spot(before, rider, before.rotation.place_of(rider), road, tactics) >= 0
+        and after.cyclist(rider).speed < after.pace() {
+      falls_short(before, rider, before.cyclist(rider).legs.power_left(), after.pace(), road)
     }
   }
 }

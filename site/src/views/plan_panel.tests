@@ -107,9 +107,8 @@ test "after a ride, each stretch's plan says who was dropped and what keeping to
 
   // It's about the ride, whatever has been planned since.
   tab.click("Off")
-  expect tab.texts(css(".last-ride")) == [
-    "Last ride: All but Eyob were already dropped. The team waited 67 s and never eased.",
-  ]
+  expect tab.texts(css(".last-ride"))
+    == ["Last ride: All but Eyob were already dropped. The team waited 67 s and never eased."]
 
   expect shows_the_whole_plan(tab)
   tab.click("Stretch 3")

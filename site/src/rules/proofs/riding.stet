@@ -81,3 +81,89 @@ proof fn far_faster_is_beyond(
   require pace > after.speed + 750
   claim is_beyond(before, pace, conditions)
 }
+
+// A straggler who began the second at or behind their spot would have matched the leader if they
+// could. One who began ahead of it ended over 75 cm short of it, flat out.
+proof fn could_not_hold(
+  before: Team,
+  lined_up: Team,
+  pedaled: Team,
+  after: Team,
+  rider: Rider,
+  road: Road,
+  tactics: Tactics,
+) {
+  require lined_up.cyclists == before.cyclists, pedaled.rotation == lined_up.rotation
+  require after.leader() == lined_up.leader(),
+    after.stretch == lined_up.stretch,
+    after.stretch < road.stretches.size
+  require every other: Rider { only_steers(pedaled.cyclist(other), after.cyclist(other)) }
+  require rides_honestly(before, after), feels_the_road(lined_up, pedaled, road)
+  require gives_chase(lined_up, pedaled, road, tactics), not lined_up.is_dropped(rider)
+  require fell_back_flat_out(before, after, rider)
+  require is_far_back(lined_up.rotation, after, rider, road, tactics)
+  claim not can_hold(lined_up, rider, after.pace(), road, tactics)
+
+  behind = behind_spot(lined_up, rider, lined_up.rotation.place_of(rider), road, tactics)
+  all_they_have = lined_up.cyclist(rider).legs.power_left()
+  if behind < 0 {
+    leader = after.leader()
+    prove lined_up.rotation.place_of(leader) < lined_up.rotation.place_of(rider)
+      and not after.is_dropped(leader)
+    prove after.distance_of(leader) - after.distance_of(rider) > 11_250
+    prove after.pace() + behind > pedaled.cyclist(rider).speed + 750
+    if lined_up.conditions(rider, road) returns conditions {
+      if lined_up.cyclist(rider).push(all_they_have, conditions) returns flat_out {
+        same_power_same_speed(lined_up.cyclist(rider), pedaled.cyclist(rider), flat_out, conditions)
+      }
+    }
+
+    prove falls_short(lined_up, rider, all_they_have, after.pace(), road)
+    prove falls_short(lined_up, rider, all_they_have, after.pace() + behind, road)
+  } else {
+    prove falls_short(lined_up, rider, all_they_have, after.pace(), road)
+    prove falls_short(lined_up, rider, all_they_have, after.pace() + behind, road)
+  }
+}
+
+proof fn same_power_same_speed(
+  before: Cyclist,
+  one: Cyclist,
+  other: Cyclist,
+  conditions: Conditions,
+) {
+  require earns_speed(before, one, conditions), earns_speed(before, other, conditions)
+  require one.power == other.power, one.power > 0, one.speed >= walking_pace
+  claim other.speed <= one.speed + 750
+}
+
+// The leader and the followers who could hold the pace are all different riders.
+proof fn holders_keep_the_number(lined_up: Team, after: Team, road: Road, tactics: Tactics) {
+  require after.leader() == lined_up.leader(),
+    enough_can_hold(lined_up, after.pace(), road, tactics)
+  require every rider: Rider {
+    if not lined_up.is_dropped(rider) and can_hold(lined_up, rider, after.pace(), road, tactics) {
+      not after.is_dropped(rider)
+    }
+  }
+
+  claim after.rotation.line.size >= min(chosen_number(tactics), lined_up.rotation.line.size)
+
+  holders = lined_up.rotation.line[1..].filter(
+    rider => can_hold(lined_up, rider, after.pace(), road, tactics)
+  )
+  kept = [lined_up.leader()] + holders
+  prove every rider: Rider {
+    kept.count_of(rider) <= lined_up.rotation.line.count_of(rider)
+  }
+
+  prove every rider: Rider { kept.count_of(rider) <= after.rotation.line.count_of(rider) }
+  size_by_rider(kept)
+  size_by_rider(after.rotation.line)
+}
+
+proof fn size_by_rider(riders: [Rider]) {
+  claim riders.size == Rider.all.sum(rider => riders.count_of(rider))
+
+  if riders.size > 0 { size_by_rider(riders[1..]) }
+}
