@@ -4,7 +4,7 @@ import ./following
 import ./leading
 import ./physics { Conditions }
 import ./plan { Tactics }
-import ./riders { Rider }
+import ./riders { PerRider, Rider }
 import ./road { Road, Speed }
 import ./rotation { Rotation }
 import ./rulebook {
@@ -117,14 +117,24 @@ fn pedal(edit team: Team, road: Road, tactics: Tactics) {
   claim sets_the_pace(old team, team, road, tactics)
 
   lead = leading.lead(team, road, tactics)
-  (leader, pace) = (team.leader(), lead.cyclist.speed)
-  cyclists = Rider.all.map(rider => {
-    if rider == leader { lead.cyclist } else { ride_behind(team, rider, pace, road, tactics) }
-  })
-
-  team.set_cyclists(cyclists)
+  team.set_cyclists(ride_with(lead.cyclist, team, road, tactics))
   team.is_waiting = lead.is_waiting
   team.eases_for = lead.eases_for
+}
+
+// Everyone's next second, given the leader's.
+fn ride_with(front: Cyclist, team: Team, road: Road, tactics: Tactics) -> PerRider<Cyclist> {
+  proved require front.speed >= walking_pace
+  claim result[Int(team.leader())] == front
+  claim every rider: Rider {
+    rider == team.leader()
+      or result[Int(rider)] == ride_behind(team, rider, front.speed, road, tactics)
+  }
+
+  leader = team.leader()
+  Rider.all.map(rider => {
+    if rider == leader { front } else { ride_behind(team, rider, front.speed, road, tactics) }
+  })
 }
 
 // The next second of anyone but the leader, who rides it at `pace`.
