@@ -88,6 +88,8 @@ pub proof fn never_overshoots(
 
   surplus = power - power_to_hold(rider, conditions, from)
   reached = speed_after(rider, conditions, from, power)
+
+  // The spare power doesn't pay for the change in speed.
   prove surplus * 2_000_000 < mass(rider) * (to * to - from * from)
 
   // Dividing rounds a shortfall up, but only as far as the next whole number.

@@ -117,13 +117,10 @@ proof fn could_not_hold(
         same_power_same_speed(lined_up.cyclist(rider), pedaled.cyclist(rider), flat_out, conditions)
       }
     }
-
-    prove falls_short(lined_up, rider, all_they_have, after.pace(), road)
-    prove falls_short(lined_up, rider, all_they_have, after.pace() + behind, road)
-  } else {
-    prove falls_short(lined_up, rider, all_they_have, after.pace(), road)
-    prove falls_short(lined_up, rider, all_they_have, after.pace() + behind, road)
   }
+
+  prove falls_short(lined_up, rider, all_they_have, after.pace(), road)
+  prove falls_short(lined_up, rider, all_they_have, after.pace() + behind, road)
 }
 
 proof fn same_power_same_speed(
