@@ -79,7 +79,7 @@ The tests ride random plans over the real courses and over random roads, and hol
 - A dropped rider rides on at their threshold, and **rejoins** when they're less than 3 m behind the last place in the line. For one who lost a wheel near the front, that can be the very next second. The team waits for a dropped rider only under Keep together.
 - The radio tells of **easing** even in a second of waiting, when the road's picture says only that the team is waiting. A stretch's seconds of easing and waiting are the whole ones before the clock stopped. They're for the course's last ride, whatever has been planned since, and don't outlast a reload or a ride on another course.
 - Nobody goes slower than a **walk**, which is a meter a second, however steep the road.
-- Nobody crashes or brakes for corners. Riders steer round each other, but overlap where the road has no lane to spare, which lasted up to 11 seconds in 4,000 random plans. One may be off the edge briefly where a lane narrows.
+- Nobody crashes or brakes for corners. Riders steer round each other, but overlap where the road has no lane to spare, which in 2,000 random plans lasted up to 12 seconds with Off, and 37 under All six. One may be off the edge briefly where a lane narrows.
 - The race is worked out in whole numbers, with no luck in it, so a plan always gives the same time. Times are shown rounded up to a tenth.
 - A ride counts toward **your best** as soon as it starts, though its time isn't shown until it's finished or left. A saved best keeps its time and medal when the rules change, so **Best plan** may no longer ride in that time.
 - The **replay** ends when the clock stops, so picking a later incident on the radio shows the finish.
