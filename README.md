@@ -15,12 +15,13 @@ It's written in Stet, whose pages are experimental. It has been tried only in Ch
 
 Each stretch has a **Keep together** choice of Off, Four, Five or All six. With Off, which is the default, the leader rides the planned effort whoever falls behind. Otherwise each second is judged as it begins, once its stretch, order and leader are settled.
 
-- The team **waits** while the line has fewer riders than the chosen number. The leader's planned effort becomes 50%, and turns go on as usual.
+- The team **waits** while the line has fewer riders than the chosen number, unless it has given up. The leader's planned effort becomes 50%, and turns go on as usual.
+- It **gives up** a wait that has already lasted 60 seconds or more, if the line is still short but has at least four riders, since the clock needs that many. From that second to the end of the stretch, the planned effort is the stretch's own, and the team doesn't wait again. A dropped rider who catches up still rejoins. The next stretch is judged afresh, and a new wait there has its own 60 seconds.
 - A follower in the line can **hold** a speed if, flat out in their own conditions, they would match it in that second, or would still end the second level with or ahead of their spot.
-- The leader rides at the greatest speed, up to what the planned effort gives, that enough followers can hold to keep the chosen number, counting the leader. While waiting, that's all of them. If it's less than the planned effort gives, the team **eases**. The leader pays only for that speed, and brakes if need be.
+- The leader rides at the greatest speed, up to what the planned effort gives, that enough followers can hold to keep the chosen number, counting the leader. While the line is short, that's all of them, even after giving up. If it's less than the planned effort gives, the team **eases**. The leader pays only for that speed, and brakes if need be.
 - Everyone else follows, cracks, loses the wheel and rejoins as usual, so under Four, two riders can still be used up.
 
-The radio tells of a wait in its first second, and one that runs on into the next stretch is one wait. It tells of easing the first time for each rider under each stretch's tactics, and names the follower who set the speed, or in a tie the one furthest back in the line. The leader's bar on the chart is blue in those seconds, and the road's picture says so. After a ride, each stretch's plan says who was already dropped when the team reached it, and how long it eased and waited there before the clock stopped. A second of both counts there as waiting.
+The radio tells of a wait in its first second, and one that runs on into the next stretch is one wait. It tells of giving up in that second, which isn't one of waiting. It tells of easing the first time for each rider under each stretch's tactics, and names the follower who set the speed, or in a tie the one furthest back in the line. The leader's bar on the chart is blue in those seconds, and the road's picture says so. After a ride, each stretch's plan says who was already dropped when the team reached it, and how long it eased and waited there before the clock stopped. A second of both counts there as waiting. If the team gave up a wait there before the clock stopped, it says that too.
 
 In a link, a stretch ends in `-4`, `-5` or `-6`, or has no ending for Off. Any other ending is damaged.
 
@@ -77,6 +78,8 @@ The tests ride random plans over the real courses and over random roads, and hol
 - A follower **loses the wheel**, or is dropped, at the first second when they're more than 10 m behind their spot, and in that second gave all the power that they had left and still went slower than the leader. Nobody loses it at any other time. The 10 m are measured from the rider's own spot, even if they're back in the line a second later. The spots of those behind move up a place at once, so one lost wheel can bring another in the same second. The chart, the radio and the road show it from that second, and on the road the rider carries the chart's ▼ until they rejoin.
 - The radio gives what the rider **had**, which is all that they could give in that second, and what keeping up **needed**. That's the power to hold the leader's speed, on the rider's own slope and in their own wind and shelter as that second began. If they had that much but were going too slowly, as after a summit, it's the least power that would have had them at the leader's speed in that second. It's never more than that. A need beyond the rider's sprint is put in words, with no figure.
 - A dropped rider rides on at their threshold, and **rejoins** when they're less than 3 m behind the last place in the line. For one who lost a wheel near the front, that can be the very next second. The team waits for a dropped rider only under Keep together.
+- A team that has **given up** a wait still eases for the riders that it has, so its leader gives the stretch's full effort only when they can all hold that speed. Otherwise the line could shrink under Keep together, and lose the fourth rider whom it had just waited for.
+- A wait that has run on from the last stretch can be given up in a stretch's first second. That holds for the whole of the new stretch, whose plan then says that the team gave up, though it never waited there.
 - The radio tells of **easing** even in a second of waiting, when the road's picture says only that the team is waiting. A stretch's seconds of easing and waiting are the whole ones before the clock stopped. They're for the course's last ride, whatever has been planned since, and don't outlast a reload or a ride on another course.
 - Nobody goes slower than a **walk**, which is a meter a second, however steep the road.
 - Nobody crashes or brakes for corners. Riders steer round each other, but overlap where the road has no lane to spare, which in 2,000 random plans lasted up to 12 seconds with Off, and 37 under All six. One may be off the edge briefly where a lane narrows.
