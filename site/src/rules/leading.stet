@@ -31,7 +31,7 @@ pub fn lead(team: Team, road: Road, tactics: Tactics) -> Lead {
 
   leader = team.leader()
   (cyclist, conditions) = (team.cyclist(leader), team.conditions(leader, road))
-  is_waiting = team.rotation.line.size < tactics.together.riders
+  is_waiting = team.rotation.line.size < tactics.together.riders and not team.has_given_up
   effort = if is_waiting { waiting_effort } else { tactics.effort }
   planned = cyclist.push(power_at(effort, leader), conditions)
   if limit_of_line(team, road, tactics) is some(limit) and limit.speed < planned.speed {

@@ -10,6 +10,14 @@ test "keeping together changes the starting plan's time" {
   expect clock(kept_together(:worlds, List.filled(7, Together.off))) == "23:37.6"
 }
 
+test "giving up a wait saves time, and a wait that works costs what it did" {
+  expect clock(kept_together(:harbor, [:off, :off, :off, :six])) == "11:14.5"
+  expect clock(kept_together(:col, [:off, :off, :six, :off, :off])) == "16:55.2"
+  expect clock(kept_together(:col, [:off, :off, :six, :six, :off])) == "17:04.4"
+  expect clock(kept_together(:worlds, [:off, :off, :off, :off, :off, :off, :five])) == "23:30.7"
+  expect clock(kept_together(:polder, [:off, :off, :six, :off, :off])) == "16:14.9"
+}
+
 test "a choice that's never needed rides just as Off does" {
   expect kept_together(:harbor, [:off, :five, :off, :off])
     == kept_together(:harbor, [:off, :off, :off, :off])
@@ -69,4 +77,23 @@ test "a team that's waiting rides at half effort, and eases for anyone who is le
   waiting = lead_of(team, :four)
   expect (waiting.is_waiting, waiting.eases_for, waiting.cyclist.power) == (true, none, 220)
   expect lead_of(team, :off).cyclist.power == 528
+}
+
+test "a team that has given up rides at full effort, but still eases for anyone who is left" {
+  var team = team_with([:finn])
+  team.has_given_up = true
+  team.rotation.drop(:dario)
+  expect lead_of(team, :six) is Lead { is_waiting: false, eases_for: some(:finn), .. }
+
+  team.rotation.drop(:finn)
+  racing = lead_of(team, :six)
+  expect (racing.is_waiting, racing.eases_for, racing.cyclist.power) == (false, none, 528)
+}
+
+// It gives up at 10:45 with just four, and Mill Lane's wind is more than one of them can stand.
+test "a team that has given up doesn't lose the four that it has" {
+  race = kept_together(:polder, [:off, :off, :off, :five, :off])
+  racing = race.seconds.filter(team => team.has_given_up)
+  expect racing.any(team => team.eases_for is not none)
+  expect racing.all(team => team.rotation.line.size == 4 and not team.is_waiting)
 }

@@ -1,12 +1,12 @@
 // The proofs take the formulas for the air and the legs, and the order of turns, from the code.
 // These tests hold whole races against plain versions of those, in meters and newtons.
 import ./physics { power_to_hold, power_to_reach }
-import ./plan { Plan, Tactics }
+import ./plan { Plan, Tactics, Together }
 import ./race { Race }
 import ./riders { Rider }
 import ./riding { line_up }
 import ./road { Road, Stretch }
-import ./samples { random_stretch, random_tactics }
+import ./samples { flat, random_stretch, random_tactics }
 import ./story
 import ./team { Team }
 
@@ -98,11 +98,46 @@ fn fittest_first(line: [Rider], team: Team, tactics: Tactics) -> List<Rider> {
 
 fn chosen_number(tactics: Tactics) -> Int { [0, 4, 5, 6][Int(tactics.together)] }
 
+// Whether the team has given up a wait, and whether it's waiting, at the start and in each second.
+fn waits_of(race: Race, plan: Plan) -> List<(Bool, Bool)> {
+  var found: List<(Bool, Bool)> = [(false, false)], given_up_on = Set<Int>()
+  for second in 1..race.seconds.size {
+    (stretch, riders) = (race.seconds[second].stretch, race.seconds[second - 1].rotation.line.size)
+    is_short = riders < chosen_number(plan[stretch])
+    has_lasted = second > 60 and found[second - 60..].all(((_, was_waiting)) => was_waiting)
+    if has_lasted and is_short and riders >= 4 { given_up_on.add(stretch) }
+    found.push((given_up_on.has(stretch), is_short and not given_up_on.has(stretch)))
+  }
+
+  found
+}
+
+// A hard climb splits the team, which then tries to regroup over three stretches.
+fn split_race(seeds: [u64; 6]) -> (Race, Plan) {
+  climb = Stretch { ..flat(1200), gradient: 8 }
+  var plan: Plan = [Tactics { ..random_tactics(seeds[0]), effort: 130, together: :off }]
+  for seed in seeds[3..] {
+    plan.push(Tactics { ..random_tactics(seed), together: Together.all[1 + Int(seed % 3)] })
+  }
+
+  (Race(Road { stretches: [climb] + seeds[..3].map(random_stretch) }, plan), plan)
+}
+
+test "a wait is given up after a minute with four in the line, for the rest of that stretch" (
+  seeds: [u64; 6],
+) {
+  set_time_limit(120s)
+  (race, plan) = split_race(seeds)
+  expect race.seconds.map(team => (team.has_given_up, team.is_waiting)) == waits_of(race, plan)
+  expect race.seconds.all(team => not team.has_given_up or team.rotation.line.size >= 4)
+}
+
 test "any plan's order, turns and effort are followed, whoever cracks or is dropped" (
   seeds: [u64; 6],
 ) {
   set_time_limit(120s)
   (race, plan) = random_race(seeds)
+  waits = waits_of(race, plan)
   var stretch = 0, turn_began = 0
   expect race.seconds[0].rotation.line == fittest_first(plan[0].order, race.seconds[0], plan[0])
   for second, after in race.seconds[1..] {
@@ -126,7 +161,7 @@ test "any plan's order, turns and effort are followed, whoever cracks or is drop
     for rider in before.rotation.dropped + [line[0]] {
       // The next test has what a leader pays while easing.
       if rider == line[0] and after.eases_for is not none { continue }
-      planned_effort = if line.size < chosen_number(tactics) { 50 } else { tactics.effort }
+      planned_effort = if waits[second + 1].1 { 50 } else { tactics.effort }
       effort = if rider == line[0] { planned_effort } else { 100 }
       expect after.cyclist(rider).power
         == min(rider.threshold * effort / 100, before.cyclist(rider).legs.power_left())
@@ -152,12 +187,13 @@ test "under Keep together, the leader rides the greatest speed that enough follo
 ) {
   set_time_limit(120s)
   (race, plan) = random_race(seeds)
+  waits = waits_of(race, plan)
   for second, after in race.seconds[1..] {
     team = line_up(race.seconds[second], race.road, plan)
     (tactics, leader, pace) = (plan[team.stretch], team.leader(), after.pace())
     kept = min(chosen_number(tactics), team.rotation.line.size)
     expect after.rotation.line.size >= kept
-    expect after.is_waiting == (team.rotation.line.size < chosen_number(tactics))
+    expect after.is_waiting == waits[second + 1].1
 
     (cyclist, conditions) = (team.cyclist(leader), team.conditions(leader, race.road))
     effort = if after.is_waiting { 50 } else { tactics.effort }

@@ -14,6 +14,7 @@ import ./rulebook {
   is_far_back, nobody_overbrakes, nobody_rides_away, rides_honestly,
 }
 import ./team { Team, duty }
+import ./timing { counting_place }
 
 part proofs/riding
 
@@ -24,6 +25,9 @@ const rejoining_gap = 3000
 
 // The turn of a rider who was told to sit on, when nobody else is fit to lead.
 const emergency_turn = 20
+
+// The seconds that a wait gets before it may be given up.
+const patience = 60
 
 pub fn next_second(before: Team, road: Road, plan: [Tactics]) -> Team {
   claim rides_honestly(before, result)
@@ -72,22 +76,24 @@ pub fn next_second(before: Team, road: Road, plan: [Tactics]) -> Team {
   after
 }
 
-// The team in the order that it will ride the next second in.
+// The team in the order that it will ride the next second in, and with any wait judged.
 pub fn line_up(before: Team, road: Road, plan: [Tactics]) -> Team {
   claim result.cyclists == before.cyclists and result.rotation.dropped == before.rotation.dropped
 
   var team = before
   enter_stretch(edit team, road, plan)
   take_turns(edit team, plan[team.stretch])
+  judge_wait(edit team, plan[team.stretch])
   team
 }
 
-// When the leader reaches a new stretch, the team takes up its order.
+// When the leader reaches a new stretch, the team takes up its order, and is ready to wait again.
 fn enter_stretch(edit team: Team, road: Road, plan: [Tactics]) {
   reached = road.index_at(team.distance_of(team.leader()))
   if reached <= team.stretch { return }
   team.stretch = reached
   team.turn_seconds = 0
+  team.has_given_up = false
   team.rotation.arrange(rider => plan[reached].place_of(rider))
 }
 
@@ -102,6 +108,13 @@ fn take_turns(edit team: Team, tactics: Tactics) {
   team.rotation.arrange(rider => Int(duties[Int(rider)]))
   if is_turn_over or team.leader() != leader { team.turn_seconds = 0 }
   team.turn_seconds += 1
+}
+
+// A wait that isn't working is given up, once the line has the riders that the clock needs.
+fn judge_wait(edit team: Team, tactics: Tactics) {
+  team.seconds_waited = if team.is_waiting { team.seconds_waited + 1 } else { 0 }
+  could_race_on = counting_place <= team.rotation.line.size < tactics.together.riders
+  if team.seconds_waited >= patience and could_race_on { team.has_given_up = true }
 }
 
 // The leader sets the pace, the line follows it, and the dropped ride on at their threshold.

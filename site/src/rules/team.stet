@@ -10,7 +10,9 @@ import ./shelter { is_in_wake, shelter_at, wake_of }
 import ./timing { counting_place }
 
 // `stretch` is the one whose tactics the team is following, and `turn_seconds` is how long the
-// leader has been on the front. `is_waiting` and `eases_for` are about the last second.
+// leader has been on the front. `is_waiting` and `eases_for` are about the last second, and
+// `seconds_waited` is how long a wait had lasted when that began. `has_given_up` is about a wait,
+// and stays true to the end of the stretch.
 pub type Team {
   pub readonly cyclists: PerRider<Cyclist>,
   pub rotation: Rotation,
@@ -18,6 +20,8 @@ pub type Team {
   pub turn_seconds: Int,
   pub is_waiting: Bool = false,
   pub eases_for: Rider? = none,
+  pub seconds_waited: Int = 0,
+  pub has_given_up: Bool = false,
 }
   // Nobody ever rides on another's legs.
   claim every rider: Rider { @cyclists[Int(rider)].legs.rider == rider }
