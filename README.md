@@ -80,6 +80,7 @@ The tests ride random plans over the real courses and over random roads, and hol
 - A dropped rider rides on at their threshold, and **rejoins** when they're less than 3 m behind the last place in the line. For one who lost a wheel near the front, that can be the very next second. The team waits for a dropped rider only under Keep together.
 - A team that has **given up** a wait still eases for the riders that it has, so its leader gives the stretch's full effort only when they can all hold that speed. Otherwise the line could shrink under Keep together, and lose the fourth rider whom it had just waited for.
 - A wait that has run on from the last stretch can be given up in a stretch's first second. That holds for the whole of the new stretch, whose plan then says that the team gave up, though it never waited there.
+- The radio tells of giving up even if the leader is over the line, so long as the clock is running. It says nothing once the leader is home and the clock has stopped.
 - The radio tells of **easing** even in a second of waiting, when the road's picture says only that the team is waiting. A stretch's seconds of easing and waiting are the whole ones before the clock stopped. They're for the course's last ride, whatever has been planned since, and don't outlast a reload or a ride on another course.
 - Nobody goes slower than a **walk**, which is a meter a second, however steep the road.
 - Nobody crashes or brakes for corners. Riders steer round each other, but overlap where the road has no lane to spare, which in 2,000 random plans lasted up to 12 seconds with Off, and 37 under All six. One may be off the edge briefly where a lane narrows.

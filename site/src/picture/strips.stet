@@ -103,6 +103,6 @@ fn draw_mark(pen: Pen, change: Change, center: Point) {
     :lost_the_wheel(_, _) =>
       polygon(pen, chalk, [(x - 5.5, y - 5.0), (x + 5.5, y - 5.0), (x, y + 5.0)])
     :rejoined => polygon(pen, chalk, [(x - 5.5, y + 5.0), (x + 5.5, y + 5.0), (x, y - 5.0)])
-    :eased_for | :began_wait => {}
+    :eased_for | :began_wait | :gave_up_wait => {}
   }
 }

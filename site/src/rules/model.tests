@@ -132,6 +132,25 @@ test "a wait is given up after a minute with four in the line, for the rest of t
   expect race.seconds.all(team => not team.has_given_up or team.rotation.line.size >= 4)
 }
 
+test "the radio tells of each wait that's given up while the leader or the clock is going" (
+  seeds: [u64; 6],
+) {
+  set_time_limit(120s)
+  (race, plan) = split_race(seeds)
+  waits = waits_of(race, plan)
+  var expected = List<(Int, Rider)>()
+  for second, team in race.seconds {
+    is_racing =
+      team.distance_of(team.leader()) <= race.road.length() or second * 1000 <= race.time()
+    if waits[second].0 and waits[second - 1].1 and is_racing {
+      expected.push((second, team.leader()))
+    }
+  }
+
+  heard = story.incidents(race).filter(incident => incident.change == :gave_up_wait)
+  expect heard.map(incident => (Int(incident.second), incident.rider)) == expected
+}
+
 test "any plan's order, turns and effort are followed, whoever cracks or is dropped" (
   seeds: [u64; 6],
 ) {

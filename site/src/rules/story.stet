@@ -19,7 +19,7 @@ pub fn state_of(team: Team, rider: Rider) -> State {
   if cyclist.power > rider.threshold { :spending } else { :recovering }
 }
 
-// A wait is told of the rider who leads as it begins.
+// A wait is told of the rider who leads as it begins, or as it's given up.
 pub type Change =
   | cracked
   | recovered
@@ -27,6 +27,7 @@ pub type Change =
   | rejoined
   | eased_for
   | began_wait
+  | gave_up_wait
 
 pub data Incident { second: Size, distance: Millimeters, rider: Rider, change: Change }
 
@@ -50,7 +51,7 @@ pub fn incidents(race: Race) -> List<Incident> {
     reports_until(result, race, rider, race.finishes[Int(rider)].time / 1000)
   }
 
-  var found = List<Incident>()
+  var found = waits_given_up(race)
   for done, rider in Rider.all {
     invariant every other: Rider {
       if Int(other) < done {
@@ -62,6 +63,22 @@ pub fn incidents(race: Race) -> List<Incident> {
   }
 
   found.sorted_by(incident => incident.second)
+}
+
+// Giving up is the whole team's news, so it's told while the clock runs even if the leader is home.
+fn waits_given_up(race: Race) -> List<Incident> {
+  claim every incident in result { is_true_of(race, incident) }
+
+  var found = List<Incident>()
+  for second in 1..race.seconds.size {
+    team = race.seconds[second]
+    if not team.has_given_up or race.seconds[second - 1].has_given_up { continue }
+    rider = team.leader()
+    if second * 1000 > max(race.time(), race.finishes[Int(rider)].time) { continue }
+    found.push(Incident { second, distance: team.distance_of(rider), rider, change: :gave_up_wait })
+  }
+
+  found
 }
 
 fn incidents_of(race: Race, rider: Rider) -> List<Incident> {
@@ -121,6 +138,7 @@ spec fn happens(change: Change, rider: Rider, before: Team, after: Team, road: R
     :rejoined => before.is_dropped(rider) and not after.is_dropped(rider)
     :eased_for => after.eases_for == rider
     :began_wait => after.is_waiting and not before.is_waiting and after.leader() == rider
+    :gave_up_wait => after.has_given_up and not before.has_given_up and after.leader() == rider
   }
 }
 

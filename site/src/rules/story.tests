@@ -35,6 +35,7 @@ test "a lost wheel always needed more than the rider had" (seeds: [u64; 6]) {
   race = Race(road, seeds[3..].map(random_tactics))
   for incident in incidents(race) {
     expect incident.distance <= road.length()
+      or (incident.change == :gave_up_wait and incident.second * 1000 <= race.time())
     if incident.change is :lost_the_wheel(needed, had) {
       expect needed > had
       expect had == race.seconds[incident.second].cyclist(incident.rider).power
@@ -59,7 +60,7 @@ test "the radio alone tells who is cracked and who is dropped, at every second" 
           :recovered => is_cracked = false
           :lost_the_wheel(_, _) => is_dropped = true
           :rejoined => is_dropped = false
-          :eased_for | :began_wait => {}
+          :eased_for | :began_wait | :gave_up_wait => {}
         }
       }
 
@@ -185,6 +186,7 @@ fn news_of_the_line(race: Race) -> List<Text> {
       :rejoined => "back"
       :eased_for => "ease for"
       :began_wait => "wait behind"
+      :gave_up_wait => "give up behind"
     }
 
     "{incident.second / 60}:{(incident.second % 60).zero_pad(2)} {what} {incident.rider.label}"
@@ -250,6 +252,72 @@ test "a wait that runs on into the next stretch is one wait" {
   race = Race(Road { stretches: [hill, flat(50), flat(3000)] }, [attack, regroup, regroup])
   expect [1, 2].all(index => race.seconds.any(team => team.stretch == index and team.is_waiting))
   expect incidents(race).count(incident => incident.change == :began_wait) == 1
+}
+
+test "a wait of over a minute goes on until the line has four, and is given up a second later" {
+  expect news_of_the_line(kept_together(:harbor, [:off, :off, :off, :six]))[5..] == [
+    "8:41 wait behind Eyob",
+    "9:00 back Bastien",
+    "9:22 back Camilo",
+    "9:47 back Anders",
+    "9:48 give up behind Eyob",
+  ]
+
+  race = kept_together(:worlds, [:off, :off, :off, :off, :off, :off, :five])
+  expect news_of_the_line(race)[5..] == [
+    "19:43 wait behind Bastien",
+    "20:14 back Eyob",
+    "21:07 back Anders",
+    "21:47 back Camilo",
+    "21:48 give up behind Bastien",
+  ]
+}
+
+fn news_of_waits(race: Race) -> List<Text> {
+  news_of_the_line(race).filter(line => line.contains("behind"))
+}
+
+test "a wait is given up after 60 seconds, and the next stretch's has 60 of its own" {
+  on_the_dip: List<Text> = ["8:22 wait behind Anders", "9:22 give up behind Camilo"]
+  expect news_of_waits(kept_together(:col, [:off, :off, :six, :off, :off])) == on_the_dip
+  expect news_of_waits(kept_together(:col, [:off, :off, :six, :six, :off]))
+    == on_the_dip + ["9:50 wait behind Anders", "10:50 give up behind Camilo"]
+}
+
+test "a wait that works in its 59th second isn't given up" {
+  race = kept_together(:polder, [:off, :off, :six, :off, :off])
+  expect news_of_waits(race) == ["5:42 wait behind Anders"]
+  expect news_of_the_line(race).has("6:40 back Finn")
+}
+
+// Col du Loup as far as The Dip, under All six, where the team waits from 8:22 and gives up at
+// 9:22. The Dip is cut into stretches of these lengths.
+fn down_the_dip(lengths: [Int]) -> Race {
+  col = Course.col.road().stretches
+  road = Road { stretches: col[..2] + lengths.map(meters => Stretch { ..col[2], meters }) }
+  regroup = Tactics { ..Tactics(), together: :six }
+  Race(road, List.filled(2, Tactics()) + lengths.map(_ => regroup))
+}
+
+// How many whole meters of The Dip the leader has ridden after this second.
+fn dip_meters_at(second: Int) -> Int {
+  team = down_the_dip([1600]).seconds[second]
+  team.distance_of(team.leader()) / 1000 - 5000
+}
+
+test "a wait's 60 seconds run on into the next stretch, and may be up as that begins" {
+  race = down_the_dip([dip_meters_at(each(530, 561)), 1500])
+  expect incidents(race).filter(incident => incident.change == :gave_up_wait).map(it => it.second)
+    == [562]
+  expect race.seconds[562..].all(team => team.stretch == 3 and not team.is_waiting)
+}
+
+test "the radio tells of giving up unless the leader is home and the clock has stopped" {
+  (past_the_leader, is_clock_running, is_told) =
+    each((1, true, true), (0, true, true), (-10, false, false))
+  race = down_the_dip([dip_meters_at(562) + past_the_leader])
+  expect race.seconds[562].has_given_up and (race.time() >= 562_000) == is_clock_running
+  expect news_of_waits(race).has("9:22 give up behind Camilo") == is_told
 }
 
 test "the radio has each wait, and the first easing for each rider on each stretch" (

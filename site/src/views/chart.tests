@@ -85,6 +85,17 @@ test "the leader's bar has a second color while the team waits or eases, and the
     == "background-color: rgb(61, 155, 255);"
 }
 
+// With All six on Run Home, the team gives up at 6.6 km, just before Eyob hands over to Bastien.
+test "the leader's bar is white again once the team gives up waiting" {
+  code = ["", "", "", "-6"].map(ending => "line-120-A3B3C3D3E3F3{ending}").join(".")
+  tab = open_tab("/?course=harbor&plan={code}")
+  tab.resize(1360, 900)
+  tab.click("Open it")
+  tab.click("Start the race")
+  tab.click("Finish")
+  expect (strip(tab, :eyob, 6.5)[0], strip(tab, :bastien, 6.7)[0]) == (blue, white)
+}
+
 test "the chart gives nothing away before the replay gets there" {
   tab = started()
   tab.type("Race time", "400")

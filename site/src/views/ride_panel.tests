@@ -123,3 +123,19 @@ test "the radio tells of a wait with the leader's jersey, and of easing with the
     expect tab.texts(css(".radio .jersey"))[0] == jersey
   }
 }
+
+test "the radio tells of giving up with the leader's jersey, and the road stops saying it waits" {
+  code = ["", "", "-6", "", ""].map(ending => "line-120-A3B3C3D3E3F3{ending}").join(".")
+  tab = open_tab("/?course=col&plan={code}")
+  expect tab.is_visible("This plan rides Col du Loup in 16:55.2")
+  tab.click("Open it")
+  tab.click("Start the race")
+  tab.type("Race time", "561")
+  expect tab.texts(css(".held-back")) == ["The team is waiting"]
+  expect not tab.has_text(css(".radio"), "gives up")
+
+  tab.type("Race time", "570")
+  tab.click(css(".radio button", showing: "The team gives up waiting."))
+  expect clock(tab) == "9:22.0" and tab.texts(css(".radio .jersey"))[0] == "C"
+  expect tab.count(css(".held-back")) == 0
+}

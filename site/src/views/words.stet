@@ -39,6 +39,7 @@ pub fn headline(incident: Incident) -> Text {
     :rejoined => "{name} is back in the line."
     :eased_for => "The team eases for {name}."
     :began_wait => "The team sits up and waits."
+    :gave_up_wait => "The team gives up waiting."
   }
 }
 
