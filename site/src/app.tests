@@ -18,6 +18,7 @@ test "a newcomer is briefed until they have ridden, and help is always there" {
 
   tab.click("How to play")
   expect tab.is_visible("Four riders count") and tab.has_text(css(".help"), "Keep together")
+  expect tab.has_text(css(".help"), "Once a wait has lasted 60 seconds, the team gives it up")
   tab.click("Got it")
   expect not tab.is_visible("Four riders count")
 }

@@ -186,8 +186,9 @@ fn changes(race: Race, rider: Rider, before: Team, after: Team) -> List<Change> 
 }
 
 // Who was `dropped` when the team reached a stretch, and the seconds that it eased and waited there
-// before the clock stopped. A second of both counts as waiting.
-pub data Passage { dropped: List<Rider>, eased: Int, waited: Int }
+// before the clock stopped. A second of both counts as waiting. `gave_up` is about those seconds
+// too.
+pub data Passage { dropped: List<Rider>, eased: Int, waited: Int, gave_up: Bool = false }
 
 pub fn passage(race: Race, stretch: Size) -> Passage {
   arriving = race.seconds[race.seconds[1..].partition_point(team => team.stretch < stretch)]
@@ -198,6 +199,7 @@ pub fn passage(race: Race, stretch: Size) -> Passage {
       team => team.stretch == stretch and team.eases_for is not none and not team.is_waiting
     ),
     waited: timed.count(team => team.stretch == stretch and team.is_waiting),
+    gave_up: timed.any(team => team.stretch == stretch and team.has_given_up),
   }
 }
 

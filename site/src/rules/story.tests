@@ -1,6 +1,6 @@
 import ./courses { Course }
 import ./formation { Formation }
-import ./plan { Effort, Tactics }
+import ./plan { Effort, Tactics, Together }
 import ./road { Road, Stretch }
 import ./samples { clock, flat, kept_together, race_of, random_stretch, random_tactics }
 
@@ -352,6 +352,30 @@ test "a stretch tells who was already dropped, and how long the team eased and w
   ]
 }
 
+test "a stretch tells of giving up, and doesn't count that second as waiting" {
+  (course, stretch, together, waited, gave_up) = each(
+    (Course.harbor, 3, Together.six, 67, true),
+    (Course.harbor, 3, Together.four, 67, false),
+    (Course.col, 2, Together.six, 60, true),
+    (Course.worlds, 6, Together.five, 125, true),
+    (Course.polder, 2, Together.six, 59, false),
+  )
+
+  var choices = course.road().stretches.map(_ => Together.off)
+  choices[stretch] = together
+  race = kept_together(course, choices)
+  expect passage(race, stretch).waited == waited
+  for index in 0..choices.size {
+    expect passage(race, index).gave_up == (gave_up and index == stretch)
+  }
+}
+
+test "a stretch doesn't tell of giving up after the clock stopped" {
+  (past_the_leader, gave_up) = each((0, true), (-10, false))
+  race = down_the_dip([dip_meters_at(562) + past_the_leader])
+  expect race.seconds[562].has_given_up and passage(race, 2).gave_up == gave_up
+}
+
 test "each second before the clock stops counts for one stretch, and as waiting if it's both" (
   seeds: [u64; 6],
 ) {
@@ -366,6 +390,7 @@ test "each second before the clock stops counts for one stretch, and as waiting 
     }
 
     if second * 1000 > race.time() { continue }
+    if after.has_given_up { here.gave_up = true }
     if after.is_waiting { here.waited += 1 } else if after.eases_for is not none { here.eased += 1 }
   }
 

@@ -40,6 +40,11 @@ pub view HelpButton() {
         "If the line is already short of that, the leader sits up at 50% effort until enough are back. "
         "Both cost time, and show in blue on the chart. With Off, nobody is looked after."
       </Topic>
+      <Topic title="Giving up a wait">
+        "Once a wait has lasted 60 seconds, the team gives it up as soon as the line has at least four. "
+        "It races on for the rest of that stretch, easing only for the riders that it has. "
+        "The next stretch can bring a new wait."
+      </Topic>
       <Topic title="Turns have a price">
         "Each change costs a bike length, and a sprint to get back on the last wheel. "
         "Slide a turn down to nothing and that rider sits on, unless nobody else is fit to lead."

@@ -59,6 +59,7 @@ view LastRide(ride: Frozen<Ride>) {
   <p class="last-ride">
     <strong>"Last ride: "</strong>
     "{words.already_dropped(@passage.dropped)} {words.time_given_up(@passage.eased, @passage.waited)}"
+    if @passage.gave_up { " It gave up waiting." }
   </p>
 }
 

@@ -117,3 +117,20 @@ test "after a ride, each stretch's plan says who was dropped and what keeping to
   tab.click("The Worlds")
   expect tab.count(css(".last-ride")) == 0
 }
+
+test "after a ride, a stretch's plan says that the team gave up waiting there" {
+  set_time_limit(120s)
+  tab = open_tab("/")
+  tab.resize(1280, 800)
+  tab.click("Stretch 4")
+  tab.click("All six")
+  tab.click("Start the race")
+  tab.click("Change the plan")
+  expect tab.texts(css(".last-ride")) == [
+    "Last ride: All but Eyob were already dropped. The team waited 67 s and never eased. It gave up waiting.",
+  ]
+
+  expect shows_the_whole_plan(tab)
+  tab.click("Stretch 3")
+  expect not tab.has_text(css(".last-ride"), "gave up")
+}
