@@ -44,12 +44,16 @@ In a link, a stretch ends in `-4`, `-5` or `-6`, or has no ending for Off. Any o
 - Only tested: that they leave out no crack, recovery or return, and that the radio, the chart and the road show what they're given.
 
 **Under Keep together, the line never ends a second with fewer riders than the chosen number, or than it began with if that was fewer.**
-- Proved: for every second of any race, with the number of the stretch whose tactics the team is following.
+- Proved: for every second of any race, with the number of the stretch whose tactics the team is following, and even after it has given up a wait.
 - Only tested: that a wait gets riders back.
 
 **The leader never eases more than the rule of holding a speed requires.**
-- Proved: in every second, enough followers can hold the leader's speed. Either the leader gives the planned effort, or all that they have left if that's less, or else they go slower than that would take them and too few followers could hold anything faster. So with Off they never ease. The planned effort is 50%, and the second is marked as waiting, just when the line is short. A second is marked as easing just when the leader goes slower, and for a follower who can hold that speed and no more. Each wait and each easing among the radio's incidents began or happened in that second.
+- Proved: in every second, enough followers can hold the leader's speed. Either the leader gives the planned effort, or all that they have left if that's less, or else they go slower than that would take them and too few followers could hold anything faster. So with Off they never ease. The planned effort is 50%, and the second is marked as waiting, just when the line is short and the team hasn't given up on that stretch. A second is marked as easing just when the leader goes slower, and for a follower who can hold that speed and no more. Each wait and each easing among the radio's incidents began or happened in that second.
 - Only tested: who is named in a tie, that the radio has every wait and just the first easing, and what each stretch's plan says of the last ride.
+
+**No wait goes on past 60 seconds while the line has four riders or more, and the team never gives up with fewer than four.**
+- Proved: in any race, a second that follows 60 of waiting, and begins with four or more in the line, isn't one of waiting. The team gives up just when such a second begins short of the chosen number, and that lasts exactly until it takes up another stretch's tactics. Until then it never waits, and begins and ends every second with at least four in the line. Each giving up among the radio's incidents happened in that second, with that leader.
+- Only tested: that the radio leaves none out, and what the stretch's plan says of it. That a ride in which no wait is given up is as it was before this rule is tested by the times of such rides.
 
 **A follower who is ahead of the leader never gains on the leader.**
 - Proved: in any race, a rider in the line who begins a second further along the road than that second's leader is no further ahead when it ends. Nobody brakes sharply to below the leader's speed, either: a follower who goes slower than the leader is flat out, or has shed at most 20 cm/s more in that second than the leader did.
@@ -91,6 +95,6 @@ The tests ride random plans over the real courses and over random roads, and hol
 
 ## The code
 
-In site/src, rules/ has the race and its claims, and knows nothing of the page. Start at race.stet and riding.stet, and see leading.stet for Keep together. rulebook.stet says what each second is proved to keep, and rules/proofs/ has the lemmas. state/ has the plan, the replay and what's saved, picture/ draws on the canvases, and views/ has the markup.
+In site/src, rules/ has the race and its claims, and knows nothing of the page. Start at race.stet and riding.stet, and see leading.stet for waiting and easing. rulebook.stet says what each second is proved to keep, and rules/proofs/ has the lemmas. state/ has the plan, the replay and what's saved, picture/ draws on the canvases, and views/ has the markup.
 
 The page uses Stet's look, tabs, dialogs, toasts, tooltips, icons, sortable list, data table and undo. It leaves out widgets/shortcuts, since it has no shortcuts beyond its controls' own keys.

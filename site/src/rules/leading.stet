@@ -4,7 +4,7 @@ import ./following
 import ./plan { Effort, Tactics, power_at }
 import ./riders { Rider }
 import ./road { Road, Speed }
-import ./rulebook { can_hold, enough_can_hold, holds_nothing_back, is_short }
+import ./rulebook { can_hold, enough_can_hold, holds_nothing_back, must_wait }
 import ./team { Team }
 
 const waiting_effort: Effort = 50
@@ -23,7 +23,7 @@ pub fn lead(team: Team, road: Road, tactics: Tactics) -> Lead {
     result.cyclist,
     team.conditions(team.leader(), road),
   )
-  claim result.is_waiting == is_short(team, tactics)
+  claim result.is_waiting == must_wait(team, tactics)
   claim enough_can_hold(team, result.cyclist.speed, road, tactics)
   claim holds_nothing_back(
     team, result.cyclist.speed, result.cyclist.power, result.eases_for, road, tactics,

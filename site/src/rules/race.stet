@@ -5,8 +5,9 @@ import ./riders { PerRider, Rider }
 import ./riding { next_second }
 import ./road { Millimeters, Road }
 import ./rulebook {
-  drops_fairly, drops_only_far_back, drops_only_the_outpaced, drops_promptly, feels_the_road,
-  leads_as_told, nobody_overbrakes, nobody_rides_away, rides_honestly, stays_together,
+  chosen_number, drops_fairly, drops_only_far_back, drops_only_the_outpaced, drops_promptly,
+  feels_the_road, gives_up_as_told, leads_as_told, nobody_overbrakes, nobody_rides_away,
+  rides_honestly, stays_together,
 }
 import ./team { Team, is_at_the_start }
 import ./timing { Finish, Milliseconds, counting_finish }
@@ -77,6 +78,43 @@ spec fn is_loyal(seconds: [Team], road: Road, plan: [Tactics]) -> Bool {
   }
 }
 
+// The team starts out racing, and from then on waits and gives up just when it should.
+spec fn is_patient(seconds: [Team], plan: [Tactics]) -> Bool {
+  seconds.size >= 1
+    and not seconds[0].is_waiting
+    and not seconds[0].has_given_up
+    and every second in 1..seconds.size {
+      gives_up_as_told(seconds[second - 1], seconds[second], plan)
+    }
+}
+
+// Each of the `length` seconds before this one was spent waiting.
+spec fn has_waited(seconds: [Team], second: Int, length: Int) -> Bool {
+  length < second <= seconds.size
+    and every earlier in second - length..second { seconds[earlier].is_waiting }
+}
+
+// No wait goes on past a minute with four in the line, and none is given up any sooner.
+spec fn waits_a_minute(seconds: [Team], second: Int) -> Bool {
+  require 0 < second < seconds.size
+
+  (before, after) = (seconds[second - 1], seconds[second])
+  if has_waited(seconds, second, 60) {
+    before.rotation.line.size < 4 or not after.is_waiting
+  } else {
+    not after.has_given_up or (before.has_given_up and after.stretch == before.stretch)
+  }
+}
+
+// A team that has given up begins and ends each second with the four that the clock needs.
+spec fn races_on_with_four(seconds: [Team], second: Int) -> Bool {
+  require 0 < second < seconds.size
+
+  if seconds[second].has_given_up {
+    seconds[second - 1].rotation.line.size >= 4 and seconds[second].rotation.line.size >= 4
+  }
+}
+
 // The rider is short of the point until this very millisecond, and never again.
 spec fn passes_at(seconds: [Team], rider: Rider, point: Millimeters, time: Milliseconds) -> Bool {
   end = (seconds.size - 1) * 1000
@@ -105,8 +143,18 @@ pub fn Race.new(road: Road, plan: [Tactics]) -> Race {
   claim result.road == road
   claim is_prompt(result.seconds, road, plan)
   claim is_loyal(result.seconds, road, plan)
+  claim is_patient(result.seconds, plan)
+  claim every second in 1..result.seconds.size { waits_a_minute(result.seconds, second) }
+  claim every second in 1..result.seconds.size { races_on_with_four(result.seconds, second) }
 
   seconds = ride_to_the_finish(road, plan)
+  prove every second in 1..seconds.size {
+    waits_a_minute(seconds, second) and races_on_with_four(seconds, second)
+  } by {
+    counts_the_wait(seconds, plan, second, 60)
+    keeps_its_four(seconds, road, plan, second)
+  }
+
   finishes = Rider.all.map(rider => {
     Finish { rider, time: passing_time(seconds, rider, road.length()) }
   })
@@ -121,6 +169,7 @@ fn ride_to_the_finish(road: Road, plan: [Tactics]) -> List<Team> {
   claim is_fair(result, road)
   claim is_prompt(result, road, plan)
   claim is_loyal(result, road, plan)
+  claim is_patient(result, plan)
   claim every rider: Rider { result[result.size - 1].distance_of(rider) >= road.length() }
 
   var seconds: List<Team> = [Team(road, plan[0])]

@@ -8,10 +8,10 @@ import ./riders { PerRider, Rider }
 import ./road { Road, Speed }
 import ./rotation { Rotation }
 import ./rulebook {
-  behind_spot, can_hold, chosen_number, enough_can_hold, gives_chase, leads_as_told, falls_short,
-  sets_the_pace, stays_together, cannot_keep_up, drops_fairly, drops_only_far_back,
-  drops_only_the_outpaced, drops_promptly, feels_the_road, fell_back_flat_out, holds_on,
-  is_far_back, nobody_overbrakes, nobody_rides_away, rides_honestly,
+  behind_spot, can_hold, chosen_number, enough_can_hold, gives_chase, gives_up_as_told,
+  leads_as_told, falls_short, sets_the_pace, stays_together, cannot_keep_up, drops_fairly,
+  drops_only_far_back, drops_only_the_outpaced, drops_promptly, feels_the_road, fell_back_flat_out,
+  holds_on, is_far_back, nobody_overbrakes, nobody_rides_away, rides_honestly,
 }
 import ./team { Team, duty }
 import ./timing { counting_place }
@@ -40,6 +40,7 @@ pub fn next_second(before: Team, road: Road, plan: [Tactics]) -> Team {
   claim drops_only_far_back(before, result, road, plan)
   claim leads_as_told(before, result, road, plan)
   claim stays_together(before, result, plan)
+  claim gives_up_as_told(before, result, plan)
 
   var team = line_up(before, road, plan)
   spec lined_up = team
@@ -121,6 +122,8 @@ fn judge_wait(edit team: Team, tactics: Tactics) {
 fn pedal(edit team: Team, road: Road, tactics: Tactics) {
   require team.stretch < road.stretches.size
   claim team.rotation == old team.rotation and team.stretch == old team.stretch
+  claim team.seconds_waited == old team.seconds_waited
+    and team.has_given_up == old team.has_given_up
   claim rides_honestly(old team, team)
   claim feels_the_road(old team, team, road)
   claim nobody_rides_away(old team, team)
@@ -191,9 +194,16 @@ fn gap(team: Team, rider: Rider, road: Road, tactics: Tactics) -> Int {
   following.gap(team, rider, tactics.formation, road.stretches[team.stretch].width)
 }
 
+spec fn same_waiting_and_easing(one: Team, other: Team) -> Bool {
+  one.is_waiting == other.is_waiting
+    and one.eases_for == other.eases_for
+    and one.seconds_waited == other.seconds_waited
+    and one.has_given_up == other.has_given_up
+}
+
 fn steer(edit team: Team, road: Road, tactics: Tactics) {
   claim team.rotation == old team.rotation and team.stretch == old team.stretch
-  claim team.is_waiting == old team.is_waiting and team.eases_for == old team.eases_for
+  claim same_waiting_and_easing(old team, team)
   claim team.stretch < road.stretches.size
   claim every rider: Rider { only_steers((old team).cyclist(rider), team.cyclist(rider)) }
 
@@ -208,7 +218,7 @@ fn steer(edit team: Team, road: Road, tactics: Tactics) {
 
 fn take_back(edit team: Team, road: Road, tactics: Tactics) {
   claim team.cyclists == old team.cyclists and team.stretch == old team.stretch
-  claim team.is_waiting == old team.is_waiting and team.eases_for == old team.eases_for
+  claim same_waiting_and_easing(old team, team)
   claim every rider: Rider {
     if team.is_dropped(rider) { (old team).is_dropped(rider) }
   }
@@ -227,7 +237,7 @@ fn take_back(edit team: Team, road: Road, tactics: Tactics) {
 // Riders go one at a time from the front, since each moves the spots of those behind up a place.
 fn drop_stragglers(before: Team, ridden: Team, road: Road, tactics: Tactics) -> Team {
   claim result.cyclists == ridden.cyclists and result.stretch == ridden.stretch
-  claim result.is_waiting == ridden.is_waiting and result.eases_for == ridden.eases_for
+  claim same_waiting_and_easing(ridden, result)
   claim result.leader() == ridden.leader()
   claim every rider: Rider {
     if result.is_dropped(rider) {

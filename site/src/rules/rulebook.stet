@@ -160,13 +160,25 @@ pub spec fn leads_as_told(before: Team, after: Team, road: Road, plan: [Tactics]
 pub spec fn sets_the_pace(lined_up: Team, after: Team, road: Road, tactics: Tactics) -> Bool {
   leading = after.cyclist(lined_up.leader())
   after.leader() == lined_up.leader()
-    and after.is_waiting == is_short(lined_up, tactics)
+    and after.is_waiting == must_wait(lined_up, tactics)
     and enough_can_hold(lined_up, leading.speed, road, tactics)
     and holds_nothing_back(lined_up, leading.speed, leading.power, after.eases_for, road, tactics)
 }
 
-pub spec fn is_short(team: Team, tactics: Tactics) -> Bool {
-  team.rotation.line.size < chosen_number(tactics)
+pub spec fn must_wait(team: Team, tactics: Tactics) -> Bool {
+  team.rotation.line.size < chosen_number(tactics) and not team.has_given_up
+}
+
+// The team gives up a wait of 60 seconds or more if the line is short but has four. That lasts just
+// to the end of the stretch, and otherwise a short line waits.
+pub spec fn gives_up_as_told(before: Team, after: Team, plan: [Tactics]) -> Bool {
+  if after.stretch >= plan.size { return false }
+  is_short = before.rotation.line.size < chosen_number(plan[after.stretch])
+  gives_up = after.seconds_waited >= 60 and is_short and before.rotation.line.size >= 4
+  gave_up_earlier = before.has_given_up and after.stretch == before.stretch
+  after.seconds_waited == (if before.is_waiting { before.seconds_waited + 1 } else { 0 })
+    and after.has_given_up == (gives_up or gave_up_earlier)
+    and after.is_waiting == (is_short and not after.has_given_up)
 }
 
 // The leader rides at the planned effort, which is 50% in a wait. Or else they go slower, at just
@@ -182,7 +194,7 @@ pub spec fn holds_nothing_back(
   opaque
 
   leader = team.leader()
-  effort = if is_short(team, tactics) { 50 } else { tactics.effort }
+  effort = if must_wait(team, tactics) { 50 } else { tactics.effort }
   asked = leader.threshold * effort / 100
   if eases_for is some(rider) {
     not falls_short(team, leader, asked, pace + 1, road)

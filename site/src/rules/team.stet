@@ -40,6 +40,7 @@ pub spec fn is_at_the_start(team: Team) -> Bool {
 // The team on the start line.
 pub fn Team.new(road: Road, tactics: Tactics) -> Team {
   claim result.rotation.dropped.is_empty()
+  claim not result.is_waiting and not result.has_given_up
   claim is_at_the_start(result)
 
   var rotation = Rotation()

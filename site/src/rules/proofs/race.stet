@@ -1,4 +1,4 @@
-// The lemmas that tie finishing times to the road.
+// The lemmas that tie finishing times to the road, and follow a wait from second to second.
 part of race
 
 // A rider who gets to a point `part` milliseconds into a second is past it just from then on.
@@ -46,4 +46,23 @@ proof fn clock_stops_at_four(race: Race, moment: Int) {
 proof fn counts_by_rider(finishes: PerRider<Finish>, moment: Int) {
   claim Rider.all.count(rider => finishes[Int(rider)].time <= moment)
     == finishes.count(finish => finish.time <= moment)
+}
+
+// The team's count of a wait is just how long it has really been waiting.
+proof fn counts_the_wait(seconds: [Team], plan: [Tactics], second: Int, length: Int) {
+  require is_patient(seconds, plan), 0 < second < seconds.size, length >= 0
+  claim (seconds[second].seconds_waited >= length) == has_waited(seconds, second, length)
+
+  if second > 1 {
+    counts_the_wait(seconds, plan, second - 1, max(length - 1, 0))
+  }
+}
+
+// It has four when it gives up, and from then on it eases for them.
+proof fn keeps_its_four(seconds: [Team], road: Road, plan: [Tactics], second: Int) {
+  require is_patient(seconds, plan), is_loyal(seconds, road, plan), 0 < second < seconds.size
+  claim races_on_with_four(seconds, second)
+  claim if seconds[second].has_given_up { chosen_number(plan[seconds[second].stretch]) > 4 }
+
+  if second > 1 { keeps_its_four(seconds, road, plan, second - 1) }
 }
