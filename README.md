@@ -27,50 +27,58 @@ In a link, a stretch ends in `-4`, `-5` or `-6`, or has no ending for Off. Any o
 
 ## The rules that it keeps
 
-**Shelter depends on actual position and wind direction.** Each rider trails a wake along the wind that's felt on the bike, and shelter is worked out every second from where all six are.
-- Proved: in every second of a race, each rider has the slope and the wind of the stretch that they're on. Their shelter comes from where all six were as that second began, and from that wind plus their own speed. There's none unless somebody is under 12 m upwind and under 85 cm to one side, and never less than the best wake that they're in. Mirroring the wind mirrors a wake. When the air comes straight down the road at under 235 km/h, a rider up to 3 m directly ahead spares at least 33% of the drag.
-- Only tested: how strong a wake is elsewhere, as in a crosswind, and what a second wake adds.
+What's proved holds for every second of any race. A rider's **spot** is where the formation puts them behind the leader, and **flat out** means giving all the power that they have left. These gaps are shared by all the rules:
+
+- The proofs are about the race as it's worked out. All that the page shows, draws, saves and shares is only tested, including the radio, the chart and the road.
+- It's only tested that the team follows the right stretch's tactics, and that turns come in the planned order and last the planned time. The proofs about spots, Keep together and giving up take the stretch and the order as given.
+- The formula for the power that a speed takes, against the air, the slope and the tires, is only tested. The proofs about power use that same formula.
+- The proofs say nothing of a race that stops with a panic. Overflow, and that the plan fits the road, are checked as it runs, and it's only tested that those checks never fail.
+
+**Shelter depends on actual position and wind direction.** Each rider trails a wake along the wind that's felt on the bike.
+- Proved: each rider has the slope and the wind of the stretch that they're on. Their shelter comes from where all six were as the second began, and from that wind plus their own speed. There's none unless somebody is under 12 m upwind and under 85 cm to one side, and it's never less than the best wake that they're in. Mirroring the wind mirrors a wake. When the air comes straight down the road, at under 235 km/h, a rider up to 3 m directly ahead gives at least 33% shelter.
+- Only tested: that shelter then cuts a rider's drag by that share, how strong a wake is elsewhere, as in a crosswind, what a second wake adds, and how riders move across the road.
 
 **Riders pay for their speed, and get the speed that they pay for.**
-- Proved: everyone starts at a walk, with a full reserve. Nobody ever gives more than they have left, which is their threshold plus their whole reserve, up to their sprint. Every watt over the threshold comes out of their own reserve. Their speed is what that power buys in their own conditions, to within a watt and a millimeter a second, and they move just that far along the road. The exceptions are that a rider who isn't pedaling may brake, and that nobody goes slower than a walk.
-- Only tested: the formula for the power that holds a speed against the air, the slope and the tires, which the claims share with the code. So are how fast a reserve refills, when a cracked rider has recovered, and how riders move across the road.
+- Proved: everyone starts at a walk, with a full reserve. Nobody gives more than they have left, which is their threshold plus their whole reserve, up to their sprint. Every watt over the threshold comes out of their own reserve. Their speed is what that power buys in their own conditions, to within a watt and a millimeter a second, and they move just that far. The exceptions are that a rider who isn't pedaling may brake, and that nobody goes slower than a walk.
+- Only tested: how fast a reserve refills, and when a cracked rider has recovered.
 
 **A rider is dropped only when keeping up demands more power than they have left.**
-- Proved: in any race, whoever is dropped would have needed more power than they had left to ride that second at the leader's speed, on their own slope and in their own wind and shelter. That counts the power to speed up. They gave all that they had, still went slower than the leader, and ended the second more than 10 m behind their spot. Each lost wheel among the radio's incidents happened at that second and place, with the power that it says they had. The need that it gives is more than that, and a watt less wouldn't have kept them up. It's either enough to keep up for that second, or just what holds the leader's speed.
-- Only tested: that a dropped rider rejoins, and which of those two needs the radio gives.
+- Proved: whoever is dropped was flat out, still went slower than the leader, and ended the second more than 10 m behind their spot. Matching the leader's speed in that second would have taken more power than they had left, on their own slope and in their own wind and shelter. That counts the power to speed up.
+- Only tested: that a dropped rider rides on at their threshold, and rejoins on catching up.
 
 **A follower who is over 10 m behind their spot, flat out and still losing ground is never shown as in the line.**
-- Proved: no second of any race ends with such a rider in the line, measuring from where they and the leader really are. A rider's state is "dropped" exactly when they're out of the line. The radio's incidents have every wheel that a rider lost before the finish, and each crack, recovery and return among them really happened then and there.
-- Only tested: that they leave out no crack, recovery or return, and that the radio, the chart and the road show what they're given.
+- Proved: no second ends with such a rider in the line, measuring from where they and the leader really are. A rider counts as dropped exactly when they're out of the line.
 
 **Under Keep together, the line never ends a second with fewer riders than the chosen number, or than it began with if that was fewer.**
-- Proved: for every second of any race, with the number of the stretch whose tactics the team is following, and even after it has given up a wait.
+- Proved: all of that, even after the team has given up a wait.
 - Only tested: that a wait gets riders back.
 
-**The leader never eases more than the rule of holding a speed requires.**
-- Proved: in every second, enough followers can hold the leader's speed. Either the leader gives the planned effort, or all that they have left if that's less, or else they go slower than that would take them and too few followers could hold anything faster. So with Off they never ease. The planned effort is 50%, and the second is marked as waiting, just when the line is short and the team hasn't given up on that stretch. A second is marked as easing just when the leader goes slower, and for a follower who can hold that speed and no more. Each wait and each easing among the radio's incidents began or happened in that second.
-- Only tested: who is named in a tie, that the radio has every wait and just the first easing, and what each stretch's plan says of the last ride.
+**The leader never eases more than Keep together requires.**
+- Proved: enough followers can always hold the leader's speed. The leader gives the planned effort, or all that they have left if that's less, unless too few followers could hold that. Then they ride the greatest speed that enough can hold, so with Off they never ease. Just those seconds count as easing, and each is put down to a follower who can hold that speed and no more.
+- Only tested: which follower that is in a tie.
 
 **No wait goes on past 60 seconds while the line has four riders or more, and the team never gives up with fewer than four.**
-- Proved: in any race, a second that follows 60 of waiting, and begins with four or more in the line, isn't one of waiting. The team gives up just when such a second begins short of the chosen number, and that lasts exactly until it takes up another stretch's tactics. Until then it never waits, and begins and ends every second with at least four in the line. Each giving up among the radio's incidents happened in that second, with that leader.
-- Only tested: that the radio leaves none out, and what the stretch's plan says of it. That a ride in which no wait is given up is as it was before this rule is tested by the times of such rides.
+- Proved: the team waits, at a planned effort of 50%, just when the line is short and it hasn't given up on that stretch. It gives up just when it has waited 60 seconds or more, and the line is still short but has at least four. From then until the next stretch it never waits, and always has at least four in the line.
+- Only tested: that this rule changes no ride in which no wait is given up.
 
 **A follower who is ahead of the leader never gains on the leader.**
-- Proved: in any race, a rider in the line who begins a second further along the road than that second's leader is no further ahead when it ends. Nobody brakes sharply to below the leader's speed, either: a follower who goes slower than the leader is flat out, or has shed at most 20 cm/s more in that second than the leader did.
+- Proved: a rider in the line who begins a second ahead of that second's leader is no further ahead when it ends. Nobody brakes sharply to below the leader's speed, either: a follower who goes slower than the leader is flat out, or has slowed by at most 20 cm/s more in that second than the leader did.
 - Only tested: that one who has to brake goes at exactly the leader's speed, that nobody else is held to it, and that they then drift back into the line.
 
+**The radio tells what really happened.**
+- Proved: each of its incidents happened at that second and place, to that rider or with that leader. It has every wheel that a rider lost before their finish, with the power that they really had. The need that it gives is more than that, and a watt less wouldn't have kept them up. That need is either enough to keep up for that second, or just what holds the leader's speed.
+- Only tested: which of those two needs it gives, that it leaves out no crack, recovery, return, wait or giving up, and that it tells of just the first easing.
+
 **The time is always the fourth finisher's.**
-- Proved: a race has one finish for each of the six riders. Each is the first millisecond at which that rider is at or over the line, going steadily within each second. The race's time is one of them, and is the first millisecond at which at least four riders are home. The results have each rider once, with their own time, fastest first.
+- Proved: each of the six has one finish, which is the first millisecond at which they're at or over the line, going steadily within each second. The race's time is one of those, and is the first millisecond at which at least four riders are home. The results have each rider once, with their own time, fastest first.
 
 **The rotation never loses or duplicates a rider.**
-- Proved: at all times, each of the six is either in the line or dropped, exactly once, and the line has a leader. The cyclist whom a team keeps for a rider is that rider.
-- Only tested: that the team follows the right stretch's tactics, and that turns come in the planned order and last the planned time. The claims about 10 m and Keep together take the stretch and the order from the code.
+- Proved: each of the six is always either in the line or dropped, exactly once, and the line has a leader. Nobody ever rides on another's strength or reserve.
 
 **Every race ends.**
 - Proved: working out a race never goes on forever, for any road or plan.
-- Only tested: that it doesn't end in a panic. Overflow, and that the plan fits the road, are checked at run time, and the claims above say nothing of a race that fails such a check.
 
-The tests ride random plans over the real courses and over random roads, and hold whole races against plain models of the air, the legs, the turns and Keep together. All that the page shows, draws, saves and shares is only tested, as is the fact that each gold can be won.
+The tests ride random plans over the real courses and over random roads, and hold whole races against plain models of the air, the legs, the turns and Keep together. They also show that each gold can be won.
 
 ## What was decided here
 
