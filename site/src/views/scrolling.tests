@@ -1,0 +1,70 @@
+// A finger that scrolls the page does nothing else, wherever it lands.
+import test_tabs { BrowserTab, css, open_blank_tab, role, wait }
+
+with test_tabs
+
+fn phone() -> BrowserTab {
+  tab = open_blank_tab()
+  tab.add_touch_screen()
+  tab.resize(390, 844)
+  tab.visit("/")
+  tab.set_frame_rate(5)
+  tab
+}
+
+fn page_top(tab: BrowserTab) -> F64 { tab.bounding_box(css(".page")).y }
+
+fn clock(tab: BrowserTab) -> Text { tab.texts(role(:timer))[0] }
+
+fn seconds(tab: BrowserTab) -> Int { tab.value("Race time").to_int() else panic("not a number") }
+
+// Goes 150 pixels straight up, from a share of the way along a slider.
+fn swipe_up(tab: BrowserTab, slider: Str, share: F64) {
+  x = tab.bounding_box(slider).width * share
+  tab.finger_down(slider, x, 8.0)
+  before = page_top(tab)
+  tab.finger_move(slider, x, -142.0)
+  tab.finger_up()
+  expect page_top(tab) < before - 100.0
+}
+
+fn tap_along(tab: BrowserTab, slider: Str, share: F64) {
+  tab.finger_down(slider, tab.bounding_box(slider).width * share, 8.0)
+  tab.finger_up()
+}
+
+test "a swipe from one of the plan's sliders only scrolls, and a tap still sets it" {
+  set_time_limit(120s)
+  tab = phone()
+  swipe_up(tab, "Effort", 0.25)
+  swipe_up(tab, "Dario's turn", 0.9)
+  expect tab.texts(css(".reading")) == ["120%", "30 s", "30 s", "30 s", "30 s", "30 s", "30 s"]
+  expect tab.value("Effort") == "120" and tab.value("Dario's turn") == "30"
+  expect tab.is_disabled("Undo")
+
+  tab.reload()
+  tab.click("Start the race")
+  tab.click("Finish")
+  expect clock(tab) == "11:14.3"
+  tab.click("Change the plan")
+  wait(1s)
+  tap_along(tab, "Effort", 0.25)
+  expect tab.value("Effort") == "80" and tab.texts(css(".reading"))[0] == "80%"
+  tab.click("Undo")
+  expect tab.value("Effort") == "120" and tab.is_disabled("Undo")
+}
+
+test "a swipe from the replay's slider leaves the race playing, and a tap still moves it" {
+  set_time_limit(120s)
+  tab = phone()
+  tab.click("Start the race")
+  wait(1s)
+  for share in [0.5, 0.99] { swipe_up(tab, "Race time", share) }
+  before = seconds(tab)
+  wait(2s)
+  expect tab.is_visible("Pause") and before < 30 and seconds(tab) == before + 30
+  expect tab.count(css(".verdict")) == 0 and tab.texts(css(".targets dd"))[3] == "–"
+
+  tap_along(tab, "Race time", 0.5)
+  expect tab.is_visible("Play") and clock(tab) == "5:38.0"
+}
