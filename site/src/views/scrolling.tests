@@ -1,4 +1,5 @@
 // A finger that scrolls the page does nothing else, wherever it lands.
+import random
 import test_tabs { BrowserTab, css, open_blank_tab, role, wait }
 
 with test_tabs
@@ -67,4 +68,44 @@ test "a swipe from the replay's slider leaves the race playing, and a tap still 
 
   tap_along(tab, "Race time", 0.5)
   expect tab.is_visible("Play") and clock(tab) == "5:38.0"
+}
+
+// All that the player sees, and all that's kept for them.
+fn everything(tab: BrowserTab) -> (Text, Text?) {
+  (tab.screen(), tab.stored(:local, "turns-at-the-front"))
+}
+
+// One button stands for its row. A finger on a rider's handle drags the rider, and doesn't scroll.
+const touchable = "input, canvas, button:first-of-type:not(.order button)"
+
+// A browser lets a finger wander 15 pixels before it decides whether that's a scroll.
+test "no scroll changes anything, whichever control it starts on and however it wanders" {
+  set_time_limit(300s)
+  is_watching = each(true, false)
+  var dice = random.new(1), scrolls = 0
+  tab = phone()
+  tab.click("Start the race")
+  tab.type("Race time", "400")
+  if not is_watching { tab.click("Change the plan") }
+  wait(1s)
+
+  (before, page) = (everything(tab), css(".page"))
+  for index in 0..tab.bounding_boxes(css(touchable)).size {
+    for wander in [dice.below(11), 11 + dice.below(4)] {
+      tab.scroll_by(page, 0.0, tab.bounding_boxes(css(touchable))[index].y - 400.0)
+      box = tab.bounding_boxes(css(touchable))[index]
+      x = box.x + box.width * (0.1 + 0.8 * dice.float())
+      y = box.y + box.height / 2.0 - page_top(tab)
+      tab.finger_down(page, x, y)
+      top = page_top(tab)
+      (side, down) = ([-1.0, 1.0][dice.below(2)], if top < -100.0 { 60.0 } else { -60.0 })
+      tab.finger_move(page, x + side * F64(wander), y)
+      tab.finger_move(page, x + side * F64(wander + dice.below(30)), y + down)
+      tab.finger_up()
+      expect everything(tab) == before
+      if page_top(tab) != top { scrolls += 1 }
+    }
+  }
+
+  expect scrolls == 2 * tab.bounding_boxes(css(touchable)).size
 }
