@@ -25,6 +25,10 @@ The radio tells of a wait in its first second, and one that runs on into the nex
 
 In a link, a stretch ends in `-4`, `-5` or `-6`, or has no ending for Off. Any other ending is damaged.
 
+## Stray presses
+
+**A finger that scrolls only scrolls.** On a slider or the chart, a finger does nothing until it's lifted, which is a tap, or has gone over 16 pixels sideways, and further that way than up or down, which is a slide. If the page scrolls first, or the finger goes that far up or down, it does nothing at all. Nor does one that lands while the page is still gliding. A finger on a rider's handle drags the rider, and doesn't scroll.
+
 ## The rules that it keeps
 
 What's proved holds for every second of any race. A rider's **spot** is where the formation puts them behind the leader, and **flat out** means giving all the power that they have left. These gaps are shared by all the rules:

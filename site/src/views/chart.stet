@@ -1,6 +1,7 @@
 // The course from start to finish, and under it the strip chart of the latest ride.
 import browser
 import ./badges { Jersey, WindArrow }
+import ./press { Press }
 import ./words
 import ../picture/colors { held_back, state_color }
 import ../picture/pen { surface_of }
@@ -9,9 +10,6 @@ import ../picture/strips { draw_playhead, draw_strips }
 import ../rules/riders { Rider }
 import ../state/planner
 import ../state/replay { Ride }
-
-// A finger that has gone fewer pixels than this along the chart may be about to scroll the page.
-const finger_slack = 10.0
 
 // A course with more stretches than this names them in smaller type.
 const roomy_stretches = 5
@@ -99,8 +97,6 @@ view Gauges(ride: Frozen<Ride>) {
   </ul>
 }
 
-type Press = up | down(x: F64, y: F64) | dragging
-
 view Strips(ride: Frozen<Ride>) {
   var press = Press.up
   live second = replay.clock / 1000
@@ -120,10 +116,7 @@ view Strips(ride: Frozen<Ride>) {
   }
 
   fn follow(event: PointerEvent) {
-    if @press is :down(x, y) {
-      is_sideways = (event.x - x).abs() > max((event.y - y).abs(), finger_slack)
-      if is_sideways or not (event.touch or event.pen) { @press = :dragging }
-    }
+    @press.follow(event)
 
     // From the plan, the replay opens only when the press ends.
     if @press is :dragging and replay.watched is not none { scrub(event) }
@@ -133,13 +126,16 @@ view Strips(ride: Frozen<Ride>) {
     id="strips"
     role="img"
     aria-label="Each rider's reserve along the course"
-    on.pointerdown={@press = if event.button == 0 { :down(event.x, event.y) } else { :up }}
+    on.pointerdown={
+      @press = if event.button == 0 { :down(event.client_x, event.client_y) } else { :up }
+    }
     on.pointermove={follow(event)}
     on.pointerup={
-      if @press is not :up { scrub(event) }
+      if @press is :down(_, _) | :dragging { scrub(event) }
       @press = :up
     }
     on.pointercancel={@press = :up}
+    on.touchstart={if press.is_stray { @press = :up }}
   ></canvas>
 }
 

@@ -5,6 +5,7 @@ import ./badges { Jersey }
 import ./help { Briefing }
 import ./medals { Targets }
 import ./plan_tools { PlanTools }
+import ./slider { Slider }
 import ./words
 import ../rules/formation { Formation }
 import ../rules/plan {
@@ -99,16 +100,14 @@ view EffortSlider() {
   <div>
     <h3>"Effort" <small>"Above 100%, the leader burns reserve"</small></h3>
     <div class="effort">
-      <input
-        type="range"
+      <Slider
         aria-label="Effort"
         min={easiest_effort}
         max={hardest_effort}
         step={effort_step}
-        value={planner.tactics.effort}
-        on.input={planner.slide_effort(value)}
-        on.change={planner.end_slide()}
-        on.pointerdown={planner.end_slide()}
+        level={planner.tactics.effort}
+        on.slide={planner.slide_effort(value)}
+        on.rest={planner.end_slide()}
       />
       <span class="reading">"{planner.tactics.effort}%"</span>
     </div>
@@ -170,16 +169,14 @@ view TurnRow(rider: Rider) {
         }
       </small>
     </div>
-    <input
-      type="range"
+    <Slider
       aria-label="{rider.label}'s turn"
       min="0"
       max={longest_turn}
       step={turn_step}
-      value={@turn}
-      on.input={planner.slide_turn(rider, value)}
-      on.change={planner.end_slide()}
-      on.pointerdown={planner.end_slide()}
+      level={@turn}
+      on.slide={planner.slide_turn(rider, value)}
+      on.rest={planner.end_slide()}
     />
     <span class="reading">
       if @turn == 0 { "Sits on" } else { "{@turn} s" }

@@ -2,6 +2,7 @@
 import icons { Icon }
 import ./badges { Jersey }
 import ./medals { Targets, Verdict }
+import ./slider { Slider }
 import ./words
 import ../state/replay { Ride }
 
@@ -39,14 +40,13 @@ view Scoreboard(ride: Frozen<Ride>) {
 }
 
 view Controls(ride: Frozen<Ride>) {
-  <input
-    type="range"
+  <Slider
     aria-label="Race time"
     aria-valuetext={words.minutes(replay.clock.ceil_div(1000))}
     min="0"
     max={ride.race.time().ceil_div(1000)}
-    value={replay.clock.ceil_div(1000)}
-    on.input={replay.pause_at(value * 1000)}
+    level={replay.clock.ceil_div(1000)}
+    on.slide={replay.pause_at(value * 1000)}
   />
   <div class="controls">
     <button class="small play" autofocus on.click={replay.play_or_pause()}>

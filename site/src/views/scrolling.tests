@@ -75,14 +75,15 @@ fn everything(tab: BrowserTab) -> (Text, Text?) {
   (tab.screen(), tab.stored(:local, "turns-at-the-front"))
 }
 
-// One button stands for its row. A finger on a rider's handle drags the rider, and doesn't scroll.
-const touchable = "input, canvas, button:first-of-type:not(.order button)"
+// One button stands for its row. The page doesn't scroll from a rider's handle, which drags the
+// rider, or always from the table, which scrolls sideways itself.
+const touchable = "input, canvas, main button:first-of-type:not(.order *, table *)"
 
-// A browser lets a finger wander 15 pixels before it decides whether that's a scroll.
+// A browser lets a finger wander 15 pixels, and scrolls if it leaves that circle steeply enough.
 test "no scroll changes anything, whichever control it starts on and however it wanders" {
   set_time_limit(300s)
   is_watching = each(true, false)
-  var dice = random.new(1), scrolls = 0
+  var dice = random.new(1)
   tab = phone()
   tab.click("Start the race")
   tab.type("Race time", "400")
@@ -98,14 +99,61 @@ test "no scroll changes anything, whichever control it starts on and however it 
       y = box.y + box.height / 2.0 - page_top(tab)
       tab.finger_down(page, x, y)
       top = page_top(tab)
-      (side, down) = ([-1.0, 1.0][dice.below(2)], if top < -100.0 { 60.0 } else { -60.0 })
+      side = if x < 195.0 { 1.0 } else { -1.0 }
+      down = if top < -100.0 { 160.0 } else { -160.0 }
       tab.finger_move(page, x + side * F64(wander), y)
       tab.finger_move(page, x + side * F64(wander + dice.below(30)), y + down)
       tab.finger_up()
+      expect page_top(tab) != top
       expect everything(tab) == before
-      if page_top(tab) != top { scrolls += 1 }
     }
   }
+}
 
-  expect scrolls == 2 * tab.bounding_boxes(css(touchable)).size
+// Each path is in pixels from a quarter of the way along Effort, where 5% is about 12 pixels.
+test "a finger that taps a slider or slides along it sets it, as one step to undo" {
+  set_time_limit(120s)
+  gestures: List<(Text, List<(F64, F64)>)> = [
+    ("80", [(2.0, 3.0)]),
+    ("55", [(1.0, 4.0), (-50.0, 10.0)]),
+    ("105", [(60.0, 0.0), (60.0, -60.0)]),
+    ("170", [(240.0, 0.0)]),
+  ]
+
+  tab = phone()
+  x = tab.bounding_box("Effort").width / 4.0
+  for (effort, path) in gestures {
+    tab.finger_down("Effort", x, 8.0)
+    expect tab.value("Effort") == "120"
+    for (right, down) in path { tab.finger_move("Effort", x + right, 8.0 + down) }
+    if path.size > 1 { expect tab.texts(css(".reading"))[0] == "{effort}%" }
+    tab.finger_up()
+    tab.press_in("Effort", "home")
+    tab.click("Undo")
+    expect tab.value("Effort") == effort
+    tab.click("Undo")
+    expect tab.value("Effort") == "120" and tab.is_disabled("Undo")
+  }
+}
+
+test "the keys move a slider that a finger has just scrolled from" {
+  tab = phone()
+  swipe_up(tab, "Effort", 0.25)
+  tab.press_in("Effort", "right")
+  expect tab.texts(css(".reading"))[0] == "125%"
+}
+
+test "two fingers that scroll from two sliders set neither" {
+  tab = phone()
+  tab.hover("Finn's turn")
+  for finger, slider in ["Anders's turn", "Finn's turn"] {
+    tab.finger_down(slider, 80.0, 8.0, finger: finger + 1)
+  }
+
+  for finger, slider in ["Anders's turn", "Finn's turn"] {
+    tab.finger_move(slider, 80.0, -60.0, finger: finger + 1)
+  }
+
+  for finger in [1, 2] { tab.finger_up(finger: finger) }
+  expect tab.texts(css(".turn .reading")).all(turn => turn == "30 s") and tab.is_disabled("Undo")
 }
