@@ -1,4 +1,5 @@
 // Where a press puts something else under the pointer, a double press does just what one does.
+import random
 import test_tabs { BrowserTab, css, open_blank_tab, role, wait }
 
 with test_tabs
@@ -12,15 +13,39 @@ fn opened(width: Int, height: Int) -> BrowserTab {
   tab
 }
 
-// Taps the spot on the screen where a point of the target is now, twice.
-fn double_tap(tab: BrowserTab, target: Str, x: F64, y: F64, gap: Duration) {
-  tab.finger_down(target, x, y)
+type Pointer = mouse | finger
+
+// In pixels, from the window's top left corner.
+type Spot = (F64, F64)
+
+// Scrolls to a point of the target, which is given as shares of its width and height.
+fn spot_on(tab: BrowserTab, target: Str, along: F64, down: F64) -> Spot {
+  tab.hover(target)
   box = tab.bounding_box(target)
-  tab.finger_up()
-  wait(gap)
-  page = tab.bounding_box(css("html"))
-  tab.finger_down(css("html"), box.x + x - page.x, box.y + y - page.y)
-  tab.finger_up()
+  (box.x + box.width * along, box.y + box.height * down)
+}
+
+fn press(tab: BrowserTab, pointer: Pointer, spot: Spot) {
+  surface = css(if tab.count(css(".help")) > 0 { ".help" } else { "html" })
+  box = tab.bounding_box(surface)
+  (x, y) = (spot.0 - box.x, spot.1 - box.y)
+  match pointer {
+    :mouse => {
+      tab.point_at(surface, x, y)
+      tab.pointer_down()
+      tab.pointer_up()
+    }
+    :finger => {
+      tab.finger_down(surface, x, y)
+      tab.finger_up()
+    }
+  }
+}
+
+fn press_twice(tab: BrowserTab, pointer: Pointer, spot: Spot) {
+  press(tab, pointer, spot)
+  wait(120ms)
+  press(tab, pointer, spot)
 }
 
 fn has_the_starting_plan(tab: BrowserTab) -> Bool {
@@ -48,14 +73,7 @@ test "a double click or tap on Got it only closes the help" {
   tab = opened(412, 915)
   tab.click("How to play")
   wait(1s)
-  x = tab.bounding_box("Got it").width * each(0.5, 0.8)
-  if each(true, false) {
-    tab.point_at("Got it", x, 2.0)
-    tab.double_click("Got it")
-  } else {
-    double_tap(tab, "Got it", x, 2.0, 120ms)
-  }
-
+  press_twice(tab, each(Pointer.all), spot_on(tab, "Got it", each(0.5, 0.8), 0.05))
   expect not tab.is_visible("Four riders count") and has_the_starting_plan(tab)
 }
 
@@ -63,11 +81,38 @@ test "a double tap on Start the race plays it from 0:00, and a tap a second late
   set_time_limit(120s)
   (width, height) = each((412, 915), (768, 1024))
   tab = opened(width, height)
-  box = tab.bounding_box("Start the race")
-  double_tap(tab, "Start the race", box.width / 2.0, box.height / 2.0, 120ms)
+  press_twice(tab, :finger, spot_on(tab, "Start the race", 0.5, 0.5))
   expect tab.is_visible("Pause") and tab.has_text(css(".situation"), "8.0 km to go")
 
   wait(1s)
   tab.tap("Race time")
   expect tab.is_visible("Play") and tab.texts(role(:timer)) == ["5:38.0"]
+}
+
+// All that the player sees, and all that's kept for them.
+fn everything(tab: BrowserTab) -> (Text, Text?) {
+  (tab.screen(), tab.stored(:local, "turns-at-the-front"))
+}
+
+// It goes round the buttons that swap one part of the page for another.
+test "the second half of a double press does nothing, in any window and wherever it lands" {
+  set_time_limit(300s)
+  pointer = each(Pointer.all)
+  var dice = random.new(1)
+  swaps = ["Got it", "Start the race", "Change the plan", "Your last ride", "Change the plan"]
+  tab = opened(412, 915)
+  for width in [360, 412, 600, 768, 1280, 1920] {
+    tab.resize(width, 700 + dice.below(400))
+    tab.click("How to play")
+    wait(1s)
+    for target in swaps {
+      (x, y) = spot_on(tab, target, 0.1 + 0.8 * dice.float(), 0.1 + 0.8 * dice.float())
+      press(tab, pointer, (x, y))
+      wait(Duration.from_ms(100 * dice.below(4)))
+      after_one = everything(tab)
+      press(tab, pointer, (x + F64(dice.below(9) - 4), y + F64(dice.below(9) - 4)))
+      expect everything(tab) == after_one
+      wait(1s)
+    }
+  }
 }
