@@ -29,6 +29,8 @@ In a link, a stretch ends in `-4`, `-5` or `-6`, or has no ending for Off. Any o
 
 **A finger that scrolls only scrolls.** On a slider or the chart, a finger does nothing until it's lifted, which is a tap, or has gone over 16 pixels sideways, and further that way than up or down, which is a slide. If the page scrolls first, or the finger goes that far up or down, it does nothing at all. Nor does one that lands while the page is still gliding. A finger on a rider's handle drags the rider, and doesn't scroll.
 
+**A double press does what one does, if the first puts something else under the pointer.** A click or tap is the second half of a double if it begins within half a second of the first one's end, and within 24 pixels of it. It's then ignored, though it can still scroll. Quick presses on a control that stays put all count, as on Undo, or on the button that is Play and then Pause. Keys always count.
+
 ## The rules that it keeps
 
 What's proved holds for every second of any race. A rider's **spot** is where the formation puts them behind the leader, and **flat out** means giving all the power that they have left. These gaps are shared by all the rules:

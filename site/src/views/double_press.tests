@@ -116,3 +116,54 @@ test "the second half of a double press does nothing, in any window and wherever
     }
   }
 }
+
+test "a press a second later works as usual, even after a run of quick ones" {
+  set_time_limit(120s)
+  pointer = each(Pointer.all)
+  tab = opened(412, 915)
+  spot = spot_on(tab, "Start the race", 0.5, 0.5)
+  for _ in 0..3 {
+    press(tab, pointer, spot)
+    wait(200ms)
+  }
+
+  expect tab.is_visible("Pause")
+  wait(400ms)
+  press(tab, pointer, spot)
+  expect tab.is_visible("Play") and tab.texts(role(:timer)) == ["5:01.0"]
+}
+
+test "quick presses all count on a control that stays put, and on its neighbor" {
+  set_time_limit(120s)
+  pointer = each(Pointer.all)
+  tab = opened(1280, 800)
+  for formation in ["Echelon left", "Stagger left", "Echelon right"] { tab.click(formation) }
+  press_twice(tab, pointer, spot_on(tab, "Undo", 0.2, 0.5))
+  expect tab.texts(css(".formations [aria-pressed=true]")) == ["Echelon left"]
+
+  press(tab, pointer, spot_on(tab, "Stretch 2", 0.8, 0.5))
+  press(tab, pointer, spot_on(tab, "Stretch 3", 0.2, 0.5))
+  expect tab.texts(css(".sidebar h2")) == ["Beacon Hill"]
+}
+
+test "the keys work just after a press that was ignored" {
+  tab = opened(412, 915)
+  press_twice(tab, each(Pointer.all), spot_on(tab, "Start the race", 0.5, 0.5))
+  expect tab.is_focused("Pause")
+  tab.press("enter")
+  expect tab.is_visible("Play")
+  tab.press_in("Race time", "end")
+  expect tab.texts(role(:timer)) == ["11:14.3"]
+}
+
+test "a double click outside the help only closes it" {
+  tab = opened(1280, 800)
+  tab.point_at("Effort", 300.0, 8.0)
+  tab.press_in("How to play", "enter")
+  for _ in 0..2 {
+    tab.pointer_down()
+    tab.pointer_up()
+  }
+
+  expect not tab.is_visible("Four riders count") and has_the_starting_plan(tab)
+}
