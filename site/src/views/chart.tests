@@ -249,3 +249,19 @@ test "at 1280 pixels, every stretch has its whole name and its wind speed" {
     }
   }
 }
+
+// On a phone, opening the replay scrolls its buttons under the finger.
+test "a tap on the chart opens the last ride at that point, whatever then comes under the finger" {
+  set_time_limit(180s)
+  tab = started_on_a_phone()
+  tab.set_frame_rate(5)
+  tab.resize(412, each(844, 915))
+  for rider in Rider.all {
+    tab.click("Change the plan")
+    wait(1s)
+    tab.finger_down(css("#strips"), x_of(tab, 4.0), F64(Int(rider)) * 42.0 + 21.0)
+    tab.finger_up()
+    wait(1s)
+    expect tab.count(css(".situation", showing: "4.0 km to go")) == 1
+  }
+}
