@@ -136,7 +136,13 @@ view Strips(ride: Frozen<Ride>) {
     }
     on.pointercancel={@press = :up}
     on.touchstart={if press.is_stray { @press = :up }}
+    on.touchend={cancel_click(event.handle)}
   ></canvas>
+}
+
+// A tap's click comes after its pointerup, so it would land on whatever the replay has put there.
+fn cancel_click(touch_end: EventHandle) {
+  if browser.event_of(touch_end) is some(event) and event.cancelable { event.prevent_default() }
 }
 
 view Legend() {
