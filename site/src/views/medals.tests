@@ -135,3 +135,38 @@ test "the team car says what reserve the first four finished with" {
   expect tab.texts(css(".tips li")).last()
     == "The first four all finished with at least 56% of their reserve. Ask for more."
 }
+
+// Opens a link to a plan, from the code for each of its stretches, and rides it to the finish.
+fn ridden(course: Str, stretches: [Text]) -> BrowserTab {
+  tab = open_tab("/?course={course}&plan={stretches.join(".")}")
+  tab.click("Open it")
+  tab.click("Start the race")
+  tab.click("Finish")
+  tab
+}
+
+fn reserve_tip(left: Int, ending: Str) -> Text {
+  "The first four all finished with at least {left}% of their reserve. {ending}"
+}
+
+fn held_back(seconds: Int) -> Text {
+  "Keep together held them back for {seconds} s. Try keeping fewer together."
+}
+
+test "the team car asks for more unless Five or All six held the team back for a minute" {
+  set_time_limit(180s)
+  fives: List<Text> = ["-5", "-5", "-5", "-5", "-5"]
+  cases: List<(Text, Int, List<Text>, Text, Text)> = [
+    ("col", 120, fives, "17:43.3", reserve_tip(60, held_back(315))),
+    ("col", 170, fives, "18:13.9", reserve_tip(59, held_back(852))),
+    ("harbor", 120, ["", "", "-6", ""], "11:48.7", reserve_tip(56, held_back(168))),
+    ("harbor", 110, ["", "", "", "-6"], "11:41.0", reserve_tip(71, held_back(60))),
+    ("col", 105, ["", "", "", "", "-6"], "18:07.4", reserve_tip(73, "Ask for more.")),
+    ("polder", 115, ["-4", "-4", "-4", "-4", "-4"], "16:07.8", reserve_tip(39, "Ask for more.")),
+  ]
+
+  (course, effort, endings, time, tip) = cases[each(0..6)]
+  tab = ridden(course, endings.map(ending => "line-{effort}-A3B3C3D3E3F3{ending}"))
+  expect tab.texts(css(".clock")) == [time]
+  expect tab.texts(css(".tips li")).last() == tip
+}
