@@ -1,3 +1,4 @@
+import random
 import test_tabs { BrowserTab, css, open_blank_tab, open_tab }
 
 with test_tabs
@@ -169,4 +170,25 @@ test "the team car asks for more unless Five or All six held the team back for a
   tab = ridden(course, endings.map(ending => "line-{effort}-A3B3C3D3E3F3{ending}"))
   expect tab.texts(css(".clock")) == [time]
   expect tab.texts(css(".tips li")).last() == tip
+}
+
+test "the team car's seconds are Last ride's under Five and All six, whatever is planned since" {
+  set_time_limit(180s)
+  var dice = random.new(each(3, 4, 5, 6)), total = 0
+  endings = List.filled_by(4, _ => ["", "-4", "-5", "-6"][dice.below(4)])
+  tab = ridden(
+    "harbor",
+    endings.map(ending => "line-{100 + 5 * dice.below(4)}-A3B3C3D3E3F3{ending}"),
+  )
+  tab.click("Change the plan")
+  for index, ending in endings {
+    tab.click("Stretch {index + 1}")
+    if ending is "" | "-4" { continue }
+    for word in tab.texts(css(".last-ride"))[0].words() { total += word.to_int() else 0 }
+  }
+
+  tab.click("Reset")
+  tab.click("Your last ride")
+  tip = tab.texts(css(".tips li")).last() else panic("an easy ride has a tip")
+  expect tip.ends_with("reserve. {if total >= 60 { held_back(total) } else { "Ask for more." }}")
 }
