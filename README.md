@@ -23,6 +23,8 @@ Each stretch has a **Keep together** choice of Off, Four, Five or All six. With 
 
 The radio tells of a wait in its first second, and one that runs on into the next stretch is one wait. It tells of giving up in that second, which isn't one of waiting. It tells of easing the first time for each rider under each stretch's tactics, and names the follower who set the speed, or in a tie the one furthest back in the line. The leader's bar on the chart is blue in those seconds, and the road's picture says so. After a ride, each stretch's plan says who was already dropped when the team reached it, and how long it eased and waited there before the clock stopped. A second of both counts there as waiting. If the team gave up a wait there before the clock stopped, it says that too.
 
+If the first four all finish with over 30% of their reserve, the team car says to ask for more. But if the team eased and waited for 60 seconds or more in all, on the stretches ridden with Five or All six, it gives that total and suggests keeping fewer together.
+
 In a link, a stretch ends in `-4`, `-5` or `-6`, or has no ending for Off. Any other ending is damaged.
 
 ## Stray presses

@@ -1,4 +1,5 @@
 // What a coach would point to after a race.
+import ./plan { Tactics }
 import ./race { Race }
 import ./story
 import ./timing { Milliseconds, counting_place }
@@ -11,13 +12,16 @@ const steep_gradient = 4
 
 const wasteful_lead = 5000
 const wasteful_reserve = 30
+const wasteful_seconds = 60
 
 pub type Advice =
   | find_shelter(stretch: Size, shelter: Int)
   | keep_four_together(lead: Milliseconds)
   | ride_harder(reserve_left: Int)
+  | keep_fewer_together(reserve_left: Int, seconds: Int)
 
-pub fn advice(race: Race) -> List<Advice> {
+// `plan` is the one that the race was ridden to.
+pub fn advice(race: Race, plan: [Tactics]) -> List<Advice> {
   var found = List<Advice>()
   for index, stretch in race.road.stretches {
     shelter = shelter_of_followers(race, index) else continue
@@ -32,8 +36,30 @@ pub fn advice(race: Race) -> List<Advice> {
 
   reserves = summaries[..counting_place].map(summary => summary.reserve_left)
   reserve_left = reserves.min() else panic("four riders count")
-  if reserve_left > wasteful_reserve { found.push(:ride_harder(reserve_left)) }
+  if reserve_left > wasteful_reserve {
+    seconds = seconds_held_back(race, plan)
+    found.push(
+      if seconds >= wasteful_seconds {
+        :keep_fewer_together(reserve_left, seconds)
+      } else {
+        :ride_harder(reserve_left)
+      }
+    )
+  }
+
   found
+}
+
+// How long the team eased or waited where it was keeping more riders than the clock needs.
+fn seconds_held_back(race: Race, plan: [Tactics]) -> Int {
+  var seconds = 0
+  for index, tactics in plan {
+    if tactics.together.riders <= counting_place { continue }
+    passage = story.passage(race, index)
+    seconds += passage.eased + passage.waited
+  }
+
+  seconds
 }
 
 // The average shelter behind the leader on a stretch, or none if the leader rode it alone.

@@ -55,8 +55,9 @@ test "any plan on a real course is ridden, told and advised on without a panic" 
 ) {
   set_time_limit(120s)
   road = course.road()
-  race = Race(road, seeds[..road.stretches.size].map(random_tactics))
-  _ = advice.advice(race)
+  plan = seeds[..road.stretches.size].map(random_tactics)
+  race = Race(road, plan)
+  _ = advice.advice(race, plan)
   expect story.incidents(race).all(incident => incident.distance <= road.length())
   expect story.summaries(race)[3].rider == race.counting.rider
 }

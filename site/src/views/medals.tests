@@ -134,7 +134,7 @@ test "the team car says what reserve the first four finished with" {
   tab.click("Start the race")
   tab.click("Finish")
   expect tab.texts(css(".tips li")).last()
-    == "The first four all finished with at least 56% of their reserve. Ask for more."
+    == "The first four all finished with at least 56% of their reserve. {held_back(168)}"
 }
 
 // Opens a link to a plan, from the code for each of its stretches, and rides it to the finish.

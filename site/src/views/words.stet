@@ -122,7 +122,12 @@ pub fn tip(advice: Advice, road: Road) -> Text {
     :keep_four_together(lead) => {
       "The first rider was home {lead / 1000} s before the fourth. That strength could have towed the others. Try Keep together."
     }
-    :ride_harder(left) =>
-      "The first four all finished with at least {left}% of their reserve. Ask for more."
+    :ride_harder(left) => "{unspent(left)} Ask for more."
+    :keep_fewer_together(left, seconds) =>
+      "{unspent(left)} Keep together held them back for {seconds} s. Try keeping fewer together."
   }
+}
+
+fn unspent(percent: Int) -> Text {
+  "The first four all finished with at least {percent}% of their reserve."
 }
