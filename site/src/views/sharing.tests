@@ -1,4 +1,4 @@
-import test_tabs { css, open_tab }
+import test_tabs { BrowserTab, css, open_tab }
 
 with test_tabs
 
@@ -43,4 +43,30 @@ test "a link with a bad ending on one stretch is damaged, and the player's own p
     expect tab.value("Effort") == "120"
     expect tab.texts(css(".together [aria-pressed=true]")) == ["Five"]
   }
+}
+
+// Presses Share plan, and gives what a friend is told on opening the link.
+fn offer_to_a_friend(tab: BrowserTab) -> Text {
+  tab.click("Share plan")
+  (_, some(query)) = (tab.copied() else "").cut('?') else panic("the link has no query")
+  friend = open_tab("/?{query}", browser: "friend")
+  offer = friend.texts(css("dialog h2"))[0]
+  friend.close()
+  offer
+}
+
+test "Share plan sends the last ride while that's on the screen, and otherwise what's planned" {
+  set_time_limit(120s)
+  tab = open_tab("/")
+  tab.click("Start the race")
+  tab.click("Change the plan")
+  tab.type("Effort", "50")
+  expect offer_to_a_friend(tab) == "This plan rides Harbor Loop in 12:33.5"
+  expect tab.is_visible("A link to this plan is on your clipboard.")
+
+  tab.click("Your last ride")
+  expect offer_to_a_friend(tab) == "This plan rides Harbor Loop in 11:14.3"
+  expect tab.is_visible("A link to this ride's plan is on your clipboard.")
+  tab.click("Change the plan")
+  expect tab.value("Effort") == "50"
 }
