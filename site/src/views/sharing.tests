@@ -1,4 +1,5 @@
-import test_tabs { BrowserTab, css, open_tab }
+import random
+import test_tabs { BrowserTab, css, open_tab, wait }
 
 with test_tabs
 
@@ -69,4 +70,48 @@ test "Share plan sends the last ride while that's on the screen, and otherwise w
   expect tab.is_visible("A link to this ride's plan is on your clipboard.")
   tab.click("Change the plan")
   expect tab.value("Effort") == "50"
+}
+
+type Step = switch_screen | change_here | change_in_another_tab | play_or_pause | finish
+
+// Quayside's effort stands for a plan.
+test "a link always has the plan that's on the screen, and sharing saves nothing" {
+  set_time_limit(300s)
+  var dice = random.new(1), planned = 120, last_ride = 120, is_watching = true
+  (tab, other) = (open_tab("/"), open_tab("/"))
+  for open in [tab, other] { open.set_frame_rate(1) }
+  tab.click("Start the race")
+
+  var steps = Step.all.flat_map(step => [step, step, step, step])
+  dice.shuffle(edit steps)
+  for step in steps {
+    match (step, is_watching) {
+      (:change_in_another_tab, _) | (:change_here, false) => {
+        planned = 50 + 5 * dice.below(25)
+        (if step == :change_here { tab } else { other }).type("Effort", "{planned}")
+      }
+      (:play_or_pause, true) => tab.click(css(".play"))
+      (:finish, true) => if tab.is_enabled("Finish") { tab.click("Finish") }
+      (_, true) => {
+        tab.click("Change the plan")
+        is_watching = false
+      }
+      (_, false) => {
+        tab.click(if step == :switch_screen { "Your last ride" } else { "Start the race" })
+        if step != :switch_screen { last_ride = planned }
+        is_watching = true
+      }
+    }
+
+    saved = tab.stored(:local, "turns-at-the-front")
+    tab.click("Share plan")
+    efforts = [if is_watching { last_ride } else { planned }, 120, 120, 120]
+    code = efforts.map(effort => "line-{effort}-A3B3C3D3E3F3").join(".")
+    expect (tab.copied() else "").cut('?').1 == "course=harbor&plan={code}"
+    expect tab.has_text(css(".toast"), "this ride's plan") == is_watching
+    expect tab.stored(:local, "turns-at-the-front") == saved
+
+    // The toast goes.
+    wait(6s)
+  }
 }
