@@ -2,7 +2,7 @@
 
 A team time trial that's won before the start. You write the rotation plan for six riders, and then watch hills and crosswinds reveal who was asked to do too much.
 
-For each stretch of road, choose a formation, the order, each rider's turn on the front, how hard the leader rides and how many riders to keep together. Press **Start the race**, and the team is on its own. You get a time, and a strip chart of where each rider recovered, cracked or lost the wheel. Drag along the chart to see any moment again, and then change the plan. There are four courses, each with three medals. Your plans and best times stay in the browser, and **Share plan** copies a link for a friend to beat.
+For each stretch of road, choose a formation, the order, each rider's turn on the front, how hard the leader rides and how many riders to keep together. Press **Start the race**, and the team is on its own. You get a time, and a strip chart of where each rider recovered, cracked or lost the wheel. Drag along the chart to see any moment again, and then change the plan. There are four courses, each with three medals. Your plans and best times stay in the browser, and **Share plan** copies a link for a friend to beat. While a ride is on the screen, that's the plan that was ridden, and otherwise it's the one that you're writing.
 
 It's written in Stet, whose pages are experimental. It has been tried only in Chromium.
 

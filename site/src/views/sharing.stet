@@ -10,6 +10,7 @@ import ../rules/plan { Plan }
 import ../rules/plan_code
 import ../rules/race { Race }
 import ../state/planner
+import ../state/replay
 
 pub view ShareButton() {
   <button class="small ghost" on.click={await copy_link()}>
@@ -18,9 +19,15 @@ pub view ShareButton() {
 }
 
 fn copy_link() {
-  link = "?course={planner.course.name}&plan={plan_code.write(planner.plan)}"
+  (plan, what) = if replay.watched is some(ride) {
+    (ride.plan, "this ride's plan")
+  } else {
+    (planner.plan, "this plan")
+  }
+
+  link = "?course={planner.course.name}&plan={plan_code.write(plan)}"
   if await Clipboard.write(window.location.origin + window.location.pathname + link) {
-    toasts.show("A link to this plan is on your clipboard.", kind: :success)
+    toasts.show("A link to {what} is on your clipboard.", kind: :success)
   } else {
     toasts.show("This browser wouldn't copy the link.", kind: :error)
   }
