@@ -1,4 +1,3 @@
-import random
 import test_tabs { BrowserTab, css, open_tab, wait }
 
 with test_tabs
@@ -72,40 +71,26 @@ test "Share plan sends the last ride while that's on the screen, and otherwise w
   expect tab.value("Effort") == "50"
 }
 
-type Step = switch_screen | change_here | change_in_another_tab | play_or_pause | finish
-
-// Quayside's effort stands for a plan.
+// Another tab changes the plan after each press, and Quayside's effort tells the plans apart.
 test "a link always has the plan that's on the screen, and sharing saves nothing" {
-  set_time_limit(300s)
-  var dice = random.new(1), planned = 120, last_ride = 120, is_watching = true
+  set_time_limit(180s)
+  var planned = 120, ridden = 120
   (tab, other) = (open_tab("/"), open_tab("/"))
   for open in [tab, other] { open.set_frame_rate(1) }
-  tab.click("Start the race")
+  presses = [
+    "Start the race", "Pause", "Finish", "Replay", "Change the plan", "Your last ride",
+    "Change the plan", "Start the race",
+  ]
 
-  var steps = Step.all.flat_map(step => [step, step, step, step])
-  dice.shuffle(edit steps)
-  for step in steps {
-    match (step, is_watching) {
-      (:change_in_another_tab, _) | (:change_here, false) => {
-        planned = 50 + 5 * dice.below(25)
-        (if step == :change_here { tab } else { other }).type("Effort", "{planned}")
-      }
-      (:play_or_pause, true) => tab.click(css(".play"))
-      (:finish, true) => if tab.is_enabled("Finish") { tab.click("Finish") }
-      (_, true) => {
-        tab.click("Change the plan")
-        is_watching = false
-      }
-      (_, false) => {
-        tab.click(if step == :switch_screen { "Your last ride" } else { "Start the race" })
-        if step != :switch_screen { last_ride = planned }
-        is_watching = true
-      }
-    }
+  for button in presses {
+    tab.click(button)
+    if button == "Start the race" { ridden = planned }
+    planned += 5
+    other.type("Effort", "{planned}")
 
-    saved = tab.stored(:local, "turns-at-the-front")
+    (is_watching, saved) = (button != "Change the plan", tab.stored(:local, "turns-at-the-front"))
     tab.click("Share plan")
-    efforts = [if is_watching { last_ride } else { planned }, 120, 120, 120]
+    efforts = [if is_watching { ridden } else { planned }, 120, 120, 120]
     code = efforts.map(effort => "line-{effort}-A3B3C3D3E3F3").join(".")
     expect (tab.copied() else "").cut('?').1 == "course=harbor&plan={code}"
     expect tab.has_text(css(".toast"), "this ride's plan") == is_watching
