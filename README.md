@@ -33,6 +33,8 @@ In a link, a stretch ends in `-4`, `-5` or `-6`, or has no ending for Off. Any o
 
 **A double press does what one does, if the first puts something else under the pointer.** A click or tap is the second half of a double if it begins within half a second of the first one's end, and within 24 pixels of it. It's then ignored, though it can still scroll. Quick presses on a control that stays put all count, as on Undo, or on the button that is Play and then Pause. Keys always count.
 
+Both rules are only tested, with an emulated finger and on no real phone. The tests' browser never glides, so that part was tried by hand.
+
 ## The rules that it keeps
 
 What's proved holds for every second of any race. A rider's **spot** is where the formation puts them behind the leader, and **flat out** means giving all the power that they have left. These gaps are shared by all the rules:
@@ -103,7 +105,7 @@ The tests ride random plans over the real courses and over random roads, and hol
 - The radio tells of giving up even if the leader is over the line, so long as the clock is running. It says nothing once the leader is home and the clock has stopped.
 - The radio tells of **easing** even in a second of waiting, when the road's picture says only that the team is waiting. A stretch's seconds of easing and waiting are the whole ones before the clock stopped. They're for the course's last ride, whatever has been planned since, and don't outlast a reload or a ride on another course.
 - Nobody goes slower than a **walk**, which is a meter a second, however steep the road.
-- Nobody crashes or brakes for corners. Riders steer round each other, but overlap where the road has no lane to spare, which in 2,000 random plans lasted up to 12 seconds with Off, and 37 under All six. One may be off the edge briefly where a lane narrows.
+- Nobody crashes or brakes for corners. Riders steer round each other, but overlap where the road has no lane to spare, which can last about a minute. One may be off the edge briefly where a lane narrows.
 - The race is worked out in whole numbers, with no luck in it, so a plan always gives the same time. Times are shown rounded up to a tenth.
 - A ride counts toward **your best** as soon as it starts, though its time isn't shown until it's finished or left. A saved best keeps its time and medal when the rules change, so **Best plan** may no longer ride in that time.
 - The **replay** ends when the clock stops, so picking a later incident on the radio shows the finish.
@@ -111,6 +113,6 @@ The tests ride random plans over the real courses and over random roads, and hol
 
 ## The code
 
-In site/src, rules/ has the race and its claims, and knows nothing of the page. Start at race.stet and riding.stet, and see leading.stet for waiting and easing. rulebook.stet says what each second is proved to keep, and rules/proofs/ has the lemmas. state/ has the plan, the replay and what's saved, picture/ draws on the canvases, and views/ has the markup.
+In site/src, rules/ has the race and its claims, and knows nothing of the page. Start at race.stet and riding.stet, and see leading.stet for waiting and easing. rulebook.stet says what each second is proved to keep, and rules/proofs/ has the lemmas. state/ has the plan, the replay and what's saved, picture/ draws on the canvases, and views/ has the markup. There, press.stet has the rules for stray presses, and every slider is slider.stet's.
 
-The page uses Stet's look, tabs, dialogs, toasts, tooltips, icons, sortable list, data table and undo. It leaves out widgets/shortcuts, since it has no shortcuts beyond its controls' own keys.
+The page uses Stet's look, tabs, dialogs, toasts, tooltips, icons, sortable list, data table and undo. It leaves out widgets/shortcuts, since it has no shortcuts beyond its controls' own keys, and widgets/range_slider, which has two thumbs.

@@ -1,5 +1,7 @@
 # Reviews
 
+The bugs in both reviews below have been fixed, and the owner has answered their four questions. README.md says what holds today.
+
 ## 2027-01-08, at c94e8bb
 
 ### Bugs
