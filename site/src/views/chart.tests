@@ -1,9 +1,12 @@
 // These ride the starting plan round the 8 km of Harbor Loop. Anders leads for the first 0.3 km.
 // Finn sits in until 1.7 km, has no shelter after 2 km, cracks at 3.8 km and is dropped at 4.1 km.
-import test_tabs { BrowserTab, css, open_blank_tab, open_tab, wait }
+import test_tabs { BrowserTab, css, open_tab, wait }
+import ./steps { Device, finished_link, ride, started, started_link, starting_with, touch_screen }
 import ../rules/courses { Course }
 
 with test_tabs
+
+const desktop = Device { width: 1360, height: 900 }
 
 const green = "3fb97a"
 const amber = "f0a830"
@@ -12,14 +15,6 @@ const gray = "7c8698"
 const white = "f4f1e8"
 const blue = "3d9bff"
 const blank = "141920"
-
-fn started() -> BrowserTab {
-  tab = open_tab("/")
-  tab.resize(1360, 900)
-  tab.set_frame_rate(5)
-  tab.click("Start the race")
-  tab
-}
 
 fn x_of(tab: BrowserTab, kilometers: F64) -> F64 {
   tab.bounding_box(css("#profile")).width * kilometers / 8.0
@@ -36,7 +31,7 @@ fn strip(tab: BrowserTab, rider: Rider, kilometers: F64) -> List<Text> {
 }
 
 test "the strips show where each rider led, recovered, cracked and lost the wheel" {
-  tab = started()
+  tab = started(desktop)
   tab.click("Finish")
   expect strip(tab, :anders, 0.15) == [white, amber, amber]
   expect strip(tab, :finn, 1.15) == [blank, green, green]
@@ -49,18 +44,14 @@ test "the strips show where each rider led, recovered, cracked and lost the whee
 }
 
 test "the strips show where a rider got back on" {
-  stretches = [
+  stretches: List<Text> = [
     "echelon_right-85-A7D7C9F0B4E0",
     "echelon_left-165-D2C0A8B7F9E6",
     "line-50-D0F9C8E9B7A8",
     "line-130-D4B0E0F1C3A8",
   ]
 
-  tab = open_tab("/?course=harbor&plan={stretches.join(".")}")
-  tab.resize(1360, 900)
-  tab.click("Open it")
-  tab.click("Start the race")
-  tab.click("Finish")
+  tab = finished_link("harbor", stretches, desktop)
 
   // Camilo catches the line at the foot of Beacon Hill.
   expect [4.5, 4.72].map(at => color(tab, "#strips", at, 106.0)) == [blank, white]
@@ -68,12 +59,7 @@ test "the strips show where a rider got back on" {
 
 // With All six on Beacon Hill, Anders waits from its foot at 4.6 km. Dario eases at 5.3 km.
 test "the leader's bar has a second color while the team waits or eases, and the key has it too" {
-  code = ["", "", "-6", ""].map(ending => "line-120-A3B3C3D3E3F3{ending}").join(".")
-  tab = open_tab("/?course=harbor&plan={code}")
-  tab.resize(1360, 900)
-  tab.click("Open it")
-  tab.click("Start the race")
-  tab.click("Finish")
+  tab = finished_link("harbor", starting_with(["", "", "-6", ""]), desktop)
   expect strip(tab, :anders, 0.15)[0] == white
   expect Rider.all.map(rider => strip(tab, rider, 4.66)[0])
     == [blue, blank, blank, blank, blank, blank]
@@ -87,17 +73,12 @@ test "the leader's bar has a second color while the team waits or eases, and the
 
 // With All six on Run Home, the team gives up at 6.6 km, just before Eyob hands over to Bastien.
 test "the leader's bar is white again once the team gives up waiting" {
-  code = ["", "", "", "-6"].map(ending => "line-120-A3B3C3D3E3F3{ending}").join(".")
-  tab = open_tab("/?course=harbor&plan={code}")
-  tab.resize(1360, 900)
-  tab.click("Open it")
-  tab.click("Start the race")
-  tab.click("Finish")
+  tab = finished_link("harbor", starting_with(["", "", "", "-6"]), desktop)
   expect (strip(tab, :eyob, 6.5)[0], strip(tab, :bastien, 6.7)[0]) == (blue, white)
 }
 
 test "the chart gives nothing away before the replay gets there" {
-  tab = started()
+  tab = started(desktop)
   tab.type("Race time", "400")
   expect strip(tab, :anders, 3.05)[2] == amber
   expect strip(tab, :anders, 5.1) == [blank, blank, blank]
@@ -108,12 +89,9 @@ test "the chart gives nothing away before the replay gets there" {
 
 test "a wheel that's lost over the top of the hill is marked from that second" {
   formations = ["line", "echelon_right", "line", "stagger_left"]
-  code = formations.map(formation => "{formation}-130-A3B3C3D3E3F3").join(".")
-  tab = open_tab("/?course=harbor&plan={code}")
-  tab.resize(1360, 900)
+  stretches = formations.map(formation => "{formation}-130-A3B3C3D3E3F3")
+  tab = started_link("harbor", stretches, desktop)
   tab.set_frame_rate(5)
-  tab.click("Open it")
-  tab.click("Start the race")
 
   // This is the left corner of Dario's mark, which covers a tip of the cross for his crack.
   tab.type("Race time", "507")
@@ -125,13 +103,12 @@ test "a wheel that's lost over the top of the hill is marked from that second" {
 }
 
 test "the last ride stays up while planning, until a new one replaces it" {
-  tab = started()
+  tab = started(desktop)
   tab.click("Change the plan")
   tab.type("Anders's turn", "0")
   expect tab.is_visible("Your last ride") and strip(tab, :anders, 0.15)[0] == white
 
-  tab.click("Start the race")
-  tab.click("Finish")
+  ride(tab)
   expect strip(tab, :anders, 0.15)[0] == blank and strip(tab, :bastien, 0.15)[0] == white
 
   tab.click("The Polders")
@@ -139,7 +116,7 @@ test "the last ride stays up while planning, until a new one replaces it" {
 }
 
 test "dragging along the chart moves the replay, until the pointer is let go" {
-  tab = started()
+  tab = started(desktop)
   tab.point_at(css("#strips"), x_of(tab, 1.0), 50.0)
   tab.pointer_down()
   tab.point_at(css("#strips"), -60.0, 50.0)
@@ -163,17 +140,13 @@ test "the profile has the hill in its place, and picks a stretch to plan or to w
 }
 
 test "the playhead is at the fourth rider, who has ridden 4,894 m after 400 seconds" {
-  tab = started()
+  tab = started(desktop)
   tab.type("Race time", "400")
   expect strip(tab, :finn, 4.902) == [white, white, white]
 }
 
 test "a finger that scrolls over the chart doesn't leave the plan, or start a drag" {
-  tab = open_blank_tab()
-  tab.add_touch_screen()
-  tab.resize(390, 700)
-  tab.visit("/")
-  tab.click("Start the race")
+  tab = started(touch_screen(390, 700))
   tab.click("Change the plan")
   tab.finger_down(css("#strips"), 100.0, 200.0)
   for y in [160.0, 120.0, 60.0] { tab.finger_move(css("#strips"), 100.0, y) }
@@ -185,18 +158,9 @@ test "a finger that scrolls over the chart doesn't leave the plan, or start a dr
   expect tab.is_visible("Pause")
 }
 
-fn started_on_a_phone() -> BrowserTab {
-  tab = open_blank_tab()
-  tab.add_touch_screen()
-  tab.resize(390, 700)
-  tab.visit("/")
-  tab.click("Start the race")
-  tab.hover(css(".legend"))
-  tab
-}
-
 test "a finger that scrolls over the chart doesn't skip the race that's playing" {
-  tab = started_on_a_phone()
+  tab = started(touch_screen(390, 700))
+  tab.hover(css(".legend"))
   tab.finger_down(css("#strips"), 300.0, 200.0)
   tab.finger_move(css("#strips"), 300.0, 120.0)
   tab.finger_up()
@@ -216,7 +180,7 @@ test "a finger moves the replay just when it taps the chart or slides along it" 
     (true, [(60.0, 0.0), (0.0, -60.0)]),
   ]
 
-  tab = started_on_a_phone()
+  tab = started(touch_screen(390, 700))
   for (moves_replay, path) in gestures {
     tab.type("Race time", "0")
     tab.hover(css(".legend"))
@@ -253,8 +217,8 @@ test "at 1280 pixels, every stretch has its whole name and its wind speed" {
 // On a phone, opening the replay scrolls its buttons under the finger.
 test "a tap on the chart opens the last ride at that point, whatever then comes under the finger" {
   set_time_limit(180s)
-  tab = started_on_a_phone()
-  tab.set_frame_rate(5)
+  tab = started(touch_screen(390, 700))
+  tab.hover(css(".legend"))
   tab.resize(412, each(844, 915))
   for rider in Rider.all {
     tab.click("Change the plan")

@@ -1,17 +1,11 @@
 // Where a press puts something else under the pointer, a double press does just what one does.
 import random
-import test_tabs { BrowserTab, css, open_blank_tab, role, wait }
+import test_tabs { BrowserTab, css, wait }
+import ./steps { clock, everything, laptop, opened, ride, touch_screen }
 
 with test_tabs
 
-fn opened(width: Int, height: Int) -> BrowserTab {
-  tab = open_blank_tab()
-  if width < 1000 { tab.add_touch_screen() }
-  tab.resize(width, height)
-  tab.visit("/")
-  tab.set_frame_rate(5)
-  tab
-}
+const tall_phone = touch_screen(412, 915)
 
 type Pointer = mouse | finger
 
@@ -55,22 +49,20 @@ fn has_the_starting_plan(tab: BrowserTab) -> Bool {
 
 test "a double click on Change the plan opens the plan as it was ridden" {
   set_time_limit(120s)
-  tab = opened(1280, 800)
-  tab.click("Start the race")
-  tab.click("Finish")
+  tab = opened(laptop)
+  ride(tab)
   box = tab.bounding_box("Change the plan")
   tab.point_at("Change the plan", box.width * each(0.5, 0.75), box.height / 2.0)
   tab.double_click("Change the plan")
   expect has_the_starting_plan(tab)
 
-  tab.click("Start the race")
-  tab.click("Finish")
-  expect tab.texts(role(:timer)) == ["11:14.3"]
+  ride(tab)
+  expect clock(tab) == "11:14.3"
 }
 
 test "a double click or tap on Got it only closes the help" {
   set_time_limit(120s)
-  tab = opened(412, 915)
+  tab = opened(tall_phone)
   tab.click("How to play")
   wait(1s)
   press_twice(tab, each(Pointer.all), spot_on(tab, "Got it", each(0.5, 0.8), 0.05))
@@ -79,19 +71,13 @@ test "a double click or tap on Got it only closes the help" {
 
 test "a double tap on Start the race plays it from 0:00, and a tap a second later moves it" {
   set_time_limit(120s)
-  (width, height) = each((412, 915), (768, 1024))
-  tab = opened(width, height)
+  tab = opened(each(tall_phone, touch_screen(768, 1024)))
   press_twice(tab, :finger, spot_on(tab, "Start the race", 0.5, 0.5))
   expect tab.is_visible("Pause") and tab.has_text(css(".situation"), "8.0 km to go")
 
   wait(1s)
   tab.tap("Race time")
-  expect tab.is_visible("Play") and tab.texts(role(:timer)) == ["5:38.0"]
-}
-
-// All that the player sees, and all that's kept for them.
-fn everything(tab: BrowserTab) -> (Text, Text?) {
-  (tab.screen(), tab.stored(:local, "turns-at-the-front"))
+  expect tab.is_visible("Play") and clock(tab) == "5:38.0"
 }
 
 // It goes round the buttons that swap one part of the page for another.
@@ -100,7 +86,7 @@ test "the second half of a double press does nothing, in any window and wherever
   pointer = each(Pointer.all)
   var dice = random.new(1)
   swaps = ["Got it", "Start the race", "Change the plan", "Your last ride", "Change the plan"]
-  tab = opened(412, 915)
+  tab = opened(tall_phone)
   for width in [360, 412, 600, 768, 1280, 1920] {
     tab.resize(width, 700 + dice.below(400))
     tab.click("How to play")
@@ -120,7 +106,7 @@ test "the second half of a double press does nothing, in any window and wherever
 test "a press a second later works as usual, even after a run of quick ones" {
   set_time_limit(120s)
   pointer = each(Pointer.all)
-  tab = opened(412, 915)
+  tab = opened(tall_phone)
   spot = spot_on(tab, "Start the race", 0.5, 0.5)
   for _ in 0..3 {
     press(tab, pointer, spot)
@@ -130,13 +116,13 @@ test "a press a second later works as usual, even after a run of quick ones" {
   expect tab.is_visible("Pause")
   wait(400ms)
   press(tab, pointer, spot)
-  expect tab.is_visible("Play") and tab.texts(role(:timer)) == ["5:01.0"]
+  expect tab.is_visible("Play") and clock(tab) == "5:01.0"
 }
 
 test "quick presses all count on a control that stays put, and on its neighbor" {
   set_time_limit(120s)
   pointer = each(Pointer.all)
-  tab = opened(1280, 800)
+  tab = opened(laptop)
   for formation in ["Echelon left", "Stagger left", "Echelon right"] { tab.click(formation) }
   press_twice(tab, pointer, spot_on(tab, "Undo", 0.2, 0.5))
   expect tab.texts(css(".formations [aria-pressed=true]")) == ["Echelon left"]
@@ -147,17 +133,17 @@ test "quick presses all count on a control that stays put, and on its neighbor" 
 }
 
 test "the keys work just after a press that was ignored" {
-  tab = opened(412, 915)
+  tab = opened(tall_phone)
   press_twice(tab, each(Pointer.all), spot_on(tab, "Start the race", 0.5, 0.5))
   expect tab.is_focused("Pause")
   tab.press("enter")
   expect tab.is_visible("Play")
   tab.press_in("Race time", "end")
-  expect tab.texts(role(:timer)) == ["11:14.3"]
+  expect clock(tab) == "11:14.3"
 }
 
 test "a double click outside the help only closes it" {
-  tab = opened(1280, 800)
+  tab = opened(laptop)
   tab.point_at("Effort", 300.0, 8.0)
   tab.press_in("How to play", "enter")
   for _ in 0..2 {

@@ -1,5 +1,6 @@
 // The page, for someone who has only a keyboard.
 import test_tabs { BrowserTab, css, open_tab }
+import ./steps { seconds }
 
 with test_tabs
 
@@ -45,7 +46,7 @@ test "wherever a click on a canvas leads, the keys lead too" {
     clicked = tab.screen()
     if clicked == before { continue }
 
-    second = tab.value("Race time").to_int() else panic("not a number")
+    second = seconds(tab)
     tab.click(last_press)
     expect tab.screen() == before
 

@@ -1,17 +1,15 @@
 import random
 import test_tabs { BrowserTab, css, open_blank_tab, open_tab }
+import ./steps { best, finished_link, link_to, ride, start_the_offer }
 
 with test_tabs
 
 fn verdict_on_a_ride(tab: BrowserTab) -> List<Text> {
-  tab.click("Start the race")
-  tab.click("Finish")
+  ride(tab)
   verdict = tab.texts(css(".verdict > *"))
   tab.click("Change the plan")
   verdict
 }
-
-fn best(tab: BrowserTab) -> Text { tab.texts(css(".targets dd"))[3] }
 
 // The rules give this plan 622.299 s, and the starting plan 674.273 s.
 fn plan_for_silver(tab: BrowserTab) {
@@ -79,12 +77,10 @@ test "a new best is hidden while it's ridden, and kept however the ride is left"
   set_time_limit(180s)
   exit = each(Exit.all)
   stretches = ["line-160", "echelon_right-145", "echelon_right-115", "stagger_left-130"]
-  code = stretches.map(stretch => "{stretch}-A3B3C3D3E3F3").join(".")
   tab = open_blank_tab()
   tab.store(:local, "turns-at-the-front", `{"bests":{"harbor":{"code":"","time":674276}}}`)
-  tab.visit("/?course=harbor&plan={code}")
-  tab.click("Open it")
-  tab.click("Start the race")
+  tab.visit(link_to("harbor", stretches.map(stretch => "{stretch}-A3B3C3D3E3F3")))
+  start_the_offer(tab)
   expect best(tab) == "11:14.3" and tab.count(css(".masthead .medal")) == 0
 
   match exit {
@@ -108,8 +104,7 @@ test "a new best is hidden while it's ridden, and kept however the ride is left"
 
 test "the team car names the stretches where the formation was wrong" {
   tab = open_tab("/")
-  tab.click("Start the race")
-  tab.click("Finish")
+  ride(tab)
   [sea_wall, spread] = tab.texts(css(".tips li")) else panic("there should be two tips")
   expect sea_wall.starts_with("Sea Wall: the followers had only")
   expect spread.starts_with("The first rider was home 7 s before the fourth.")
@@ -121,8 +116,7 @@ test "the team car names the stretches where the formation was wrong" {
   tab.click("Copy to all")
   tab.click("Stretch 4")
   tab.click("Echelon right")
-  tab.click("Start the race")
-  tab.click("Finish")
+  ride(tab)
   exposed = tab.texts(css(".tips li")).filter(tip => tip.contains(": the followers had only"))
   expect exposed.map(tip => tip.cut(':').0) == ["Sea Wall", "Run Home"]
 }
@@ -131,19 +125,9 @@ test "the team car says what reserve the first four finished with" {
   tab = open_tab("/")
   tab.click("Stretch 3")
   tab.click("All six")
-  tab.click("Start the race")
-  tab.click("Finish")
+  ride(tab)
   expect tab.texts(css(".tips li")).last()
     == "The first four all finished with at least 56% of their reserve. {held_back(168)}"
-}
-
-// Opens a link to a plan, from the code for each of its stretches, and rides it to the finish.
-fn ridden(course: Str, stretches: [Text]) -> BrowserTab {
-  tab = open_tab("/?course={course}&plan={stretches.join(".")}")
-  tab.click("Open it")
-  tab.click("Start the race")
-  tab.click("Finish")
-  tab
 }
 
 fn reserve_tip(left: Int, ending: Str) -> Text {
@@ -167,7 +151,7 @@ test "the team car asks for more unless Five or All six held the team back for a
   ]
 
   (course, effort, endings, time, tip) = cases[each(0..6)]
-  tab = ridden(course, endings.map(ending => "line-{effort}-A3B3C3D3E3F3{ending}"))
+  tab = finished_link(course, endings.map(ending => "line-{effort}-A3B3C3D3E3F3{ending}"))
   expect tab.texts(css(".clock")) == [time]
   expect tab.texts(css(".tips li")).last() == tip
 }
@@ -176,7 +160,7 @@ test "the team car's seconds are Last ride's under Five and All six, whatever is
   set_time_limit(180s)
   var dice = random.new(each(3, 4, 5, 6)), total = 0
   endings = List.filled_by(4, _ => ["", "-4", "-5", "-6"][dice.below(4)])
-  tab = ridden(
+  tab = finished_link(
     "harbor",
     endings.map(ending => "line-{100 + 5 * dice.below(4)}-A3B3C3D3E3F3{ending}"),
   )

@@ -1,20 +1,13 @@
-import test_tabs { BrowserTab, css, open_tab, role, wait }
+import test_tabs { css, wait }
+import ./steps {
+  clock, finished_link, laptop, offered, seconds, start_the_offer, started, started_link,
+  starting_with,
+}
 
 with test_tabs
 
-fn started() -> BrowserTab {
-  tab = open_tab("/")
-  tab.set_frame_rate(5)
-  tab.click("Start the race")
-  tab
-}
-
-fn clock(tab: BrowserTab) -> Text { tab.texts(role(:timer))[0] }
-
-fn seconds(tab: BrowserTab) -> Int { tab.value("Race time").to_int() else panic("not a number") }
-
 test "the replay runs at the speed that it says, and stands still when it's paused" {
-  tab = started()
+  tab = started(laptop)
   wait(1s)
   for rate in [15, 4, 60] {
     tab.click("{rate}×")
@@ -31,7 +24,7 @@ test "the replay runs at the speed that it says, and stands still when it's paus
 
 test "the team rides to the finish without help, and the plan can't be changed meanwhile" {
   set_time_limit(120s)
-  tab = started()
+  tab = started(laptop)
   tab.click("60×")
   expect tab.is_visible("All six are together.") and not tab.is_visible("Effort")
   wait(20s)
@@ -45,7 +38,7 @@ test "the team rides to the finish without help, and the plan can't be changed m
 }
 
 test "the radio has only what has happened so far, and goes back to a moment" {
-  tab = started()
+  tab = started(laptop)
   tab.type("Race time", "400")
   expect clock(tab) == "6:40.0"
   expect tab.is_visible("Fourth rider: 28.0 km/h, 3.1 km to go")
@@ -59,7 +52,7 @@ test "the radio has only what has happened so far, and goes back to a moment" {
 }
 
 test "the radio tells of a lost wheel from that second, with no figure beyond a sprint" {
-  stretches = [
+  stretches: List<Text> = [
     "stagger_right-115-F2D3E6B6A6C2",
     "line-140-B3D0E0C0F4A3",
     "line-105-E4C3F0B3A2D6",
@@ -67,9 +60,7 @@ test "the radio tells of a lost wheel from that second, with no figure beyond a 
     "line-120-A2B4C0F2D4E2",
   ]
 
-  tab = open_tab("/?course=col&plan={stretches.join(".")}")
-  tab.click("Open it")
-  tab.click("Start the race")
+  tab = started_link("col", stretches)
   dario = css(".radio li", showing: "Dario loses the wheel.")
   tab.type("Race time", "494")
   expect tab.count(dario) == 0
@@ -81,24 +72,21 @@ test "the radio tells of a lost wheel from that second, with no figure beyond a 
 
 // The radio's latest incident is at 14:27 or after, for a rider who is still short of the line.
 test "the replay ends when the clock stops, even if the radio has more to tell" {
-  stretches = [
+  stretches: List<Text> = [
     "stagger_left-80-D3E6F3C3A0B3",
     "stagger_left-55-E8A3B7C2D4F3",
     "line-75-F9B4D6C0A0E5",
     "echelon_right-140-E1D4B6F0C9A0",
   ]
 
-  tab = open_tab("/?course=harbor&plan={stretches.join(".")}")
-  tab.click("Open it")
-  tab.click("Start the race")
-  tab.click("Finish")
+  tab = finished_link("harbor", stretches)
   tab.type("Race time", "400")
   tab.click(css(".radio li:first-child button"))
   expect clock(tab) == "14:26.7" and tab.is_disabled("Finish")
 }
 
 test "opening another course in mid-race ends the replay, and the next race starts from nothing" {
-  tab = started()
+  tab = started(laptop)
   wait(2s)
   tab.click("Harbor Loop")
   expect tab.is_visible("Pause")
@@ -108,11 +96,9 @@ test "opening another course in mid-race ends the replay, and the next race star
 }
 
 test "the radio tells of a wait with the leader's jersey, and of easing with the follower's" {
-  code = ["", "", "-6", ""].map(ending => "line-120-A3B3C3D3E3F3{ending}").join(".")
-  tab = open_tab("/?course=harbor&plan={code}")
+  tab = offered("harbor", starting_with(["", "", "-6", ""]))
   expect tab.is_visible("This plan rides Harbor Loop in 11:48.7")
-  tab.click("Open it")
-  tab.click("Start the race")
+  start_the_offer(tab)
   for (news, jersey, time) in [
     ("The team sits up and waits.", "A", "6:09.0"),
     ("The team eases for Finn.", "F", "6:47.0"),
@@ -125,11 +111,9 @@ test "the radio tells of a wait with the leader's jersey, and of easing with the
 }
 
 test "the radio tells of giving up with the leader's jersey, and the road stops saying it waits" {
-  code = ["", "", "-6", "", ""].map(ending => "line-120-A3B3C3D3E3F3{ending}").join(".")
-  tab = open_tab("/?course=col&plan={code}")
+  tab = offered("col", starting_with(["", "", "-6", "", ""]))
   expect tab.is_visible("This plan rides Col du Loup in 16:55.2")
-  tab.click("Open it")
-  tab.click("Start the race")
+  start_the_offer(tab)
   tab.type("Race time", "561")
   expect tab.texts(css(".held-back")) == ["The team is waiting"]
   expect not tab.has_text(css(".radio"), "gives up")

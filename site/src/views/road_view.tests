@@ -1,4 +1,5 @@
 import test_tabs { BrowserTab, css, open_tab, wait }
+import ./steps { Device, offered, start_the_offer, started_link, starting_with }
 import ../picture/colors { chalk, ink, jersey }
 
 with test_tabs
@@ -78,18 +79,16 @@ test "a rider is marked on the road from the second that they lose the wheel" {
 
 // Bastien leads up Beacon Hill at half his threshold, and the others have just chased back on.
 test "riders who catch a slow line are in the picture, behind the leader" {
-  stretches = [
+  stretches: List<Text> = [
     "echelon_right-85-A7D7C9F0B4E0",
     "echelon_left-165-D2C0A8B7F9E6",
     "line-50-D0F9C8E9B7A8",
     "line-130-D4B0E0F1C3A8",
   ]
 
-  tab = open_tab("/?course=harbor&plan={stretches.join(".")}")
-  tab.resize(1360, 860)
+  tab = offered("harbor", stretches, Device { width: 1360, height: 860 })
   expect tab.is_visible("This plan rides Harbor Loop in 14:23.1")
-  tab.click("Open it")
-  tab.click("Start the race")
+  start_the_offer(tab)
   tab.type("Race time", "433")
   expect pixel_at(tab, 310.0, 191.0) == jersey(:camilo)
   expect pixel_at(tab, 520.0, 173.0) == jersey(:anders)
@@ -97,10 +96,7 @@ test "riders who catch a slow line are in the picture, behind the leader" {
 }
 
 test "the picture says that the team is waiting or easing, in just those seconds" {
-  code = ["", "", "-6", ""].map(ending => "line-120-A3B3C3D3E3F3{ending}").join(".")
-  tab = open_tab("/?course=harbor&plan={code}")
-  tab.click("Open it")
-  tab.click("Start the race")
+  tab = started_link("harbor", starting_with(["", "", "-6", ""]))
   said = [368, 369, 393, 394, 406, 407].map(second => {
     tab.type("Race time", "{second}")
     tab.texts(css(".held-back")).join("")

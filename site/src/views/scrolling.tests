@@ -1,23 +1,11 @@
 // A finger that scrolls the page does nothing else, wherever it lands.
 import random
-import test_tabs { BrowserTab, css, open_blank_tab, role, wait }
+import test_tabs { BrowserTab, css, wait }
+import ./steps { best, clock, everything, opened, phone, ride, seconds, started }
 
 with test_tabs
 
-fn phone() -> BrowserTab {
-  tab = open_blank_tab()
-  tab.add_touch_screen()
-  tab.resize(390, 844)
-  tab.visit("/")
-  tab.set_frame_rate(5)
-  tab
-}
-
 fn page_top(tab: BrowserTab) -> F64 { tab.bounding_box(css(".page")).y }
-
-fn clock(tab: BrowserTab) -> Text { tab.texts(role(:timer))[0] }
-
-fn seconds(tab: BrowserTab) -> Int { tab.value("Race time").to_int() else panic("not a number") }
 
 // Goes 150 pixels straight up, from a share of the way along a slider.
 fn swipe_up(tab: BrowserTab, slider: Str, share: F64) {
@@ -36,7 +24,7 @@ fn tap_along(tab: BrowserTab, slider: Str, share: F64) {
 
 test "a swipe from one of the plan's sliders only scrolls, and a tap still sets it" {
   set_time_limit(120s)
-  tab = phone()
+  tab = opened(phone)
   swipe_up(tab, "Effort", 0.25)
   swipe_up(tab, "Dario's turn", 0.9)
   expect tab.texts(css(".reading")) == ["120%", "30 s", "30 s", "30 s", "30 s", "30 s", "30 s"]
@@ -44,8 +32,7 @@ test "a swipe from one of the plan's sliders only scrolls, and a tap still sets 
   expect tab.is_disabled("Undo")
 
   tab.reload()
-  tab.click("Start the race")
-  tab.click("Finish")
+  ride(tab)
   expect clock(tab) == "11:14.3"
   tab.click("Change the plan")
   wait(1s)
@@ -57,22 +44,16 @@ test "a swipe from one of the plan's sliders only scrolls, and a tap still sets 
 
 test "a swipe from the replay's slider leaves the race playing, and a tap still moves it" {
   set_time_limit(120s)
-  tab = phone()
-  tab.click("Start the race")
+  tab = started(phone)
   wait(1s)
   for share in [0.5, 0.99] { swipe_up(tab, "Race time", share) }
   before = seconds(tab)
   wait(2s)
   expect tab.is_visible("Pause") and before < 30 and seconds(tab) == before + 30
-  expect tab.count(css(".verdict")) == 0 and tab.texts(css(".targets dd"))[3] == "–"
+  expect tab.count(css(".verdict")) == 0 and best(tab) == "–"
 
   tap_along(tab, "Race time", 0.5)
   expect tab.is_visible("Play") and clock(tab) == "5:38.0"
-}
-
-// All that the player sees, and all that's kept for them.
-fn everything(tab: BrowserTab) -> (Text, Text?) {
-  (tab.screen(), tab.stored(:local, "turns-at-the-front"))
 }
 
 // One button stands for its row. The page doesn't scroll from a rider's handle, which drags the
@@ -84,8 +65,7 @@ test "no scroll changes anything, whichever control it starts on and however it 
   set_time_limit(300s)
   is_watching = each(true, false)
   var dice = random.new(1)
-  tab = phone()
-  tab.click("Start the race")
+  tab = started(phone)
   tab.type("Race time", "400")
   if not is_watching { tab.click("Change the plan") }
   wait(1s)
@@ -120,7 +100,7 @@ test "a finger that taps a slider or slides along it sets it, as one step to und
     ("170", [(240.0, 0.0)]),
   ]
 
-  tab = phone()
+  tab = opened(phone)
   x = tab.bounding_box("Effort").width / 4.0
   for (effort, path) in gestures {
     tab.finger_down("Effort", x, 8.0)
@@ -137,14 +117,14 @@ test "a finger that taps a slider or slides along it sets it, as one step to und
 }
 
 test "the keys move a slider that a finger has just scrolled from" {
-  tab = phone()
+  tab = opened(phone)
   swipe_up(tab, "Effort", 0.25)
   tab.press_in("Effort", "right")
   expect tab.texts(css(".reading"))[0] == "125%"
 }
 
 test "two fingers that scroll from two sliders set neither" {
-  tab = phone()
+  tab = opened(phone)
   tab.hover("Finn's turn")
   for finger, slider in ["Anders's turn", "Finn's turn"] {
     tab.finger_down(slider, 80.0, 8.0, finger: finger + 1)

@@ -1,4 +1,5 @@
 import test_tabs { BrowserTab, css, open_tab, wait }
+import ./steps { link_to, offered }
 
 with test_tabs
 
@@ -19,8 +20,7 @@ test "a friend who opens a link is offered the plan, once" {
 
 test "a link tells its time, and can be turned down" {
   stretches = ["line-160", "echelon_right-145", "echelon_right-115", "stagger_left-130"]
-  code = stretches.map(stretch => "{stretch}-A3B3C3D3E3F3").join(".")
-  tab = open_tab("/?course=harbor&plan={code}")
+  tab = offered("harbor", stretches.map(stretch => "{stretch}-A3B3C3D3E3F3"))
   expect tab.is_visible("This plan rides Harbor Loop in 10:22.3")
   tab.click("Keep mine")
   expect tab.value("Effort") == "120"
@@ -37,8 +37,8 @@ test "a link with a bad ending on one stretch is damaged, and the player's own p
   tab = open_tab("/")
   tab.click("Five")
   for bad in ["-3", "-7", "-0", "-04", "-4-4", "-"] {
-    code = ["-4", bad, "", "-6"].map(ending => "line-160-A3B3C3D3E3F3{ending}").join(".")
-    tab.visit("/?course=harbor&plan={code}")
+    stretches = ["-4", bad, "", "-6"].map(ending => "line-160-A3B3C3D3E3F3{ending}")
+    tab.visit(link_to("harbor", stretches))
     expect tab.is_visible("The plan in that link is damaged, so here is your own.")
     expect tab.value("Effort") == "120"
     expect tab.texts(css(".together [aria-pressed=true]")) == ["Five"]

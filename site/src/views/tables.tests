@@ -1,4 +1,5 @@
 import test_tabs { css, open_tab }
+import ./steps { ride }
 import ../rules/courses { Course }
 import ../rules/plan { starting_plan }
 import ../rules/race { Race }
@@ -14,8 +15,7 @@ test "the team sheet has each rider's numbers, and sorts by them" {
 
 test "the results list all six as they finished, and the team's time is the fourth" {
   tab = open_tab("/")
-  tab.click("Start the race")
-  tab.click("Finish")
+  ride(tab)
   rows = tab.texts(css(".sheet tbody td")).chunks(6).map(cells => cells.join(" | "))
   expect tab.texts(css(".sheet .jersey")) == ["E", "B", "C", "A", "D", "F"]
   expect tab.texts(css(".sheet tbody td:nth-child(2)"))
