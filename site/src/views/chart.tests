@@ -1,7 +1,9 @@
 // These ride the starting plan round the 8 km of Harbor Loop. Anders leads for the first 0.3 km.
 // Finn sits in until 1.7 km, has no shelter after 2 km, cracks at 3.8 km and is dropped at 4.1 km.
 import test_tabs { BrowserTab, css, open_tab, wait }
-import ./steps { Device, finished_link, ride, started, started_link, starting_with, touch_screen }
+import ./steps {
+  Device, finished_link, laptop, ride, seconds, started, started_link, starting_with, touch_screen,
+}
 import ../rules/courses { Course }
 
 with test_tabs
@@ -125,6 +127,25 @@ test "dragging along the chart moves the replay, until the pointer is let go" {
   tab.pointer_up()
   tab.point_at(css("#strips"), x_of(tab, 7.0), 50.0)
   expect tab.has_text(css(".situation"), "3.0 km to go")
+}
+
+test "a right click on the chart leaves the race playing" {
+  tab = started(laptop)
+  wait(1s)
+  tab.right_click(css("#strips"))
+  expect tab.is_visible("Pause") and seconds(tab) < 30
+}
+
+test "from the plan, a drag along the chart opens the last ride only when it's let go" {
+  tab = started(laptop)
+  tab.click("Change the plan")
+  wait(1s)
+  tab.point_at(css("#strips"), x_of(tab, 1.0), 50.0)
+  tab.pointer_down()
+  tab.point_at(css("#strips"), x_of(tab, 5.0), 50.0)
+  expect tab.is_visible("Start the race")
+  tab.pointer_up()
+  expect tab.is_visible("Play") and tab.has_text(css(".situation"), "3.0 km to go")
 }
 
 test "the profile has the hill in its place, and picks a stretch to plan or to watch" {

@@ -1,7 +1,7 @@
 // Where a press puts something else under the pointer, a double press does just what one does.
 import random
 import test_tabs { BrowserTab, css, wait }
-import ./steps { clock, everything, laptop, opened, ride, touch_screen }
+import ./steps { clock, everything, laptop, opened, ride, seconds, started, touch_screen }
 
 with test_tabs
 
@@ -130,6 +130,15 @@ test "quick presses all count on a control that stays put, and on its neighbor" 
   press(tab, pointer, spot_on(tab, "Stretch 2", 0.8, 0.5))
   press(tab, pointer, spot_on(tab, "Stretch 3", 0.2, 0.5))
   expect tab.texts(css(".sidebar h2")) == ["Beacon Hill"]
+}
+
+test "a double click on Pause counts twice, so the race plays on" {
+  tab = started(laptop)
+  wait(1s)
+  tab.double_click("Pause")
+  before = seconds(tab)
+  wait(1s)
+  expect tab.is_visible("Pause") and seconds(tab) > before
 }
 
 test "the keys work just after a press that was ignored" {

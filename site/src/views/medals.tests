@@ -1,6 +1,6 @@
 import random
 import test_tabs { BrowserTab, css, open_blank_tab, open_tab }
-import ./steps { best, finished_link, link_to, ride, start_the_offer }
+import ./steps { best, clock, finished_link, link_to, radio, ride, start_the_offer }
 
 with test_tabs
 
@@ -41,6 +41,38 @@ test "a better plan wins a medal, which a worse ride doesn't take away" {
   expect best(tab) == "10:22.3" and tab.count(css(".masthead .medal-silver")) == 1
   tab.click("The Polders")
   expect best(tab) == "–"
+}
+
+// README.md walks a newcomer through this ride.
+test "an echelon on Sea Wall turns the starting plan into a bronze" {
+  set_time_limit(120s)
+  tab = open_tab("/")
+  ride(tab)
+  expect clock(tab) == "11:14.3"
+  tab.click("Change the plan")
+  tab.click("Sea Wall")
+  tab.click("Echelon right")
+  ride(tab)
+  expect tab.texts(css(".verdict > *"))
+    == ["Bronze in 11:00.7", "20.7 s short of silver.", "A new best, by 13.6 s."]
+  expect radio(tab).size == 2
+  expect radio(tab)[0].starts_with("Finn loses the wheel.") and radio(tab)[1] == "Finn cracks."
+  expect tab.texts(css(".radio button > small")) == ["5.6 km", "5.5 km"]
+}
+
+test "a first ride that wins gold has nothing to be short of, and needs no tip" {
+  tab = finished_link("harbor", [
+    "line-170-C5E7D1F2B8A7",
+    "echelon_right-145-A5B5D8F1C2E7",
+    "line-115-E0A0F0B0C2D5",
+    "stagger_left-135-A3B2F1E7C1D5",
+  ])
+
+  expect tab.texts(css(".verdict > *")) == ["Gold in 10:08.5"]
+  expect tab.count(css(".tips")) == 0 and not tab.is_visible("From the team car")
+  expect tab.count(css(".masthead [aria-selected=true] .medal-gold")) == 1
+  line = radio(tab).find("Camilo has recovered.") else panic("he should recover")
+  expect tab.texts(css(".radio button > small"))[line] == "7.2 km"
 }
 
 test "a saved best keeps its time and medal, though its plan now rides slower" {

@@ -1,4 +1,5 @@
 import test_tabs { BrowserTab, css, open_tab }
+import ./steps { best, clock, radio, ride }
 
 with test_tabs
 
@@ -133,4 +134,32 @@ test "after a ride, a stretch's plan says that the team gave up waiting there" {
   expect shows_the_whole_plan(tab)
   tab.click("Stretch 3")
   expect not tab.has_text(css(".last-ride"), "gave up")
+}
+
+test "Last ride outlasts a look at another course, but not a ride there or a reload" {
+  set_time_limit(120s)
+  tab = open_tab("/")
+  ride(tab)
+  tab.click("Change the plan")
+  tab.click("The Polders")
+  tab.click("Harbor Loop")
+  tab.click("Beacon Hill")
+  expect tab.texts(css(".last-ride"))
+    == ["Last ride: Finn was already dropped. The team never eased or waited."]
+  expect tab.count(css("#strips")) == 1
+
+  if each(true, false) {
+    tab.click("The Polders")
+    tab.click("Start the race")
+    tab.type("Race time", "462")
+    expect clock(tab) == "7:42.0" and radio(tab)[0] == "Anders is back in the line."
+    tab.click("Finish")
+    expect clock(tab) == "16:28.0"
+    tab.click("Harbor Loop")
+  } else {
+    tab.reload()
+  }
+
+  expect tab.count(css(".last-ride")) == 0 and tab.count(css("#strips")) == 0
+  expect best(tab) == "11:14.3"
 }

@@ -1,6 +1,6 @@
 import test_tabs { css, wait }
 import ./steps {
-  clock, finished_link, laptop, offered, seconds, start_the_offer, started, started_link,
+  clock, finished_link, laptop, offered, radio, seconds, start_the_offer, started, started_link,
   starting_with,
 }
 
@@ -47,7 +47,7 @@ test "the radio has only what has happened so far, and goes back to a moment" {
     == ["Needs 486 W to keep up, and has 335 W.", "4.1 km", "3.8 km"]
 
   tab.click(css(".radio button", showing: "Finn cracks."))
-  expect tab.texts(css(".radio .news")) == ["Finn cracks."]
+  expect radio(tab) == ["Finn cracks."]
   expect tab.texts(css("figcaption strong")) == ["Sea Wall"]
 }
 
@@ -105,7 +105,7 @@ test "the radio tells of a wait with the leader's jersey, and of easing with the
   ] {
     tab.type("Race time", "410")
     tab.click(css(".radio button", showing: news))
-    expect clock(tab) == time and tab.texts(css(".radio .news"))[0] == news
+    expect clock(tab) == time and radio(tab)[0] == news
     expect tab.texts(css(".radio .jersey"))[0] == jersey
   }
 }
@@ -122,4 +122,23 @@ test "the radio tells of giving up with the leader's jersey, and the road stops 
   tab.click(css(".radio button", showing: "The team gives up waiting."))
   expect clock(tab) == "9:22.0" and tab.texts(css(".radio .jersey"))[0] == "C"
   expect tab.count(css(".held-back")) == 0
+}
+
+test "a second of both waiting and easing is a wait on the road, and both on the radio" {
+  set_time_limit(120s)
+  stretches = ["", "", "-4", ""].map(ending => "line-130-A3B3C3D3E3F3{ending}")
+  tab = started_link("harbor", stretches)
+  tab.type("Race time", "356")
+  expect clock(tab) == "5:56.0" and tab.count(css(".held-back")) == 0
+  tab.type("Race time", "357")
+  expect tab.texts(css(".held-back")) == ["The team is waiting"]
+  expect radio(tab)[..2] == ["The team sits up and waits.", "The team eases for Anders."]
+
+  tab.click("Finish")
+  expect clock(tab) == "11:13.4"
+  tab.click("Change the plan")
+  tab.click("Beacon Hill")
+  expect tab.texts(css(".last-ride")) == [
+    "Last ride: Camilo, Dario and Finn were already dropped. The team waited 15 s and eased 139 s.",
+  ]
 }

@@ -137,3 +137,53 @@ test "two fingers that scroll from two sliders set neither" {
   for finger in [1, 2] { tab.finger_up(finger: finger) }
   expect tab.texts(css(".turn .reading")).all(turn => turn == "30 s") and tab.is_disabled("Undo")
 }
+
+test "a swipe from a rider's handle drags the rider, as one step to undo, and doesn't scroll" {
+  tab = opened(phone)
+  (page, handle) = (css(".page"), css(".order li:nth-child(4) button"))
+  tab.hover(handle)
+  (top, box) = (page_top(tab), tab.bounding_box(handle))
+  (x, y) = (box.x + box.width / 2.0, box.y + box.height / 2.0 - top)
+  rise = y - (tab.bounding_box(css(".order")).y - top)
+  tab.finger_down(page, x, y)
+  for share in [0.25, 0.5, 0.75, 1.0] { tab.finger_move(page, x, y - rise * share) }
+  tab.finger_up()
+  expect tab.texts(css(".turn strong")) == ["Dario", "Anders", "Bastien", "Camilo", "Eyob", "Finn"]
+  expect page_top(tab) == top
+
+  // The test scrolls Undo to where the handle was, so any sooner this would be a double press.
+  wait(600ms)
+  tab.click("Undo")
+  expect tab.texts(css(".turn strong")) == ["Anders", "Bastien", "Camilo", "Dario", "Eyob", "Finn"]
+  expect tab.is_disabled("Undo")
+}
+
+test "the race plays on under a finger on the replay's slider, until the finger slides" {
+  tab = started(phone)
+  wait(1s)
+  width = tab.bounding_box("Race time").width
+  tab.finger_down("Race time", width / 10.0, 8.0)
+  expect clock(tab) == "0:15.0"
+  wait(1s)
+  expect tab.is_visible("Pause") and clock(tab) == "0:30.0"
+
+  tab.finger_move("Race time", width / 2.0, 8.0)
+  expect tab.is_visible("Play") and clock(tab) == "5:38.0"
+}
+
+test "a touch that's interrupted does nothing, and the next one works" {
+  set_time_limit(120s)
+  control = each("Race time", css("#strips"))
+  tab = started(phone)
+  tab.type("Race time", "100")
+  wait(1s)
+  tab.finger_down(control, 200.0, 8.0)
+  tab.cancel_touch()
+  tab.point_at(control, 100.0, 8.0)
+  expect clock(tab) == "1:40.0"
+
+  tab.press_in("Race time", "right")
+  expect clock(tab) == "1:41.0"
+  tap_along(tab, control, 0.5)
+  expect seconds(tab) > 300
+}

@@ -1,5 +1,5 @@
 import test_tabs { BrowserTab, css, open_tab, wait }
-import ./steps { link_to, offered }
+import ./steps { link_to, offered, starting_with }
 
 with test_tabs
 
@@ -30,6 +30,19 @@ test "a link that was cut short says so" {
   tab = open_tab("/?course=harbor&plan=line-160-A3B3C3")
   expect tab.is_visible("The plan in that link is damaged, so here is your own.")
   expect tab.value("Effort") == "120"
+}
+
+test "a whole plan is damaged if its link names no course that the page has" {
+  code = starting_with(["", "", "", ""]).join(".")
+  tab = open_tab("/?{each("course=paris&", "")}plan={code}")
+  expect tab.is_visible("The plan in that link is damaged, so here is your own.")
+  expect not tab.is_visible("Open it")
+}
+
+test "a link with no plan opens Harbor Loop, and says nothing" {
+  tab = open_tab("/?course=col")
+  expect tab.texts(css(".masthead [aria-selected=true]")) == ["Harbor Loop"]
+  expect tab.count(css(".toast")) == 0 and not tab.is_visible("Open it")
 }
 
 test "a link with a bad ending on one stretch is damaged, and the player's own plan stays" {

@@ -79,6 +79,9 @@ pub fn seconds(tab: BrowserTab) -> Int {
 
 pub fn best(tab: BrowserTab) -> Text { tab.texts(css(".targets dd"))[3] }
 
+// The radio's lines, with the latest first.
+pub fn radio(tab: BrowserTab) -> List<Text> { tab.texts(css(".radio .news")) }
+
 // All that the player sees, and all that's kept for them.
 pub fn everything(tab: BrowserTab) -> (Text, Text?) {
   (tab.screen(), tab.stored(:local, "turns-at-the-front"))
