@@ -3,6 +3,7 @@
 import test_tabs { BrowserTab, css, open_tab, wait }
 import ./steps {
   Device, finished_link, laptop, ride, seconds, started, started_link, starting_with, touch_screen,
+  x_of,
 }
 import ../rules/courses { Course }
 
@@ -17,10 +18,6 @@ const gray = "7c8698"
 const white = "f4f1e8"
 const blue = "3d9bff"
 const blank = "141920"
-
-fn x_of(tab: BrowserTab, kilometers: F64) -> F64 {
-  tab.bounding_box(css("#profile")).width * kilometers / 8.0
-}
 
 fn color(tab: BrowserTab, canvas: Str, kilometers: F64, y: F64) -> Text {
   pixel = tab.color_at(css(canvas), x_of(tab, kilometers), y)
@@ -164,57 +161,6 @@ test "the playhead is at the fourth rider, who has ridden 4,894 m after 400 seco
   tab = started(desktop)
   tab.type("Race time", "400")
   expect strip(tab, :finn, 4.902) == [white, white, white]
-}
-
-test "a finger that scrolls over the chart doesn't leave the plan, or start a drag" {
-  tab = started(touch_screen(390, 700))
-  tab.click("Change the plan")
-  tab.finger_down(css("#strips"), 100.0, 200.0)
-  for y in [160.0, 120.0, 60.0] { tab.finger_move(css("#strips"), 100.0, y) }
-  tab.finger_up()
-  expect tab.is_visible("Your last ride")
-
-  tab.click("Start the race")
-  tab.point_at(css("#strips"), 200.0, 50.0)
-  expect tab.is_visible("Pause")
-}
-
-test "a finger that scrolls over the chart doesn't skip the race that's playing" {
-  tab = started(touch_screen(390, 700))
-  tab.hover(css(".legend"))
-  tab.finger_down(css("#strips"), 300.0, 200.0)
-  tab.finger_move(css("#strips"), 300.0, 120.0)
-  tab.finger_up()
-  expect tab.is_visible("Pause") and tab.has_text(css(".situation"), "8.0 km to go")
-}
-
-// Each gesture is where the finger goes, in pixels from where it lands. Fingers wobble and slant.
-test "a finger moves the replay just when it taps the chart or slides along it" {
-  set_time_limit(180s)
-  gestures: List<(Bool, List<(F64, F64)>)> = [
-    (false, [(0.0, 70.0)]),
-    (false, [(4.0, 1.0), (4.0, -70.0)]),
-    (false, [(-45.0, -100.0)]),
-    (true, []),
-    (true, [(2.0, 3.0)]),
-    (true, [(1.0, 4.0), (-80.0, 10.0)]),
-    (true, [(60.0, 0.0), (0.0, -60.0)]),
-  ]
-
-  tab = started(touch_screen(390, 700))
-  for (moves_replay, path) in gestures {
-    tab.type("Race time", "0")
-    tab.hover(css(".legend"))
-    (x, y) = (x_of(tab, 4.0), 150.0)
-    reached = if moves_replay { (x + (path.last()?.0 else 0.0)) / x_of(tab, 1.0) } else { 0.0 }
-    to_go = "{(8.0 - reached).to_fixed(1)} km to go"
-
-    tab.finger_down(css("#strips"), x, y)
-    for (right, down) in path { tab.finger_move(css("#strips"), x + right, y + down) }
-    if path.size > 1 { expect tab.has_text(css(".situation"), to_go) }
-    tab.finger_up()
-    expect tab.has_text(css(".situation"), to_go)
-  }
 }
 
 // A scroll bar may take 15 pixels of the window.

@@ -82,6 +82,11 @@ pub fn best(tab: BrowserTab) -> Text { tab.texts(css(".targets dd"))[3] }
 // The radio's lines, with the latest first.
 pub fn radio(tab: BrowserTab) -> List<Text> { tab.texts(css(".radio .news")) }
 
+// How many pixels along the chart a point of Harbor Loop's 8 km is.
+pub fn x_of(tab: BrowserTab, kilometers: F64) -> F64 {
+  tab.bounding_box(css("#profile")).width * kilometers / 8.0
+}
+
 // All that the player sees, and all that's kept for them.
 pub fn everything(tab: BrowserTab) -> (Text, Text?) {
   (tab.screen(), tab.stored(:local, "turns-at-the-front"))
