@@ -1,5 +1,4 @@
 // What a coach would point to after a race.
-import ./plan { Tactics }
 import ./race { Race }
 import ./story
 import ./timing { Milliseconds, counting_place }
@@ -20,8 +19,7 @@ pub type Advice =
   | ride_harder(reserve_left: Int)
   | keep_fewer_together(reserve_left: Int, seconds: Int)
 
-// `plan` is the one that the race was ridden to.
-pub fn advice(race: Race, plan: [Tactics]) -> List<Advice> {
+pub fn advice(race: Race) -> List<Advice> {
   var found = List<Advice>()
   for index, stretch in race.road.stretches {
     shelter = shelter_of_followers(race, index) else continue
@@ -37,7 +35,7 @@ pub fn advice(race: Race, plan: [Tactics]) -> List<Advice> {
   reserves = summaries[..counting_place].map(summary => summary.reserve_left)
   reserve_left = reserves.min() else panic("four riders count")
   if reserve_left > wasteful_reserve {
-    seconds = seconds_held_back(race, plan)
+    seconds = seconds_held_back(race)
     found.push(
       if seconds >= wasteful_seconds {
         :keep_fewer_together(reserve_left, seconds)
@@ -51,9 +49,9 @@ pub fn advice(race: Race, plan: [Tactics]) -> List<Advice> {
 }
 
 // How long the team eased or waited where it was keeping more riders than the clock needs.
-fn seconds_held_back(race: Race, plan: [Tactics]) -> Int {
+fn seconds_held_back(race: Race) -> Int {
   var seconds = 0
-  for index, tactics in plan {
+  for index, tactics in race.plan {
     if tactics.together.riders <= counting_place { continue }
     passage = story.passage(race, index)
     seconds += passage.eased + passage.waited

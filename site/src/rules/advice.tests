@@ -3,7 +3,7 @@ import ./plan { Tactics }
 import ./road { Road, Stretch, Wind }
 import ./samples { flat, random_tactics }
 
-fn advice_on(road: Road, plan: [Tactics]) -> List<Advice> { advice(Race(road, plan), plan) }
+fn advice_on(road: Road, plan: [Tactics]) -> List<Advice> { advice(Race(road, plan)) }
 
 test "the wrong formation is pointed out, and so is a ride that was too easy" {
   road = Road {
@@ -21,7 +21,7 @@ test "a climber who rides away from the fourth rider is pointed out" {
   road = Road { stretches: [Stretch { ..flat(4000), gradient: 10 }] }
   plan = [Tactics { ..Tactics(), turns: [0, 0, 90, 0, 0, 0], effort: 105 }]
   race = Race(road, plan)
-  expect advice(race, plan) == [:keep_four_together(race.time() - race.finishes[2].time)]
+  expect advice(race) == [:keep_four_together(race.time() - race.finishes[2].time)]
 }
 
 test "the tip about reserve counts each second held back under Five or All six, and no other" {
@@ -45,6 +45,5 @@ test "the tip about reserve counts each second held back under Five or All six, 
     [:keep_fewer_together(left, seconds)]
   }
 
-  expect advice(race, plan).filter(tip => tip is :ride_harder(_) | :keep_fewer_together(_, _))
-    == expected
+  expect advice(race).filter(tip => tip is :ride_harder(_) | :keep_fewer_together(_, _)) == expected
 }

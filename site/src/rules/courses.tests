@@ -57,7 +57,7 @@ test "any plan on a real course is ridden, told and advised on without a panic" 
   road = course.road()
   plan = seeds[..road.stretches.size].map(random_tactics)
   race = Race(road, plan)
-  _ = advice.advice(race, plan)
+  _ = advice.advice(race)
   expect story.incidents(race).all(incident => incident.distance <= road.length())
   expect story.summaries(race)[3].rider == race.counting.rider
 }

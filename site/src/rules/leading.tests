@@ -19,8 +19,9 @@ test "giving up a wait saves time, and a wait that works costs what it did" {
 }
 
 test "a choice that's never needed rides just as Off does" {
-  expect kept_together(:harbor, [:off, :five, :off, :off])
-    == kept_together(:harbor, [:off, :off, :off, :off])
+  five = kept_together(:harbor, [:off, :five, :off, :off])
+  off = kept_together(:harbor, [:off, :off, :off, :off])
+  expect (five.seconds, five.finishes, five.counting) == (off.seconds, off.finishes, off.counting)
 }
 
 const calm_road = Road { stretches: [flat(9000)] }

@@ -1,6 +1,6 @@
 // A whole race. It's ridden at once, from the plan alone, and what the page shows is a replay.
 import ./cyclist { pays_and_moves }
-import ./plan { Tactics }
+import ./plan { Plan, Tactics }
 import ./riders { PerRider, Rider }
 import ./riding { next_second }
 import ./road { Millimeters, Road }
@@ -18,6 +18,7 @@ part proofs/race
 // `counting` is the finish that stops the clock.
 pub type Race {
   pub readonly road: Road,
+  pub readonly plan: Plan,
   pub readonly seconds: List<Team>,
   pub readonly finishes: PerRider<Finish>,
   pub readonly counting: Finish,
@@ -140,7 +141,7 @@ spec fn has_reached(
 pub fn Race.new(road: Road, plan: [Tactics]) -> Race {
   require plan.size == road.stretches.size
   claim terminates
-  claim result.road == road
+  claim result.road == road and result.plan == plan
   claim is_prompt(result.seconds, road, plan)
   claim is_loyal(result.seconds, road, plan)
   claim is_patient(result.seconds, plan)
@@ -159,7 +160,7 @@ pub fn Race.new(road: Road, plan: [Tactics]) -> Race {
     Finish { rider, time: passing_time(seconds, rider, road.length()) }
   })
 
-  Race { road, seconds, finishes, counting: counting_finish(finishes) }
+  Race { road, plan, seconds, finishes, counting: counting_finish(finishes) }
 }
 
 fn ride_to_the_finish(road: Road, plan: [Tactics]) -> List<Team> {

@@ -4,7 +4,6 @@ import ./planner
 import ../picture/broadcast { top_rate }
 import ../picture/shot { meters }
 import ../rules/courses { Course }
-import ../rules/plan { Plan }
 import ../rules/race { Race }
 import ../rules/road { Millimeters }
 import ../rules/story { Incident }
@@ -16,7 +15,6 @@ pub const rates = [4, 15, 60]
 
 pub data Ride {
   course: Course,
-  plan: Plan,
   race: Race,
   incidents: List<Incident>,
   best_before: Milliseconds?,
@@ -60,7 +58,6 @@ pub fn start() {
   race = Race(planner.road, planner.plan)
   @latest = Frozen.of(Ride {
     course: planner.course,
-    plan: planner.plan,
     race,
     incidents: story.incidents(race),
     best_before: notebook.best_time(planner.course),

@@ -102,7 +102,7 @@ view Strips(ride: Frozen<Ride>) {
   live second = replay.clock / 1000
 
   task paint {
-    restart on ride.plan, @second, replay.is_over, @chart_width
+    restart on ride.race.plan, @second, replay.is_over, @chart_width
 
     await next_draw()
     surface = surface_of(document.element("canvas#strips")) else return

@@ -23,7 +23,7 @@ pub view Targets() {
 
 pub view Verdict(ride: Frozen<Ride>) {
   live time = ride.race.time()
-  live tips = advice(ride.race, ride.plan).map(tip => words.tip(tip, ride.race.road))
+  live tips = advice(ride.race).map(tip => words.tip(tip, ride.race.road))
 
   <div class="verdict" role="status">
     if ride.course.medal_for(@time) is some(medal) {

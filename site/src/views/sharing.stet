@@ -20,7 +20,7 @@ pub view ShareButton() {
 
 fn copy_link() {
   (plan, what) = if replay.watched is some(ride) {
-    (ride.plan, "this ride's plan")
+    (ride.race.plan, "this ride's plan")
   } else {
     (planner.plan, "this plan")
   }
