@@ -6,14 +6,9 @@ import ./race { Race }
 import ./riders { Rider }
 import ./riding { line_up }
 import ./road { Road, Stretch }
-import ./samples { flat, random_stretch, random_tactics }
+import ./samples { flat, random_race, random_stretch, random_tactics }
 import ./story
 import ./team { Team }
-
-fn random_race(seeds: [u64; 6]) -> (Race, Plan) {
-  plan = seeds[3..].map(random_tactics)
-  (Race(Road { stretches: seeds[..3].map(random_stretch) }, plan), plan)
-}
 
 fn meters(millimeters: Int) -> F64 { F64(millimeters) / 1000.0 }
 
@@ -36,7 +31,7 @@ fn rounding_at(speed: F64) -> F64 { 1.0 + 0.05 * speed }
 
 test "every speed in a race costs what a textbook says" (seeds: [u64; 6]) {
   set_time_limit(120s)
-  (race, _) = random_race(seeds)
+  race = random_race(seeds)
   for team in race.seconds {
     for rider in Rider.all {
       speed = team.cyclist(rider).speed
@@ -49,7 +44,7 @@ test "every speed in a race costs what a textbook says" (seeds: [u64; 6]) {
 
 test "the radio's need would have held the leader's speed, or else reached it" (seeds: [u64; 6]) {
   set_time_limit(120s)
-  (race, _) = random_race(seeds)
+  race = random_race(seeds)
   for incident in story.incidents(race) {
     :lost_the_wheel(needed, had) = incident.change else continue
     (rider, team) = (incident.rider, race.seconds[incident.second - 1])
@@ -71,7 +66,7 @@ test "a reserve refills by the share that's missing, and a crack lasts until a q
   seeds: [u64; 6],
 ) {
   set_time_limit(120s)
-  (race, _) = random_race(seeds)
+  race = random_race(seeds)
   for second, team in race.seconds[1..] {
     for rider in Rider.all {
       (before, after) = (race.seconds[second].cyclist(rider).legs, team.cyclist(rider).legs)
@@ -99,11 +94,11 @@ fn fittest_first(line: [Rider], team: Team, tactics: Tactics) -> List<Rider> {
 fn chosen_number(tactics: Tactics) -> Int { [0, 4, 5, 6][Int(tactics.together)] }
 
 // Whether the team has given up a wait, and whether it's waiting, at the start and in each second.
-fn waits_of(race: Race, plan: Plan) -> List<(Bool, Bool)> {
+fn waits_of(race: Race) -> List<(Bool, Bool)> {
   var found: List<(Bool, Bool)> = [(false, false)], given_up_on = Set<Int>()
   for second in 1..race.seconds.size {
     (stretch, riders) = (race.seconds[second].stretch, race.seconds[second - 1].rotation.line.size)
-    is_short = riders < chosen_number(plan[stretch])
+    is_short = riders < chosen_number(race.plan[stretch])
     has_lasted = second > 60 and found[second - 60..].all(((_, was_waiting)) => was_waiting)
     if has_lasted and is_short and riders >= 4 { given_up_on.add(stretch) }
     found.push((given_up_on.has(stretch), is_short and not given_up_on.has(stretch)))
@@ -113,22 +108,22 @@ fn waits_of(race: Race, plan: Plan) -> List<(Bool, Bool)> {
 }
 
 // A hard climb splits the team, which then tries to regroup over three stretches.
-fn split_race(seeds: [u64; 6]) -> (Race, Plan) {
+fn split_race(seeds: [u64; 6]) -> Race {
   climb = Stretch { ..flat(1200), gradient: 8 }
   var plan: Plan = [Tactics { ..random_tactics(seeds[0]), effort: 130, together: :off }]
   for seed in seeds[3..] {
     plan.push(Tactics { ..random_tactics(seed), together: Together.all[1 + Int(seed % 3)] })
   }
 
-  (Race(Road { stretches: [climb] + seeds[..3].map(random_stretch) }, plan), plan)
+  Race(Road { stretches: [climb] + seeds[..3].map(random_stretch) }, plan)
 }
 
 test "a wait is given up after a minute with four in the line, for the rest of that stretch" (
   seeds: [u64; 6],
 ) {
   set_time_limit(120s)
-  (race, plan) = split_race(seeds)
-  expect race.seconds.map(team => (team.has_given_up, team.is_waiting)) == waits_of(race, plan)
+  race = split_race(seeds)
+  expect race.seconds.map(team => (team.has_given_up, team.is_waiting)) == waits_of(race)
   expect race.seconds.all(team => not team.has_given_up or team.rotation.line.size >= 4)
 }
 
@@ -136,8 +131,8 @@ test "the radio tells of each wait that's given up while the leader or the clock
   seeds: [u64; 6],
 ) {
   set_time_limit(120s)
-  (race, plan) = split_race(seeds)
-  waits = waits_of(race, plan)
+  race = split_race(seeds)
+  waits = waits_of(race)
   var expected = List<(Int, Rider)>()
   for second, team in race.seconds {
     is_racing =
@@ -155,8 +150,8 @@ test "any plan's order, turns and effort are followed, whoever cracks or is drop
   seeds: [u64; 6],
 ) {
   set_time_limit(120s)
-  (race, plan) = random_race(seeds)
-  waits = waits_of(race, plan)
+  race = random_race(seeds)
+  (plan, waits) = (race.plan, waits_of(race))
   var stretch = 0, turn_began = 0
   expect race.seconds[0].rotation.line == fittest_first(plan[0].order, race.seconds[0], plan[0])
   for second, after in race.seconds[1..] {
@@ -205,8 +200,8 @@ test "under Keep together, the leader rides the greatest speed that enough follo
   seeds: [u64; 6],
 ) {
   set_time_limit(120s)
-  (race, plan) = random_race(seeds)
-  waits = waits_of(race, plan)
+  race = random_race(seeds)
+  (plan, waits) = (race.plan, waits_of(race))
   for second, after in race.seconds[1..] {
     team = line_up(race.seconds[second], race.road, plan)
     (tactics, leader, pace) = (plan[team.stretch], team.leader(), after.pace())

@@ -1,7 +1,7 @@
 import ./following
 import ./formation { gutter }
 import ./road { Stretch }
-import ./samples { flat, random_stretch, random_tactics }
+import ./samples { flat, random_race }
 
 test "the clock waits for the fourth rider, however soon the first are home" {
   road = Road { stretches: [Stretch { ..flat(4000), gradient: 10 }] }
@@ -34,8 +34,7 @@ test "a point that's reached on the stroke of a second is passed then, and not i
 
 test "any plan on any road is ridden honestly" (seeds: [u64; 6]) {
   set_time_limit(120s)
-  road = Road { stretches: seeds[..3].map(random_stretch) }
-  race = Race(road, seeds[3..].map(random_tactics))
+  race = random_race(seeds)
   for second in 1..race.seconds.size {
     for rider in Rider.all {
       (before, after) =
@@ -48,19 +47,18 @@ test "any plan on any road is ridden honestly" (seeds: [u64; 6]) {
       expect (after.position.across - before.position.across).abs() <= 550
     }
 
-    home = Rider.all.count(rider => race.seconds[second].distance_of(rider) >= road.length())
+    home = Rider.all.count(rider => race.seconds[second].distance_of(rider) >= race.road.length())
     expect (home >= 4) == (second * 1000 >= race.time())
   }
 }
 
 test "a rider isn't dropped one second and back on the same leader the next" (seeds: [u64; 6]) {
   set_time_limit(120s)
-  plan = seeds[3..].map(random_tactics)
-  race = Race(Road { stretches: seeds[..3].map(random_stretch) }, plan)
+  race = random_race(seeds)
   for second in 2..race.seconds.size {
     teams = race.seconds[second - 2..=second]
     if teams[1].leader() != teams[2].leader() { continue }
-    (tactics, stretch) = (plan[teams[1].stretch], race.road.stretches[teams[1].stretch])
+    (tactics, stretch) = (race.plan[teams[1].stretch], race.road.stretches[teams[1].stretch])
     for rider in Rider.all {
       // One who loses a wheel near the front may still be up with the back of the line.
       if following.gap(teams[1], rider, tactics.formation, stretch.width) < 3000 { continue }
@@ -71,7 +69,7 @@ test "a rider isn't dropped one second and back on the same leader the next" (se
 
 test "nobody is dropped with the reserve to pay for another second" (seeds: [u64; 6]) {
   set_time_limit(120s)
-  race = Race(Road { stretches: seeds[..3].map(random_stretch) }, seeds[3..].map(random_tactics))
+  race = random_race(seeds)
   for second, team in race.seconds[1..] {
     for rider in team.rotation.dropped.filter(rider => not race.seconds[second].is_dropped(rider)) {
       needed = race.seconds[second].power_to_keep_up(rider, team.pace(), race.road)

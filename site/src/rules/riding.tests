@@ -1,5 +1,5 @@
 import ./road { Stretch, Wind }
-import ./samples { flat, random_stretch, random_tactics }
+import ./samples { flat, random_road_and_plan }
 
 // The team at the start, and after each second.
 fn ride(take stretches: List<Stretch>, plan: [Tactics], seconds: Int) -> List<Team> {
@@ -131,8 +131,7 @@ test "on any road, a follower brakes just when they're ahead of the leader and w
   seeds: [u64; 6],
 ) {
   set_time_limit(120s)
-  (road, plan) =
-    (Road { stretches: seeds[..3].map(random_stretch) }, seeds[3..].map(random_tactics))
+  (road, plan) = random_road_and_plan(seeds)
   teams = ride(road.stretches, plan, 400)
   for second, after in teams[1..] {
     before = line_up(teams[second], road, plan)
@@ -175,8 +174,7 @@ test "on any road, a wheel is lost at the second that the rule gives, and no oth
   seeds: [u64; 6],
 ) {
   set_time_limit(120s)
-  (road, plan) =
-    (Road { stretches: seeds[..3].map(random_stretch) }, seeds[3..].map(random_tactics))
+  (road, plan) = random_road_and_plan(seeds)
   teams = ride(road.stretches, plan, 400)
   for second, after in teams[1..] {
     var lined_up = copy teams[second]

@@ -2,7 +2,7 @@
 import random
 import ./courses { Course }
 import ./formation { Formation }
-import ./plan { Tactics, Together }
+import ./plan { Plan, Tactics, Together }
 import ./plan_code
 import ./race { Race }
 import ./riders { Rider }
@@ -35,6 +35,15 @@ pub fn random_stretch(seed: u64) -> Stretch {
     wind: Wind { from: Quarter.all[dice.below(8)], kmh: dice.below(50) },
     width: Width.all[dice.below(2)],
   }
+}
+
+pub fn random_road_and_plan(seeds: [u64; 6]) -> (Road, Plan) {
+  (Road { stretches: seeds[..3].map(random_stretch) }, seeds[3..].map(random_tactics))
+}
+
+pub fn random_race(seeds: [u64; 6]) -> Race {
+  (road, plan) = random_road_and_plan(seeds)
+  Race(road, plan)
 }
 
 // The race that a link gives, from the code for each of its stretches.

@@ -2,7 +2,7 @@ import ./courses { Course }
 import ./formation { Formation }
 import ./plan { Effort, Tactics, Together }
 import ./road { Road, Stretch }
-import ./samples { clock, flat, kept_together, race_of, random_stretch, random_tactics }
+import ./samples { clock, flat, kept_together, race_of, random_race }
 
 test "a rider who is asked too much cracks, and then loses the wheel" {
   order: List<Rider> = [:finn, :anders, :bastien, :camilo, :dario, :eyob]
@@ -31,10 +31,9 @@ test "a summary covers just the rider's own race" {
 
 test "a lost wheel always needed more than the rider had" (seeds: [u64; 6]) {
   set_time_limit(120s)
-  road = Road { stretches: seeds[..3].map(random_stretch) }
-  race = Race(road, seeds[3..].map(random_tactics))
+  race = random_race(seeds)
   for incident in incidents(race) {
-    expect incident.distance <= road.length()
+    expect incident.distance <= race.road.length()
       or (incident.change == :gave_up_wait and incident.second * 1000 <= race.time())
     if incident.change is :lost_the_wheel(needed, had) {
       expect needed > had
@@ -45,13 +44,12 @@ test "a lost wheel always needed more than the rider had" (seeds: [u64; 6]) {
 
 test "the radio alone tells who is cracked and who is dropped, at every second" (seeds: [u64; 6]) {
   set_time_limit(120s)
-  road = Road { stretches: seeds[..3].map(random_stretch) }
-  race = Race(road, seeds[3..].map(random_tactics))
+  race = random_race(seeds)
   radio = incidents(race)
   for rider in Rider.all {
     var is_cracked = false, is_dropped = false
     for second, team in race.seconds {
-      if team.distance_of(rider) > road.length() { break }
+      if team.distance_of(rider) > race.road.length() { break }
       for incident in radio.filter(
         incident => incident.rider == rider and incident.second == second
       ) {
@@ -324,7 +322,7 @@ test "the radio has each wait, and the first easing for each rider on each stret
   seeds: [u64; 6],
 ) {
   set_time_limit(120s)
-  race = Race(Road { stretches: seeds[..3].map(random_stretch) }, seeds[3..].map(random_tactics))
+  race = random_race(seeds)
   var expected = List<(Size, Rider, Change)>(), told = Set<(Rider, Int)>()
   for second, team in race.seconds[1..] {
     if team.is_waiting and not race.seconds[second].is_waiting {
@@ -380,7 +378,7 @@ test "each second before the clock stops counts for one stretch, and as waiting 
   seeds: [u64; 6],
 ) {
   set_time_limit(120s)
-  race = Race(Road { stretches: seeds[..3].map(random_stretch) }, seeds[3..].map(random_tactics))
+  race = random_race(seeds)
   var expected = List.filled(3, Passage { dropped: [], eased: 0, waited: 0 })
   for second in 1..race.seconds.size {
     (before, after) = (race.seconds[second - 1], race.seconds[second])
