@@ -1,5 +1,10 @@
+import ./courses { Course }
+import ./formation { Formation }
+import ./plan { Effort }
+import ./race { Race }
 import ./road { Stretch, Wind }
-import ./samples { flat, random_road_and_plan }
+import ./samples { clock, flat, minutes, race_of, random_road_and_plan }
+import ./story { incidents }
 
 // The team at the start, and after each second.
 fn ride(take stretches: List<Stretch>, plan: [Tactics], seconds: Int) -> List<Team> {
@@ -78,6 +83,17 @@ test "a leader who cracks swings off early" {
   expect not teams[74].is_dropped(:finn) and teams[120].is_dropped(:finn)
 }
 
+test "a rider who cracks just before the team eases off recovers, and leads again" {
+  order: List<Rider> = [:finn, :anders, :bastien, :camilo, :dario, :eyob]
+  hard = Tactics { order, turns: [10, 10, 10, 10, 10, 90], formation: :line, effort: 170 }
+  race = Race(Road { stretches: [flat(1000), flat(3000)] }, [hard, Tactics { ..hard, effort: 60 }])
+  [crack, recovery] = incidents(race) else panic("there should be two incidents")
+  expect (crack.change, recovery.change, recovery.rider) == (:cracked, :recovered, :finn)
+  expect race.seconds[recovery.second].cyclist(:finn).legs.percent_left() == 25
+  expect race.seconds[crack.second + 1..=recovery.second].all(team => team.leader() != :finn)
+  expect race.seconds[recovery.second..].any(team => team.leader() == :finn)
+}
+
 test "a crosswind drops a rider from a single line, but not from the right echelon" {
   windy = Stretch { ..flat(9000), wind: Wind { from: :left, kmh: 30 } }
   in_line = Tactics { ..Tactics(), turns: [30, 30, 30, 30, 30, 0] }
@@ -148,6 +164,69 @@ test "on any road, a follower brakes just when they're ahead of the leader and w
       }
     }
   }
+}
+
+// The starting plan's order and turns, at one effort throughout.
+fn at_one_effort(course: Course, effort: Effort, formations: [Formation]) -> Race {
+  Race(course.road(), formations.map(formation => Tactics { ..Tactics(), formation, effort }))
+}
+
+fn lost_wheels(race: Race) -> List<Text> {
+  incidents(race).filter(incident => incident.change is :lost_the_wheel(_, _)).map(incident => {
+    time = minutes(incident.second)
+    "{incident.rider.label} {time}, {(F64(incident.distance) / 1e6).to_fixed(1)} km"
+  })
+}
+
+test "a wheel that's lost at a summit is marked there, and not down the far side" {
+  race = at_one_effort(:col, 130, [:stagger_right, :line, :line, :echelon_left, :line])
+  expect lost_wheels(race)[3] == "Bastien 8:01, 5.0 km"
+  expect clock(race) == "17:06.1"
+}
+
+test "a wheel that's lost on a descent is marked there, and not on the next climb" {
+  stretches = [
+    "stagger_right-115-F2D3E6B6A6C2",
+    "line-140-B3D0E0C0F4A3",
+    "line-105-E4C3F0B3A2D6",
+    "echelon_left-130-A2C2E3D3B6F0",
+    "line-120-A2B4C0F2D4E2",
+  ]
+
+  race = race_of(:col, stretches)
+  expect lost_wheels(race)[3] == "Dario 8:15, 5.1 km"
+  expect clock(race) == "17:18.8"
+}
+
+test "a wheel that's lost on the flat is marked at once" {
+  race = at_one_effort(:polder, 110, [:line, :line, :line, :line, :line])
+  expect lost_wheels(race) == ["Finn 6:44, 4.9 km", "Dario 9:32, 7.1 km", "Camilo 10:24, 7.9 km"]
+  expect clock(race) == "16:32.9"
+}
+
+test "wheels are lost on both sides of a hill" {
+  race = at_one_effort(:harbor, 130, [:line, :echelon_right, :line, :stagger_left])
+  expect lost_wheels(race) == ["Finn 7:16, 5.3 km", "Dario 8:28, 5.9 km", "Anders 8:45, 6.1 km"]
+  expect clock(race) == "10:41.4"
+}
+
+test "a single line loses a rider to the crosswind, and four more to the hill" {
+  race = at_one_effort(:harbor, 120, [:line, :line, :line, :line])
+  expect lost_wheels(race) == [
+    "Finn 5:31, 4.1 km",
+    "Dario 7:18, 5.2 km",
+    "Camilo 7:31, 5.3 km",
+    "Anders 7:45, 5.4 km",
+    "Bastien 8:27, 5.7 km",
+  ]
+
+  expect clock(race) == "11:14.3"
+}
+
+test "a sheltered team at a modest effort loses nobody" {
+  race = at_one_effort(:harbor, 110, [:line, :echelon_right, :line, :stagger_left])
+  expect lost_wheels(race).is_empty()
+  expect clock(race) == "11:29.3"
 }
 
 // Who should be in the line after a second, from how everyone rode in it. `order` is the line that

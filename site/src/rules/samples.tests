@@ -7,6 +7,7 @@ import ./plan_code
 import ./race { Race }
 import ./riders { Rider }
 import ./road { Quarter, Road, Stretch, Width, Wind }
+import ./story { incidents }
 
 pub const no_wind = Wind { from: :ahead, kmh: 0 }
 
@@ -52,12 +53,49 @@ pub fn race_of(course: Course, stretches: [Str]) -> Race {
   Race(road, plan_code.read(stretches.join("."), road) else panic("a bad code"))
 }
 
+pub fn minutes(seconds: Int) -> Text { "{seconds / 60}:{(seconds % 60).zero_pad(2)}" }
+
 pub fn clock(race: Race) -> Text {
   tenths = race.time().ceil_div(100)
-  "{tenths / 600}:{(tenths / 10 % 60).zero_pad(2)}.{tenths % 10}"
+  "{minutes(tenths / 10)}.{tenths % 10}"
 }
 
 // The starting plan, with a choice of Keep together for each stretch.
 pub fn kept_together(course: Course, choices: [Together]) -> Race {
   Race(course.road(), choices.map(together => Tactics { ..Tactics(), together }))
+}
+
+// What the radio says of who is in the line, and of easing and waiting.
+pub fn news_of_the_line(race: Race) -> List<Text> {
+  incidents(race).filter_map(incident => {
+    what = match incident.change {
+      :cracked | :recovered => return none
+      :lost_the_wheel(_, _) => "lost"
+      :rejoined => "back"
+      :eased_for => "ease for"
+      :began_wait => "wait behind"
+      :gave_up_wait => "give up behind"
+    }
+
+    "{minutes(incident.second)} {what} {incident.rider.label}"
+  })
+}
+
+pub fn news_of_waits(race: Race) -> List<Text> {
+  news_of_the_line(race).filter(line => line.contains("behind"))
+}
+
+// Col du Loup as far as The Dip, under All six, where the team waits from 8:22 and gives up at
+// 9:22. The Dip is cut into stretches of these lengths.
+pub fn down_the_dip(lengths: [Int]) -> Race {
+  col = Course.col.road().stretches
+  road = Road { stretches: col[..2] + lengths.map(meters => Stretch { ..col[2], meters }) }
+  regroup = Tactics { ..Tactics(), together: :six }
+  Race(road, List.filled(2, Tactics()) + lengths.map(_ => regroup))
+}
+
+// How many whole meters of The Dip the leader has ridden after this second.
+pub fn dip_meters_at(second: Int) -> Int {
+  team = down_the_dip([1600]).seconds[second]
+  team.distance_of(team.leader()) / 1000 - 5000
 }
