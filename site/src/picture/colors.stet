@@ -1,6 +1,6 @@
 // The colors that the canvases share with the markup around them.
+import ../rules/rider_state { State }
 import ../rules/riders { Rider }
-import ../rules/story { State }
 
 pub const ink = "#12161d"
 pub const chalk = "#f4f1e8"

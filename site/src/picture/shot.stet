@@ -1,8 +1,8 @@
 // What the camera sees at one moment. Distances here are in meters.
 import ../rules/plan { Tactics }
+import ../rules/rider_state { State, state_of }
 import ../rules/riders { Rider }
 import ../rules/road { Millimeters, Road, Stretch }
-import ../rules/story { State, state_of }
 import ../rules/team { Team, rehearsal }
 
 // `air_angle` is where the wind that the rider feels comes from, in radians left of straight ahead.

@@ -4,9 +4,10 @@ import browser
 import ./colors { chalk, held_back, state_color }
 import ./pen { Pen, Point, Surface, disc, line, polygon, rectangle }
 import ../rules/race { Race }
+import ../rules/radio { Change, Incident }
+import ../rules/rider_state { state_of }
 import ../rules/riders { Rider, team_size }
 import ../rules/road { Millimeters }
-import ../rules/story { Change, Incident, seconds_raced, state_of }
 import ../rules/team { Team }
 
 // An empty reserve still has this much height, to show its color.
@@ -26,7 +27,7 @@ pub fn draw_strips(surface: Surface, race: Race, incidents: [Incident], until: S
   (height, scale) = (surface.height / F64(team_size), surface.width / F64(race.road.length()))
   for row, rider in Rider.all {
     strip = Strip { rider, top: F64(row) * height, bottom: F64(row + 1) * height - 2.0, scale }
-    raced = seconds_raced(race, rider)
+    raced = race.seconds_raced(rider)
     shown = raced[..min(until else raced.size, raced.size)]
     rectangle(pen, "#141920", (0.0, strip.top), surface.width, height - 2.0)
     draw_reserve(pen, strip, shown)

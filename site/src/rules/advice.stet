@@ -1,6 +1,7 @@
 // What a coach would point to after a race.
+import ./passage { Passage }
 import ./race { Race }
-import ./story
+import ./summary
 import ./timing { Milliseconds, counting_place }
 
 // Followers get about twice this much shelter from a formation that suits the wind.
@@ -28,11 +29,11 @@ pub fn advice(race: Race) -> List<Advice> {
     }
   }
 
-  summaries = story.summaries(race)
+  summaries = summary.summaries(race)
   lead = race.time() - summaries[0].time
   if lead > wasteful_lead { found.push(:keep_four_together(lead)) }
 
-  reserves = summaries[..counting_place].map(summary => summary.reserve_left)
+  reserves = summaries[..counting_place].map(rider => rider.reserve_left)
   reserve_left = reserves.min() else panic("four riders count")
   if reserve_left > wasteful_reserve {
     seconds = seconds_held_back(race)
@@ -53,7 +54,7 @@ fn seconds_held_back(race: Race) -> Int {
   var seconds = 0
   for index, tactics in race.plan {
     if tactics.together.riders <= counting_place { continue }
-    passage = story.passage(race, index)
+    passage = Passage(race, index)
     seconds += passage.eased + passage.waited
   }
 

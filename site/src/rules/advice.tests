@@ -30,8 +30,7 @@ test "the tip about reserve counts each second held back under Five or All six, 
   seed = each(0..10)
   plan = List.filled_by(road.stretches.size, index => random_tactics(u64(seed * 10 + index)))
   race = Race(road, plan)
-  left =
-    story.summaries(race)[..4].map(summary => summary.reserve_left).min() else panic("no riders")
+  left = summary.summaries(race)[..4].map(rider => rider.reserve_left).min() else panic("no riders")
   seconds = race.seconds[1..=race.time() / 1000].count(
     team => plan[team.stretch].together is :five | :six
       and (team.is_waiting or team.eases_for is not none)

@@ -1,8 +1,9 @@
 import ./advice
 import ./plan { starting_plan }
 import ./race { Race }
+import ./radio
 import ./samples { clock, race_of, random_tactics }
-import ./story
+import ./summary
 
 // A search found these. Each is at least eight seconds inside the time for gold.
 fn winning_stretches(course: Course) -> List<Str> {
@@ -58,8 +59,8 @@ test "any plan on a real course is ridden, told and advised on without a panic" 
   plan = seeds[..road.stretches.size].map(random_tactics)
   race = Race(road, plan)
   _ = advice.advice(race)
-  expect story.incidents(race).all(incident => incident.distance <= road.length())
-  expect story.summaries(race)[3].rider == race.counting.rider
+  expect radio.incidents(race).all(incident => incident.distance <= road.length())
+  expect summary.summaries(race)[3].rider == race.counting.rider
 }
 
 test "a medal takes its time or better" {

@@ -1,8 +1,8 @@
 import ./plan { Together }
+import ./radio { incidents }
 import ./samples {
   clock, dip_meters_at, down_the_dip, flat, kept_together, news_of_the_line, news_of_waits,
 }
-import ./story { incidents }
 
 test "keeping together changes the starting plan's time" {
   expect clock(kept_together(:harbor, [:four, :four, :four, :four])) == "11:10.5"

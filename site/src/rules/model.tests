@@ -3,11 +3,11 @@
 import ./physics { power_to_hold, power_to_reach }
 import ./plan { Plan, Tactics, Together }
 import ./race { Race }
+import ./radio
 import ./riders { Rider }
 import ./riding { line_up }
 import ./road { Road, Stretch }
 import ./samples { flat, random_race, random_stretch, random_tactics }
-import ./story
 import ./team { Team }
 
 fn meters(millimeters: Int) -> F64 { F64(millimeters) / 1000.0 }
@@ -45,7 +45,7 @@ test "every speed in a race costs what a textbook says" (seeds: [u64; 6]) {
 test "the radio's need would have held the leader's speed, or else reached it" (seeds: [u64; 6]) {
   set_time_limit(120s)
   race = random_race(seeds)
-  for incident in story.incidents(race) {
+  for incident in radio.incidents(race) {
     :lost_the_wheel(needed, had) = incident.change else continue
     (rider, team) = (incident.rider, race.seconds[incident.second - 1])
     (pace, speed) =
@@ -142,7 +142,7 @@ test "the radio tells of each wait that's given up while the leader or the clock
     }
   }
 
-  heard = story.incidents(race).filter(incident => incident.change == :gave_up_wait)
+  heard = radio.incidents(race).filter(incident => incident.change == :gave_up_wait)
   expect heard.map(incident => (Int(incident.second), incident.rider)) == expected
 }
 

@@ -200,6 +200,12 @@ pub fn Race.time(self) -> Milliseconds {
   @counting.time
 }
 
+// Riders pedal on until the last of them is home, but nothing counts once they're over the line.
+// This is the team after each whole second of one rider's own race.
+pub fn Race.seconds_raced(self, rider: Rider) -> [Team] {
+  @seconds[1..=@finishes[Int(rider)].time / 1000]
+}
+
 spec fn Race.riders_home(self, moment: Milliseconds) -> Int {
   require 0 < moment <= (@seconds.size - 1) * 1000
 

@@ -2,9 +2,9 @@ import ./courses { Course }
 import ./formation { Formation }
 import ./plan { Effort }
 import ./race { Race }
+import ./radio { incidents }
 import ./road { Stretch, Wind }
 import ./samples { clock, flat, minutes, race_of, random_road_and_plan }
-import ./story { incidents }
 
 // The team at the start, and after each second.
 fn ride(take stretches: List<Stretch>, plan: [Tactics], seconds: Int) -> List<Team> {

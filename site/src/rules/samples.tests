@@ -5,9 +5,9 @@ import ./formation { Formation }
 import ./plan { Plan, Tactics, Together }
 import ./plan_code
 import ./race { Race }
+import ./radio { incidents }
 import ./riders { Rider }
 import ./road { Quarter, Road, Stretch, Width, Wind }
-import ./story { incidents }
 
 pub const no_wind = Wind { from: :ahead, kmh: 0 }
 

@@ -5,8 +5,8 @@ import ../picture/broadcast { top_rate }
 import ../picture/shot { meters }
 import ../rules/courses { Course }
 import ../rules/race { Race }
+import ../rules/radio { Incident }
 import ../rules/road { Millimeters }
-import ../rules/story { Incident }
 import ../rules/team { Team }
 import ../rules/timing { Milliseconds }
 
@@ -59,7 +59,7 @@ pub fn start() {
   @latest = Frozen.of(Ride {
     course: planner.course,
     race,
-    incidents: story.incidents(race),
+    incidents: radio.incidents(race),
     best_before: notebook.best_time(planner.course),
   })
 

@@ -8,11 +8,11 @@ import ./plan_tools { PlanTools }
 import ./slider { Slider }
 import ./words
 import ../rules/formation { Formation }
+import ../rules/passage { Passage }
 import ../rules/plan {
   Together, easiest_effort, effort_step, hardest_effort, longest_turn, turn_step,
 }
 import ../rules/riders { Rider }
-import ../rules/story
 import ../state/notebook
 import ../state/planner
 import ../state/replay { Ride }
@@ -55,7 +55,7 @@ fn start_race() {
 }
 
 view LastRide(ride: Frozen<Ride>) {
-  live passage = story.passage(ride.race, planner.stretch_index)
+  live passage = Passage(ride.race, planner.stretch_index)
 
   <p class="last-ride">
     <strong>"Last ride: "</strong>

@@ -4,7 +4,7 @@ import extra/data_table { Table, column }
 import ./badges { Jersey }
 import ./words
 import ../rules/riders { Rider }
-import ../rules/story
+import ../rules/summary
 import ../state/replay { Ride }
 
 table talent(rider: Rider) -> Str {
@@ -64,7 +64,7 @@ pub view Results(ride: Frozen<Ride>) {
     column("shelter", "Average shelter"),
     column("reserve_left", "Reserve left"),
   ]
-  live results = data_table.table(story.summaries(ride.race), row => row.rider.name, @columns)
+  live results = data_table.table(summary.summaries(ride.race), row => row.rider.name, @columns)
 
   <Table table={@results} label="Results" class="sheet pin-first" cards={false}>
     view cell(row, field) {

@@ -3,6 +3,7 @@ import ./steps { ride }
 import ../rules/courses { Course }
 import ../rules/plan { starting_plan }
 import ../rules/race { Race }
+import ../rules/summary
 
 with test_tabs
 
@@ -25,7 +26,7 @@ test "the results list all six as they finished, and the team's time is the four
 
   // Anders took four turns of 30 seconds before he cracked.
   road = Course.harbor.road()
-  anders = story.summaries(Race(road, starting_plan(road)))[3]
+  anders = summary.summaries(Race(road, starting_plan(road)))[3]
   expect rows[3].ends_with(
     "4th | 11:14.3 | 2:00 | {anders.average_power} W | {anders.shelter}% | 0%"
   )

@@ -1,8 +1,8 @@
 // How the page writes its numbers and sentences.
 import ../rules/advice { Advice }
+import ../rules/radio { Incident }
 import ../rules/riders { Rider }
 import ../rules/road { Millimeters, Road, Speed, Stretch }
-import ../rules/story { Incident }
 import ../rules/team { Team }
 import ../rules/timing { Milliseconds }
 

@@ -1,23 +1,10 @@
-// What happened to each rider in a race, for the chart, the radio and the results.
-import fields
+// The incidents of a race, which the radio tells of and the chart marks.
 import ./physics { takes_more_than }
 import ./race { Race }
 import ./riders { Rider }
 import ./road { Millimeters, Road }
 import ./rulebook { drops_fairly, drops_only_the_outpaced }
 import ./team { Team }
-import ./timing { Milliseconds }
-
-pub type State = recovering | spending | cracked | dropped
-
-pub fn state_of(team: Team, rider: Rider) -> State {
-  claim (result == :dropped) == not team.rotation.line.has(rider)
-
-  cyclist = team.cyclist(rider)
-  if team.is_dropped(rider) { return :dropped }
-  if cyclist.legs.is_cracked { return :cracked }
-  if cyclist.power > rider.threshold { :spending } else { :recovering }
-}
 
 // A wait is told of the rider who leads as it begins, or as it's given up.
 pub type Change =
@@ -30,12 +17,6 @@ pub type Change =
   | gave_up_wait
 
 pub data Incident { second: Size, distance: Millimeters, rider: Rider, change: Change }
-
-// Riders pedal on until the last of them is home, but nothing counts once they're over the line.
-// This is the team after each whole second of one rider's own race.
-pub fn seconds_raced(race: Race, rider: Rider) -> [Team] {
-  race.seconds[1..=race.finishes[Int(rider)].time / 1000]
-}
 
 // Every incident of the race, earliest first.
 pub fn incidents(race: Race) -> List<Incident> {
@@ -86,7 +67,7 @@ fn incidents_of(race: Race, rider: Rider) -> List<Incident> {
   claim reports_until(result, race, rider, race.finishes[Int(rider)].time / 1000)
 
   var found = List<Incident>(), last_eased_on: Size? = none
-  for index, team in seconds_raced(race, rider) {
+  for index, team in race.seconds_raced(rider) {
     (second, distance) = (index + 1, team.distance_of(rider))
     news = changes(race, rider, race.seconds[index], team)
     found.extend(news.map(change => Incident { second, distance, rider, change }))
@@ -183,55 +164,4 @@ fn changes(race: Race, rider: Rider, before: Team, after: Team) -> List<Change> 
   }
 
   found
-}
-
-// Who was `dropped` when the team reached a stretch, and the seconds that it eased and waited there
-// before the clock stopped. A second of both counts as waiting. `gave_up` is about those seconds
-// too.
-pub data Passage { dropped: List<Rider>, eased: Int, waited: Int, gave_up: Bool = false }
-
-pub fn passage(race: Race, stretch: Size) -> Passage {
-  arriving = race.seconds[race.seconds[1..].partition_point(team => team.stretch < stretch)]
-  timed = race.seconds[1..=race.time() / 1000]
-  Passage {
-    dropped: Rider.all.filter(rider => arriving.is_dropped(rider)),
-    eased: timed.count(
-      team => team.stretch == stretch and team.eases_for is not none and not team.is_waiting
-    ),
-    waited: timed.count(team => team.stretch == stretch and team.is_waiting),
-    gave_up: timed.any(team => team.stretch == stretch and team.has_given_up),
-  }
-}
-
-// One rider's race in numbers. `shelter` is an average, and it and `reserve_left` are percentages.
-pub data Summary {
-  rider: Rider,
-  time: Milliseconds,
-  seconds_on_front: Int,
-  average_power: Int,
-  shelter: Int,
-  reserve_left: Int,
-}
-
-pub Summary is fields.Fields
-
-// Everyone's summary, in the order that they finished.
-pub fn summaries(race: Race) -> List<Summary> {
-  claim result.size == 6
-  claim every rider: Rider { result.any(summary => summary.rider == rider) }
-  claim every summary in result { summary.time == race.finishes[Int(summary.rider)].time }
-  claim every place in 1..6 { result[place - 1].time <= result[place].time }
-
-  timing.in_order(race.finishes).map(finish => {
-    rider = finish.rider
-    seconds = seconds_raced(race, rider)
-    Summary {
-      rider,
-      time: finish.time,
-      seconds_on_front: seconds.count(team => team.leader() == rider),
-      average_power: seconds.sum(team => team.cyclist(rider).power) / seconds.size,
-      shelter: seconds.sum(team => team.conditions(rider, race.road).shelter) / seconds.size,
-      reserve_left: seconds[seconds.size - 1].cyclist(rider).legs.percent_left(),
-    }
-  })
 }

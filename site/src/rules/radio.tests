@@ -1,34 +1,7 @@
 import ./courses { Course }
-import ./plan { Tactics, Together }
-import ./road { Road, Stretch }
-import ./samples {
-  dip_meters_at, down_the_dip, flat, kept_together, news_of_waits, race_of, random_race,
-}
-
-test "a rider who is asked too much cracks, and then loses the wheel" {
-  order: List<Rider> = [:finn, :anders, :bastien, :camilo, :dario, :eyob]
-  tactics = Tactics { order, turns: [40, 10, 10, 10, 10, 90], formation: :line, effort: 170 }
-  race = Race(Road { stretches: [flat(1800)] }, [tactics])
-  [crack, drop] = incidents(race) else panic("there should be two incidents")
-
-  // He's 234 W over his threshold, with 17,000 J to spend.
-  expect (crack.rider, crack.change, crack.second) == (:finn, :cracked, 73)
-  expect drop.change is :lost_the_wheel(needed, 335) and needed > 335
-
-  states = [72, 73, drop.second].map(second => state_of(race.seconds[second], :finn))
-  expect states == [:spending, :cracked, :dropped]
-  expect state_of(race.seconds[72], :anders) == :recovering
-}
-
-test "a summary covers just the rider's own race" {
-  tactics = Tactics { ..Tactics(), turns: [90, 0, 0, 0, 0, 0], effort: 110 }
-  [anders, bastien, ..] =
-    summaries(Race(Road { stretches: [flat(3000)] }, [tactics])) else panic("no riders")
-  seconds = anders.time / 1000
-  expect (anders.seconds_on_front, anders.average_power, anders.shelter) == (seconds, 484, 0)
-  expect anders.reserve_left == (20_000 - 44 * seconds) / 200
-  expect (bastien.seconds_on_front, bastien.shelter) == (0, 37)
-}
+import ./plan { Tactics }
+import ./road { Stretch }
+import ./samples { dip_meters_at, down_the_dip, flat, news_of_waits, race_of, random_race }
 
 test "a lost wheel always needed more than the rider had" (seeds: [u64; 6]) {
   set_time_limit(120s)
@@ -139,59 +112,4 @@ test "the radio has each wait, and the first easing for each rider on each stret
   heard = incidents(race).filter(incident => incident.change is :eased_for | :began_wait)
   expect heard.map(incident => (incident.second, incident.rider, incident.change))
     == expected.sorted_by(entry => (entry.0, Int(entry.1)))
-}
-
-test "a stretch tells who was already dropped, and how long the team eased and waited" {
-  race = kept_together(:harbor, [:off, :off, :off, :four])
-  expect [0, 1, 2, 3].map(stretch => passage(race, stretch)) == [
-    Passage { dropped: [], eased: 0, waited: 0 },
-    Passage { dropped: [], eased: 0, waited: 0 },
-    Passage { dropped: [:finn], eased: 0, waited: 0 },
-    Passage { dropped: [:anders, :bastien, :camilo, :dario, :finn], eased: 0, waited: 67 },
-  ]
-}
-
-test "a stretch tells of giving up, and doesn't count that second as waiting" {
-  (course, stretch, together, waited, gave_up) = each(
-    (Course.harbor, 3, Together.six, 67, true),
-    (Course.harbor, 3, Together.four, 67, false),
-    (Course.col, 2, Together.six, 60, true),
-    (Course.worlds, 6, Together.five, 125, true),
-    (Course.polder, 2, Together.six, 59, false),
-  )
-
-  var choices = course.road().stretches.map(_ => Together.off)
-  choices[stretch] = together
-  race = kept_together(course, choices)
-  expect passage(race, stretch).waited == waited
-  for index in 0..choices.size {
-    expect passage(race, index).gave_up == (gave_up and index == stretch)
-  }
-}
-
-test "a stretch doesn't tell of giving up after the clock stopped" {
-  (past_the_leader, gave_up) = each((0, true), (-10, false))
-  race = down_the_dip([dip_meters_at(562) + past_the_leader])
-  expect race.seconds[562].has_given_up and passage(race, 2).gave_up == gave_up
-}
-
-test "each second before the clock stops counts for one stretch, and as waiting if it's both" (
-  seeds: [u64; 6],
-) {
-  set_time_limit(120s)
-  race = random_race(seeds)
-  var expected = List.filled(3, Passage { dropped: [], eased: 0, waited: 0 })
-  for second in 1..race.seconds.size {
-    (before, after) = (race.seconds[second - 1], race.seconds[second])
-    edit here = expected[after.stretch]
-    if after.stretch != before.stretch {
-      here.dropped = before.rotation.dropped.sorted_by(rider => Int(rider))
-    }
-
-    if second * 1000 > race.time() { continue }
-    if after.has_given_up { here.gave_up = true }
-    if after.is_waiting { here.waited += 1 } else if after.eases_for is not none { here.eased += 1 }
-  }
-
-  expect [0, 1, 2].map(stretch => passage(race, stretch)) == expected
 }

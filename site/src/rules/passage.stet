@@ -1,0 +1,21 @@
+// How the team got through one stretch, for Last ride and the team car.
+import ./race { Race }
+import ./riders { Rider }
+
+// Who was `dropped` when the team reached a stretch, and the seconds that it eased and waited there
+// before the clock stopped. A second of both counts as waiting. `gave_up` is about those seconds
+// too.
+pub data Passage { dropped: List<Rider>, eased: Int, waited: Int, gave_up: Bool = false }
+
+pub fn Passage.new(race: Race, stretch: Size) -> Passage {
+  arriving = race.seconds[race.seconds[1..].partition_point(team => team.stretch < stretch)]
+  timed = race.seconds[1..=race.time() / 1000]
+  Passage {
+    dropped: Rider.all.filter(rider => arriving.is_dropped(rider)),
+    eased: timed.count(
+      team => team.stretch == stretch and team.eases_for is not none and not team.is_waiting
+    ),
+    waited: timed.count(team => team.stretch == stretch and team.is_waiting),
+    gave_up: timed.any(team => team.stretch == stretch and team.has_given_up),
+  }
+}
