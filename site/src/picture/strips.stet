@@ -69,7 +69,7 @@ fn reserve_point(strip: Strip, team: Team) -> Point {
 fn draw_turns(pen: Pen, strip: Strip, seconds: [Team]) {
   draw_bars(pen, strip, seconds, chalk, team => team.leader() == strip.rider)
   draw_bars(pen, strip, seconds, held_back, team => {
-    team.leader() == strip.rider and (team.is_waiting or team.eases_for is not none)
+    team.leader() == strip.rider and team.pacing.held_back() is not none
   })
 }
 

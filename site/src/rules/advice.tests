@@ -33,7 +33,7 @@ test "the tip about reserve counts each second held back under Five or All six, 
   left = summary.summaries(race)[..4].map(rider => rider.reserve_left).min() else panic("no riders")
   seconds = race.seconds[1..=race.time() / 1000].count(
     team => plan[team.stretch].together is :five | :six
-      and (team.is_waiting or team.eases_for is not none)
+      and (team.pacing.is_waiting() or team.pacing.eases_for is not none)
   )
 
   expected: List<Advice> = if left <= 30 {

@@ -1,16 +1,38 @@
-// How fast the leader rides, and how they wait and ease to keep the team together.
+// Keep together: when the team waits, when it gives up, and how fast that lets the leader ride.
 import ./cyclist { Cyclist, earns_speed, pays_and_moves, slower_is_in_reach, walking_pace }
 import ./following
 import ./plan { Effort, Tactics, power_at }
 import ./riders { Rider }
 import ./road { Road, Speed }
-import ./rulebook { can_hold, enough_can_hold, holds_nothing_back, must_wait }
+import ./rulebook { can_hold, enough_can_hold, holds_nothing_back }
 import ./team { Team }
+import ./timing { counting_place }
 
 const waiting_effort: Effort = 50
 
-// The leader's next second, and why it's slower than the plan's effort, if it is.
-pub data Lead { cyclist: Cyclist, is_waiting: Bool, eases_for: Rider? }
+// The seconds that a wait gets before it may be given up.
+const patience = 60
+
+// A wait counts its `seconds` from one stretch into the next, but is given up for one `stretch`.
+pub type Wait = racing | waiting(seconds: Int) | given_up(stretch: Size)
+
+// What Keep together did in one second. The team can ease whatever has become of its wait.
+pub data Pacing { wait: Wait = :racing, eases_for: Rider? = none }
+
+pub fn Pacing.is_waiting(self) -> Bool { @wait is :waiting(_) }
+
+pub fn Pacing.has_given_up(self) -> Bool { @wait is :given_up(_) }
+
+pub type HeldBack = waiting | easing(Rider)
+
+// Why the leader rode below the stretch's effort, if they did. A second of both counts as waiting.
+pub fn Pacing.held_back(self) -> HeldBack? {
+  if @is_waiting() { return :waiting }
+  :easing(try @eases_for)
+}
+
+// The leader's next second.
+pub data Lead { cyclist: Cyclist, pacing: Pacing }
 
 // The greatest speed that a follower can hold for the next second.
 data Limit { rider: Rider, speed: Speed }
@@ -23,27 +45,36 @@ pub fn lead(team: Team, road: Road, tactics: Tactics) -> Lead {
     result.cyclist,
     team.conditions(team.leader(), road),
   )
-  claim result.is_waiting == must_wait(team, tactics)
+  claim result.pacing.wait == next_wait(team, tactics)
   claim enough_can_hold(team, result.cyclist.speed, road, tactics)
   claim holds_nothing_back(
-    team, result.cyclist.speed, result.cyclist.power, result.eases_for, road, tactics,
+    team, result.cyclist.speed, result.cyclist.power, result.pacing, road, tactics,
   )
 
   leader = team.leader()
   (cyclist, conditions) = (team.cyclist(leader), team.conditions(leader, road))
-  is_waiting = team.rotation.line.size < tactics.together.riders and not team.has_given_up
-  effort = if is_waiting { waiting_effort } else { tactics.effort }
+  wait = next_wait(team, tactics)
+  effort = if wait is :waiting(_) { waiting_effort } else { tactics.effort }
   planned = cyclist.push(power_at(effort, leader), conditions)
   if limit_of_line(team, road, tactics) is some(limit) and limit.speed < planned.speed {
     proof slower_is_in_reach(cyclist, power_at(effort, leader), limit.speed, conditions)
     return Lead {
       cyclist: cyclist.follow(limit.speed, conditions),
-      is_waiting,
-      eases_for: limit.rider,
+      pacing: Pacing { wait, eases_for: limit.rider },
     }
   }
 
-  Lead { cyclist: planned, is_waiting, eases_for: none }
+  Lead { cyclist: planned, pacing: Pacing { wait } }
+}
+
+// A wait that isn't working is given up, once the line has the riders that the clock needs.
+fn next_wait(team: Team, tactics: Tactics) -> Wait {
+  (last, riders) = (team.pacing.wait, team.rotation.line.size)
+  if last == :given_up(team.stretch) { return last }
+  if riders >= tactics.together.riders { return :racing }
+  waited = if last is :waiting(seconds) { seconds } else { 0 }
+  if waited >= patience and riders >= counting_place { return :given_up(team.stretch) }
+  :waiting(waited + 1)
 }
 
 // The greatest speed that enough followers can hold, or none if the leader needs nobody. Of those

@@ -52,7 +52,7 @@ test "a lone leader waits until three are back" {
   expect race.seconds[..521] == kept_together(:harbor, [:off, :off, :off, :off]).seconds[..521]
   expect news_of_the_line(race)[5..]
     == ["8:41 wait behind Eyob", "9:00 back Bastien", "9:22 back Camilo", "9:47 back Anders"]
-  expect race.seconds[587].is_waiting and not race.seconds[588].is_waiting
+  expect race.seconds[587].pacing.is_waiting() and not race.seconds[588].pacing.is_waiting()
 }
 
 test "a rider who is waited for on one stretch can be lost on the next" {
@@ -115,15 +115,15 @@ test "a wait's 60 seconds run on into the next stretch, and may be up as that be
   race = down_the_dip([dip_meters_at(each(530, 561)), 1500])
   expect incidents(race).filter(incident => incident.change == :gave_up_wait).map(it => it.second)
     == [562]
-  expect race.seconds[562..].all(team => team.stretch == 3 and not team.is_waiting)
+  expect race.seconds[562..].all(team => team.stretch == 3 and not team.pacing.is_waiting())
 }
 
 // It gives up at 10:45 with just four, and Mill Lane's wind is more than one of them can stand.
 test "a team that has given up doesn't lose the four that it has" {
   race = kept_together(:polder, [:off, :off, :off, :five, :off])
-  racing = race.seconds.filter(team => team.has_given_up)
-  expect racing.any(team => team.eases_for is not none)
-  expect racing.all(team => team.rotation.line.size == 4 and not team.is_waiting)
+  racing = race.seconds.filter(team => team.pacing.has_given_up())
+  expect racing.any(team => team.pacing.eases_for is not none)
+  expect racing.all(team => team.rotation.line.size == 4 and not team.pacing.is_waiting())
 }
 
 const calm_road = Road { stretches: [flat(9000)] }
@@ -147,7 +147,7 @@ fn lead_of(team: Team, together: Together) -> Lead {
 test "the leader brakes for the slowest who is needed, and pays nothing for it" {
   team = team_with([:camilo, :finn])
   leads = Together.all.map(together => lead_of(team, together))
-  expect leads.map(it => it.eases_for) == [none, none, :camilo, :finn]
+  expect leads.map(it => it.pacing.eases_for) == [none, none, :camilo, :finn]
   expect leads.map(it => it.cyclist.power) == [528, 528, 0, 0]
   expect leads[2..].map(it => it.cyclist.speed) == [5311, 5156]
 }
@@ -168,27 +168,36 @@ test "a follower may use up their lead over their spot, but needn't close a gap"
 test "in a tie, the team eases for the rider who is furthest back" {
   var team = team_with([:camilo, :finn])
   move_up(edit team, :finn, 5311 - 5156)
-  expect lead_of(team, each(Together.five, :six)).eases_for == :finn
+  expect lead_of(team, each(Together.five, :six)).pacing.eases_for == :finn
 }
 
 test "a team that's waiting rides at half effort, and eases for anyone who is left" {
   var team = team_with([:finn])
   for rider in [Rider.bastien, :camilo, :dario] { team.rotation.drop(rider) }
-  expect lead_of(team, :four) is Lead { is_waiting: true, eases_for: some(:finn), .. }
+  expect lead_of(team, :four).pacing == Pacing { wait: :waiting(1), eases_for: :finn }
 
   team.rotation.drop(:finn)
   waiting = lead_of(team, :four)
-  expect (waiting.is_waiting, waiting.eases_for, waiting.cyclist.power) == (true, none, 220)
+  expect (waiting.pacing.is_waiting(), waiting.pacing.eases_for, waiting.cyclist.power)
+    == (true, none, 220)
   expect lead_of(team, :off).cyclist.power == 528
 }
 
 test "a team that has given up rides at full effort, but still eases for anyone who is left" {
   var team = team_with([:finn])
-  team.has_given_up = true
+  team.pacing.wait = :given_up(0)
   team.rotation.drop(:dario)
-  expect lead_of(team, :six) is Lead { is_waiting: false, eases_for: some(:finn), .. }
+  expect lead_of(team, :six).pacing == Pacing { wait: :given_up(0), eases_for: :finn }
 
   team.rotation.drop(:finn)
   racing = lead_of(team, :six)
-  expect (racing.is_waiting, racing.eases_for, racing.cyclist.power) == (false, none, 528)
+  expect (racing.pacing.is_waiting(), racing.pacing.eases_for, racing.cyclist.power)
+    == (false, none, 528)
+}
+
+test "a second of both waiting and easing counts as waiting, and giving up holds nobody back" {
+  waits: List<Wait> = [:racing, :waiting(1), :given_up(0)]
+  expect waits.map(wait => Pacing { wait }.held_back()) == [none, :waiting, none]
+  expect waits.map(wait => Pacing { wait, eases_for: :finn }.held_back())
+    == [:easing(:finn), :waiting, :easing(:finn)]
 }

@@ -123,8 +123,9 @@ test "a wait is given up after a minute with four in the line, for the rest of t
 ) {
   set_time_limit(120s)
   race = split_race(seeds)
-  expect race.seconds.map(team => (team.has_given_up, team.is_waiting)) == waits_of(race)
-  expect race.seconds.all(team => not team.has_given_up or team.rotation.line.size >= 4)
+  expect race.seconds.map(team => (team.pacing.has_given_up(), team.pacing.is_waiting()))
+    == waits_of(race)
+  expect race.seconds.all(team => not team.pacing.has_given_up() or team.rotation.line.size >= 4)
 }
 
 test "the radio tells of each wait that's given up while the leader or the clock is going" (
@@ -174,7 +175,7 @@ test "any plan's order, turns and effort are followed, whoever cracks or is drop
     expect (after.stretch, after.leader()) == (stretch, line[0])
     for rider in before.rotation.dropped + [line[0]] {
       // The next test has what a leader pays while easing.
-      if rider == line[0] and after.eases_for is not none { continue }
+      if rider == line[0] and after.pacing.eases_for is not none { continue }
       planned_effort = if waits[second + 1].1 { 50 } else { tactics.effort }
       effort = if rider == line[0] { planned_effort } else { 100 }
       expect after.cyclist(rider).power
@@ -207,21 +208,21 @@ test "under Keep together, the leader rides the greatest speed that enough follo
     (tactics, leader, pace) = (plan[team.stretch], team.leader(), after.pace())
     kept = min(chosen_number(tactics), team.rotation.line.size)
     expect after.rotation.line.size >= kept
-    expect after.is_waiting == waits[second + 1].1
+    expect after.pacing.is_waiting() == waits[second + 1].1
 
     (cyclist, conditions) = (team.cyclist(leader), team.conditions(leader, race.road))
-    effort = if after.is_waiting { 50 } else { tactics.effort }
+    effort = if after.pacing.is_waiting() { 50 } else { tactics.effort }
     planned = cyclist.push(leader.threshold * effort / 100, conditions)
     holders = holding(team, pace, race.road, tactics)
     expect pace <= planned.speed and holders.size + 1 >= kept
     if pace == planned.speed {
-      expect after.eases_for is none
+      expect after.pacing.eases_for is none
       continue
     }
 
     faster = holding(team, pace + 1, race.road, tactics)
     expect faster.size + 1 < kept
-    expect after.eases_for == holders.last_where(rider => not faster.has(rider))
+    expect after.pacing.eases_for == holders.last_where(rider => not faster.has(rider))
     expect after.cyclist(leader).power == power_to_reach(leader, conditions, cyclist.speed, pace)
     expect after.cyclist(leader).power <= planned.power
   }

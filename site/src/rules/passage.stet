@@ -3,8 +3,7 @@ import ./race { Race }
 import ./riders { Rider }
 
 // Who was `dropped` when the team reached a stretch, and the seconds that it eased and waited there
-// before the clock stopped. A second of both counts as waiting. `gave_up` is about those seconds
-// too.
+// before the clock stopped. `gave_up` is about those seconds too.
 pub data Passage { dropped: List<Rider>, eased: Int, waited: Int, gave_up: Bool = false }
 
 pub fn Passage.new(race: Race, stretch: Size) -> Passage {
@@ -13,9 +12,11 @@ pub fn Passage.new(race: Race, stretch: Size) -> Passage {
   Passage {
     dropped: Rider.all.filter(rider => arriving.is_dropped(rider)),
     eased: timed.count(
-      team => team.stretch == stretch and team.eases_for is not none and not team.is_waiting
+      team => team.stretch == stretch and team.pacing.held_back() is some(:easing(_))
     ),
-    waited: timed.count(team => team.stretch == stretch and team.is_waiting),
-    gave_up: timed.any(team => team.stretch == stretch and team.has_given_up),
+    waited: timed.count(
+      team => team.stretch == stretch and team.pacing.held_back() is some(:waiting)
+    ),
+    gave_up: timed.any(team => team.stretch == stretch and team.pacing.has_given_up()),
   }
 }

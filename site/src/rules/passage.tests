@@ -33,7 +33,7 @@ test "a stretch tells of giving up, and doesn't count that second as waiting" {
 test "a stretch doesn't tell of giving up after the clock stopped" {
   (past_the_leader, gave_up) = each((0, true), (-10, false))
   race = down_the_dip([dip_meters_at(562) + past_the_leader])
-  expect race.seconds[562].has_given_up and Passage(race, 2).gave_up == gave_up
+  expect race.seconds[562].pacing.has_given_up() and Passage(race, 2).gave_up == gave_up
 }
 
 test "each second before the clock stops counts for one stretch, and as waiting if it's both" (
@@ -50,8 +50,12 @@ test "each second before the clock stops counts for one stretch, and as waiting 
     }
 
     if second * 1000 > race.time() { continue }
-    if after.has_given_up { here.gave_up = true }
-    if after.is_waiting { here.waited += 1 } else if after.eases_for is not none { here.eased += 1 }
+    if after.pacing.has_given_up() { here.gave_up = true }
+    if after.pacing.is_waiting() {
+      here.waited += 1
+    } else if after.pacing.eases_for is not none {
+      here.eased += 1
+    }
   }
 
   expect [0, 1, 2].map(stretch => Passage(race, stretch)) == expected

@@ -6,7 +6,7 @@ import ./riding { next_second }
 import ./road { Millimeters, Road }
 import ./rulebook {
   chosen_number, drops_fairly, drops_only_far_back, drops_only_the_outpaced, drops_promptly,
-  feels_the_road, gives_up_as_told, leads_as_told, nobody_overbrakes, nobody_rides_away,
+  feels_the_road, waits_as_told, leads_as_told, nobody_overbrakes, nobody_rides_away,
   rides_honestly, stays_together,
 }
 import ./team { Team, is_at_the_start }
@@ -81,18 +81,16 @@ spec fn is_loyal(seconds: [Team], road: Road, plan: [Tactics]) -> Bool {
 
 // The team starts out racing, and from then on waits and gives up just when it should.
 spec fn is_patient(seconds: [Team], plan: [Tactics]) -> Bool {
-  seconds.size >= 1
-    and not seconds[0].is_waiting
-    and not seconds[0].has_given_up
-    and every second in 1..seconds.size {
-      gives_up_as_told(seconds[second - 1], seconds[second], plan)
-    }
+  seconds.size >= 1 and seconds[0].pacing.wait == :racing and every second in 1..seconds.size {
+    seconds[second].stretch < plan.size
+      and waits_as_told(seconds[second - 1], seconds[second], plan[seconds[second].stretch])
+  }
 }
 
 // Each of the `length` seconds before this one was spent waiting.
 spec fn has_waited(seconds: [Team], second: Int, length: Int) -> Bool {
   length < second <= seconds.size
-    and every earlier in second - length..second { seconds[earlier].is_waiting }
+    and every earlier in second - length..second { seconds[earlier].pacing.is_waiting() }
 }
 
 // No wait goes on past a minute with four in the line, and none is given up any sooner.
@@ -101,9 +99,10 @@ spec fn waits_a_minute(seconds: [Team], second: Int) -> Bool {
 
   (before, after) = (seconds[second - 1], seconds[second])
   if has_waited(seconds, second, 60) {
-    before.rotation.line.size < 4 or not after.is_waiting
+    before.rotation.line.size < 4 or not after.pacing.is_waiting()
   } else {
-    not after.has_given_up or (before.has_given_up and after.stretch == before.stretch)
+    not after.pacing.has_given_up()
+      or (before.pacing.has_given_up() and after.stretch == before.stretch)
   }
 }
 
@@ -111,7 +110,7 @@ spec fn waits_a_minute(seconds: [Team], second: Int) -> Bool {
 spec fn races_on_with_four(seconds: [Team], second: Int) -> Bool {
   require 0 < second < seconds.size
 
-  if seconds[second].has_given_up {
+  if seconds[second].pacing.has_given_up() {
     seconds[second - 1].rotation.line.size >= 4 and seconds[second].rotation.line.size >= 4
   }
 }

@@ -53,7 +53,7 @@ fn waits_given_up(race: Race) -> List<Incident> {
   var found = List<Incident>()
   for second in 1..race.seconds.size {
     team = race.seconds[second]
-    if not team.has_given_up or race.seconds[second - 1].has_given_up { continue }
+    if not team.pacing.has_given_up() or race.seconds[second - 1].pacing.has_given_up() { continue }
     rider = team.leader()
     if second * 1000 > max(race.time(), race.finishes[Int(rider)].time) { continue }
     found.push(Incident { second, distance: team.distance_of(rider), rider, change: :gave_up_wait })
@@ -73,7 +73,7 @@ fn incidents_of(race: Race, rider: Rider) -> List<Incident> {
     found.extend(news.map(change => Incident { second, distance, rider, change }))
 
     // Easing comes and goes by the second, so it's news only once under each stretch's tactics.
-    if team.eases_for == rider and last_eased_on != team.stretch {
+    if team.pacing.eases_for == rider and last_eased_on != team.stretch {
       found.push(Incident { second, distance, rider, change: :eased_for })
       last_eased_on = team.stretch
     }
@@ -117,9 +117,11 @@ spec fn happens(change: Change, rider: Rider, before: Team, after: Team, road: R
       and needed > had
       and is_the_need(needed, rider, before, after, road)
     :rejoined => before.is_dropped(rider) and not after.is_dropped(rider)
-    :eased_for => after.eases_for == rider
-    :began_wait => after.is_waiting and not before.is_waiting and after.leader() == rider
-    :gave_up_wait => after.has_given_up and not before.has_given_up and after.leader() == rider
+    :eased_for => after.pacing.eases_for == rider
+    :began_wait =>
+      after.pacing.is_waiting() and not before.pacing.is_waiting() and after.leader() == rider
+    :gave_up_wait =>
+      after.pacing.has_given_up() and not before.pacing.has_given_up() and after.leader() == rider
   }
 }
 
@@ -143,7 +145,7 @@ fn changes(race: Race, rider: Rider, before: Team, after: Team) -> List<Change> 
   }
 
   var found = List<Change>()
-  if after.is_waiting and not before.is_waiting and after.leader() == rider {
+  if after.pacing.is_waiting() and not before.pacing.is_waiting() and after.leader() == rider {
     found.push(:began_wait)
   }
 

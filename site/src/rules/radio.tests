@@ -80,7 +80,9 @@ test "a wait that runs on into the next stretch is one wait" {
   (attack, regroup) =
     (Tactics { ..Tactics(), effort: 150 }, Tactics { ..Tactics(), together: :six })
   race = Race(Road { stretches: [hill, flat(50), flat(3000)] }, [attack, regroup, regroup])
-  expect [1, 2].all(index => race.seconds.any(team => team.stretch == index and team.is_waiting))
+  expect [1, 2].all(
+    index => race.seconds.any(team => team.stretch == index and team.pacing.is_waiting())
+  )
   expect incidents(race).count(incident => incident.change == :began_wait) == 1
 }
 
@@ -88,7 +90,7 @@ test "the radio tells of giving up unless the leader is home and the clock has s
   (past_the_leader, is_clock_running, is_told) =
     each((1, true, true), (0, true, true), (-10, false, false))
   race = down_the_dip([dip_meters_at(562) + past_the_leader])
-  expect race.seconds[562].has_given_up and (race.time() >= 562_000) == is_clock_running
+  expect race.seconds[562].pacing.has_given_up() and (race.time() >= 562_000) == is_clock_running
   expect news_of_waits(race).has("9:22 give up behind Camilo") == is_told
 }
 
@@ -99,11 +101,11 @@ test "the radio has each wait, and the first easing for each rider on each stret
   race = random_race(seeds)
   var expected = List<(Size, Rider, Change)>(), told = Set<(Rider, Int)>()
   for second, team in race.seconds[1..] {
-    if team.is_waiting and not race.seconds[second].is_waiting {
+    if team.pacing.is_waiting() and not race.seconds[second].pacing.is_waiting() {
       expected.push((second + 1, team.leader(), :began_wait))
     }
 
-    rider = team.eases_for else continue
+    rider = team.pacing.eases_for else continue
     if team.distance_of(rider) > race.road.length() or told.has((rider, team.stretch)) { continue }
     told.add((rider, team.stretch))
     expected.push((second + 1, rider, :eased_for))

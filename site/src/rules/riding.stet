@@ -8,13 +8,12 @@ import ./riders { PerRider, Rider }
 import ./road { Road, Speed }
 import ./rotation { Rotation }
 import ./rulebook {
-  behind_spot, can_hold, chosen_number, enough_can_hold, gives_chase, gives_up_as_told,
-  leads_as_told, falls_short, sets_the_pace, stays_together, cannot_keep_up, drops_fairly,
-  drops_only_far_back, drops_only_the_outpaced, drops_promptly, feels_the_road, fell_back_flat_out,
-  holds_on, is_far_back, nobody_overbrakes, nobody_rides_away, rides_honestly,
+  behind_spot, can_hold, chosen_number, enough_can_hold, gives_chase, waits_as_told, leads_as_told,
+  falls_short, sets_the_pace, stays_together, cannot_keep_up, drops_fairly, drops_only_far_back,
+  drops_only_the_outpaced, drops_promptly, feels_the_road, fell_back_flat_out, holds_on,
+  is_far_back, nobody_overbrakes, nobody_rides_away, rides_honestly,
 }
 import ./team { Team, duty }
-import ./timing { counting_place }
 
 part proofs/riding
 
@@ -25,9 +24,6 @@ const rejoining_gap = 3000
 
 // The turn of a rider who was told to sit on, when nobody else is fit to lead.
 const emergency_turn = 20
-
-// The seconds that a wait gets before it may be given up.
-const patience = 60
 
 pub fn next_second(before: Team, road: Road, plan: [Tactics]) -> Team {
   claim rides_honestly(before, result)
@@ -40,7 +36,7 @@ pub fn next_second(before: Team, road: Road, plan: [Tactics]) -> Team {
   claim drops_only_far_back(before, result, road, plan)
   claim leads_as_told(before, result, road, plan)
   claim stays_together(before, result, plan)
-  claim gives_up_as_told(before, result, plan)
+  claim result.stretch < plan.size and waits_as_told(before, result, plan[result.stretch])
 
   var team = line_up(before, road, plan)
   spec lined_up = team
@@ -77,24 +73,22 @@ pub fn next_second(before: Team, road: Road, plan: [Tactics]) -> Team {
   after
 }
 
-// The team in the order that it will ride the next second in, and with any wait judged.
+// The team in the order that it will ride the next second in.
 pub fn line_up(before: Team, road: Road, plan: [Tactics]) -> Team {
   claim result.cyclists == before.cyclists and result.rotation.dropped == before.rotation.dropped
 
   var team = before
   enter_stretch(edit team, road, plan)
   take_turns(edit team, plan[team.stretch])
-  judge_wait(edit team, plan[team.stretch])
   team
 }
 
-// When the leader reaches a new stretch, the team takes up its order, and is ready to wait again.
+// When the leader reaches a new stretch, the team takes up its order.
 fn enter_stretch(edit team: Team, road: Road, plan: [Tactics]) {
   reached = road.index_at(team.distance_of(team.leader()))
   if reached <= team.stretch { return }
   team.stretch = reached
   team.turn_seconds = 0
-  team.has_given_up = false
   team.rotation.arrange(rider => plan[reached].place_of(rider))
 }
 
@@ -111,19 +105,10 @@ fn take_turns(edit team: Team, tactics: Tactics) {
   team.turn_seconds += 1
 }
 
-// A wait that isn't working is given up, once the line has the riders that the clock needs.
-fn judge_wait(edit team: Team, tactics: Tactics) {
-  team.seconds_waited = if team.is_waiting { team.seconds_waited + 1 } else { 0 }
-  could_race_on = counting_place <= team.rotation.line.size < tactics.together.riders
-  if team.seconds_waited >= patience and could_race_on { team.has_given_up = true }
-}
-
 // The leader sets the pace, the line follows it, and the dropped ride on at their threshold.
 fn pedal(edit team: Team, road: Road, tactics: Tactics) {
   require team.stretch < road.stretches.size
   claim team.rotation == old team.rotation and team.stretch == old team.stretch
-  claim team.seconds_waited == old team.seconds_waited
-    and team.has_given_up == old team.has_given_up
   claim rides_honestly(old team, team)
   claim feels_the_road(old team, team, road)
   claim nobody_rides_away(old team, team)
@@ -131,11 +116,11 @@ fn pedal(edit team: Team, road: Road, tactics: Tactics) {
   claim holds_on(old team, team, road, tactics)
   claim gives_chase(old team, team, road, tactics)
   claim sets_the_pace(old team, team, road, tactics)
+  claim waits_as_told(old team, team, tactics)
 
   lead = leading.lead(team, road, tactics)
   team.set_cyclists(ride_with(lead.cyclist, team, road, tactics))
-  team.is_waiting = lead.is_waiting
-  team.eases_for = lead.eases_for
+  team.pacing = lead.pacing
 }
 
 // Everyone's next second, given the leader's.
@@ -194,16 +179,9 @@ fn gap(team: Team, rider: Rider, road: Road, tactics: Tactics) -> Int {
   following.gap(team, rider, tactics.formation, road.stretches[team.stretch].width)
 }
 
-spec fn same_waiting_and_easing(one: Team, other: Team) -> Bool {
-  one.is_waiting == other.is_waiting
-    and one.eases_for == other.eases_for
-    and one.seconds_waited == other.seconds_waited
-    and one.has_given_up == other.has_given_up
-}
-
 fn steer(edit team: Team, road: Road, tactics: Tactics) {
   claim team.rotation == old team.rotation and team.stretch == old team.stretch
-  claim same_waiting_and_easing(old team, team)
+  claim team.pacing == old team.pacing
   claim team.stretch < road.stretches.size
   claim every rider: Rider { only_steers((old team).cyclist(rider), team.cyclist(rider)) }
 
@@ -218,7 +196,7 @@ fn steer(edit team: Team, road: Road, tactics: Tactics) {
 
 fn take_back(edit team: Team, road: Road, tactics: Tactics) {
   claim team.cyclists == old team.cyclists and team.stretch == old team.stretch
-  claim same_waiting_and_easing(old team, team)
+  claim team.pacing == old team.pacing
   claim every rider: Rider {
     if team.is_dropped(rider) { (old team).is_dropped(rider) }
   }
@@ -237,7 +215,7 @@ fn take_back(edit team: Team, road: Road, tactics: Tactics) {
 // Riders go one at a time from the front, since each moves the spots of those behind up a place.
 fn drop_stragglers(before: Team, ridden: Team, road: Road, tactics: Tactics) -> Team {
   claim result.cyclists == ridden.cyclists and result.stretch == ridden.stretch
-  claim same_waiting_and_easing(ridden, result)
+  claim result.pacing == ridden.pacing
   claim result.leader() == ridden.leader()
   claim every rider: Rider {
     if result.is_dropped(rider) {

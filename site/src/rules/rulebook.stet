@@ -1,6 +1,7 @@
 // The rules that every second of a race is proved to keep. Each compares the team `before` a second
 // with the team `after` it. None of this runs, and riding.stet has the code.
 import ./cyclist { earns_speed, is_beyond, pays_and_moves }
+import ./leading { Pacing }
 import ./plan { Tactics }
 import ./riders { Rider, Watts }
 import ./riding { line_up }
@@ -160,25 +161,22 @@ pub spec fn leads_as_told(before: Team, after: Team, road: Road, plan: [Tactics]
 pub spec fn sets_the_pace(lined_up: Team, after: Team, road: Road, tactics: Tactics) -> Bool {
   leading = after.cyclist(lined_up.leader())
   after.leader() == lined_up.leader()
-    and after.is_waiting == must_wait(lined_up, tactics)
     and enough_can_hold(lined_up, leading.speed, road, tactics)
-    and holds_nothing_back(lined_up, leading.speed, leading.power, after.eases_for, road, tactics)
-}
-
-pub spec fn must_wait(team: Team, tactics: Tactics) -> Bool {
-  team.rotation.line.size < chosen_number(tactics) and not team.has_given_up
+    and holds_nothing_back(lined_up, leading.speed, leading.power, after.pacing, road, tactics)
 }
 
 // The team gives up a wait of 60 seconds or more if the line is short but has four. That lasts just
 // to the end of the stretch, and otherwise a short line waits.
-pub spec fn gives_up_as_told(before: Team, after: Team, plan: [Tactics]) -> Bool {
-  if after.stretch >= plan.size { return false }
-  is_short = before.rotation.line.size < chosen_number(plan[after.stretch])
-  gives_up = after.seconds_waited >= 60 and is_short and before.rotation.line.size >= 4
-  gave_up_earlier = before.has_given_up and after.stretch == before.stretch
-  after.seconds_waited == (if before.is_waiting { before.seconds_waited + 1 } else { 0 })
-    and after.has_given_up == (gives_up or gave_up_earlier)
-    and after.is_waiting == (is_short and not after.has_given_up)
+pub spec fn waits_as_told(before: Team, after: Team, tactics: Tactics) -> Bool {
+  is_short = before.rotation.line.size < chosen_number(tactics)
+  waited = if before.pacing.wait is :waiting(seconds) { seconds } else { 0 }
+  gives_up = waited >= 60 and is_short and before.rotation.line.size >= 4
+  has_given_up = gives_up or before.pacing.wait == :given_up(after.stretch)
+  match after.pacing.wait {
+    :racing => not is_short and not has_given_up
+    :waiting(seconds) => is_short and not has_given_up and seconds == waited + 1
+    :given_up(stretch) => has_given_up and stretch == after.stretch
+  }
 }
 
 // The leader rides at the planned effort, which is 50% in a wait. Or else they go slower, at just
@@ -187,16 +185,16 @@ pub spec fn holds_nothing_back(
   team: Team,
   pace: Speed,
   power: Int,
-  eases_for: Rider?,
+  pacing: Pacing,
   road: Road,
   tactics: Tactics,
 ) -> Bool {
   opaque
 
   leader = team.leader()
-  effort = if must_wait(team, tactics) { 50 } else { tactics.effort }
+  effort = if pacing.wait is :waiting(_) { 50 } else { tactics.effort }
   asked = leader.threshold * effort / 100
-  if eases_for is some(rider) {
+  if pacing.eases_for is some(rider) {
     not falls_short(team, leader, asked, pace + 1, road)
       and team.rotation.line[1..].has(rider)
       and can_hold(team, rider, pace, road, tactics)

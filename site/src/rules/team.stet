@@ -1,5 +1,6 @@
 // The team at one moment of the race, and what can be seen from it.
 import ./cyclist { Cyclist }
+import ./leading { Pacing }
 import ./legs { Legs }
 import ./physics { Conditions, cruising_speed, least_power }
 import ./plan { Tactics }
@@ -10,18 +11,13 @@ import ./shelter { is_in_wake, shelter_at, wake_of }
 import ./timing { counting_place }
 
 // `stretch` is the one whose tactics the team is following, and `turn_seconds` is how long the
-// leader has been on the front. `is_waiting` and `eases_for` are about the last second, and
-// `seconds_waited` is how long a wait had lasted when that began. `has_given_up` is about a wait,
-// and stays true to the end of the stretch.
+// leader has been on the front. `pacing` is about the second that has just been ridden.
 pub type Team {
   pub readonly cyclists: PerRider<Cyclist>,
   pub rotation: Rotation,
   pub stretch: Size,
   pub turn_seconds: Int,
-  pub is_waiting: Bool = false,
-  pub eases_for: Rider? = none,
-  pub seconds_waited: Int = 0,
-  pub has_given_up: Bool = false,
+  pub pacing: Pacing = Pacing {},
 }
   // Nobody ever rides on another's legs.
   claim every rider: Rider { @cyclists[Int(rider)].legs.rider == rider }
@@ -40,7 +36,7 @@ pub spec fn is_at_the_start(team: Team) -> Bool {
 // The team on the start line.
 pub fn Team.new(road: Road, tactics: Tactics) -> Team {
   claim result.rotation.dropped.is_empty()
-  claim not result.is_waiting and not result.has_given_up
+  claim result.pacing.wait == :racing
   claim is_at_the_start(result)
 
   var rotation = Rotation()

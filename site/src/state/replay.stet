@@ -13,12 +13,7 @@ import ../rules/timing { Milliseconds }
 // How many times faster than life a replay can run.
 pub const rates = [4, 15, 60]
 
-pub data Ride {
-  course: Course,
-  race: Race,
-  incidents: List<Incident>,
-  best_before: Milliseconds?,
-}
+pub data Ride { course: Course, race: Race, incidents: List<Incident>, best_before: Milliseconds? }
 
 var latest: Frozen<Ride>? = none
 var is_watching = false

@@ -35,8 +35,8 @@ pub view RoadView() {
       <p><strong>{@stretch.name}</strong><span>{words.terrain(@stretch)}</span></p>
       <p><WindArrow wind={@stretch.wind}/><span>{words.wind(@stretch)}</span></p>
       if replay.watched is some(ride)
-          and words.holding_back(ride.team_at(replay.clock)) is some(why) {
-        <div class="held-back"><p style.border-color={held_back}>{why}</p></div>
+          and ride.team_at(replay.clock).pacing.held_back() is some(why) {
+        <div class="held-back"><p style.border-color={held_back}>{words.holding_back(why)}</p></div>
       }
     </figcaption>
   </figure>

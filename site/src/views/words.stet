@@ -1,9 +1,9 @@
 // How the page writes its numbers and sentences.
 import ../rules/advice { Advice }
+import ../rules/leading { HeldBack }
 import ../rules/radio { Incident }
 import ../rules/riders { Rider }
 import ../rules/road { Millimeters, Road, Speed, Stretch }
-import ../rules/team { Team }
 import ../rules/timing { Milliseconds }
 
 pub fn kilometers(distance: Millimeters) -> Text { "{(F64(distance) / 1e6).to_fixed(1)} km" }
@@ -43,10 +43,11 @@ pub fn headline(incident: Incident) -> Text {
   }
 }
 
-// Why the leader rode the last second below the planned effort, if they did.
-pub fn holding_back(team: Team) -> Text? {
-  if team.is_waiting { return "The team is waiting" }
-  team.eases_for.map(rider => "The team is easing for {rider.label}")
+pub fn holding_back(why: HeldBack) -> Text {
+  match why {
+    :waiting => "The team is waiting"
+    :easing(rider) => "The team is easing for {rider.label}"
+  }
 }
 
 // Why a rider lost the wheel. A need that's beyond their sprint gets no figure.

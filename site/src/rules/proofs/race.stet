@@ -51,7 +51,10 @@ proof fn counts_by_rider(finishes: PerRider<Finish>, moment: Int) {
 // The team's count of a wait is just how long it has really been waiting.
 proof fn counts_the_wait(seconds: [Team], plan: [Tactics], second: Int, length: Int) {
   require is_patient(seconds, plan), 0 < second < seconds.size, length >= 0
-  claim (seconds[second].seconds_waited >= length) == has_waited(seconds, second, length)
+
+  spec waited = if seconds[second - 1].pacing.wait is :waiting(count) { count } else { 0 }
+
+  claim (waited >= length) == has_waited(seconds, second, length)
 
   if second > 1 {
     counts_the_wait(seconds, plan, second - 1, max(length - 1, 0))
@@ -62,7 +65,9 @@ proof fn counts_the_wait(seconds: [Team], plan: [Tactics], second: Int, length: 
 proof fn keeps_its_four(seconds: [Team], road: Road, plan: [Tactics], second: Int) {
   require is_patient(seconds, plan), is_loyal(seconds, road, plan), 0 < second < seconds.size
   claim races_on_with_four(seconds, second)
-  claim if seconds[second].has_given_up { chosen_number(plan[seconds[second].stretch]) > 4 }
+  claim if seconds[second].pacing.has_given_up() {
+    chosen_number(plan[seconds[second].stretch]) > 4
+  }
 
   if second > 1 { keeps_its_four(seconds, road, plan, second - 1) }
 }
