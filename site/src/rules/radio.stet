@@ -6,6 +6,8 @@ import ./road { Millimeters, Road }
 import ./rulebook { drops_fairly, drops_only_the_outpaced }
 import ./team { Team }
 
+part proofs/radio
+
 // A wait is told of the rider who leads as it begins, or as it's given up.
 pub type Change =
   | cracked
@@ -20,10 +22,6 @@ pub data Incident { second: Size, distance: Millimeters, rider: Rider, change: C
 
 // Every incident of the race, earliest first.
 pub fn incidents(race: Race) -> List<Incident> {
-  claim every incident in result {
-    if incident.change is :lost_the_wheel(needed, had) { needed > had }
-  }
-
   // Each incident happened at that second and that place, with those figures.
   claim every incident in result { is_true_of(race, incident) }
 
@@ -32,7 +30,7 @@ pub fn incidents(race: Race) -> List<Incident> {
     reports_until(result, race, rider, race.finishes[Int(rider)].time / 1000)
   }
 
-  var found = waits_given_up(race)
+  var found = List<Incident>()
   for done, rider in Rider.all {
     invariant every other: Rider {
       if Int(other) < done {
@@ -43,100 +41,51 @@ pub fn incidents(race: Race) -> List<Incident> {
     found.extend(incidents_of(race, rider))
   }
 
-  found.sorted_by(incident => incident.second)
+  found.sorted_by(running_order)
 }
 
-// Giving up is the whole team's news, so it's told while the clock runs even if the leader is home.
-fn waits_given_up(race: Race) -> List<Incident> {
-  claim every incident in result { is_true_of(race, incident) }
-
-  var found = List<Incident>()
-  for second in 1..race.seconds.size {
-    team = race.seconds[second]
-    if not team.pacing.has_given_up() or race.seconds[second - 1].pacing.has_given_up() { continue }
-    rider = team.leader()
-    if second * 1000 > max(race.time(), race.finishes[Int(rider)].time) { continue }
-    found.push(Incident { second, distance: team.distance_of(rider), rider, change: :gave_up_wait })
-  }
-
-  found
+// Within a second, giving up is told first. Then comes each rider's news, from Anders to Finn, and
+// since the sort is stable, one rider's stays in the order that `changes` gives it.
+fn running_order(incident: Incident) -> (Int, Int) {
+  (incident.second, if incident.change == :gave_up_wait { -1 } else { Int(incident.rider) })
 }
 
 fn incidents_of(race: Race, rider: Rider) -> List<Incident> {
   claim every incident in result { is_true_of(race, incident) }
   claim reports_until(result, race, rider, race.finishes[Int(rider)].time / 1000)
 
-  var found = List<Incident>(), last_eased_on: Size? = none
-  for index, team in race.seconds_raced(rider) {
-    (second, distance) = (index + 1, team.distance_of(rider))
-    news = changes(race, rider, race.seconds[index], team)
-    found.extend(news.map(change => Incident { second, distance, rider, change }))
+  var told = List<Incident>()
+  for second in 1..race.seconds.size {
+    (before, after) = (race.seconds[second - 1], race.seconds[second])
+    for change in changes(race, rider, before, after) {
+      incident = Incident { second, distance: after.distance_of(rider), rider, change }
+      if is_news(race, incident, told) { told.push(incident) }
+    }
+  }
+
+  told
+}
+
+// `told` has what the radio has already said of this rider.
+fn is_news(race: Race, incident: Incident, told: [Incident]) -> Bool {
+  time = incident.second * 1000
+  is_racing = time <= race.finishes[Int(incident.rider)].time
+  match incident.change {
+    // Giving up is the whole team's news, so it's told while the clock runs, wherever the leader
+    // is.
+    :gave_up_wait => is_racing or time <= race.time()
 
     // Easing comes and goes by the second, so it's news only once under each stretch's tactics.
-    if team.pacing.eases_for == rider and last_eased_on != team.stretch {
-      found.push(Incident { second, distance, rider, change: :eased_for })
-      last_eased_on = team.stretch
-    }
-  }
+    :eased_for => is_racing and not told.any(earlier => {
+      earlier.change == :eased_for
+        and race.seconds[earlier.second].stretch == race.seconds[incident.second].stretch
+    })
 
-  found
-}
-
-spec fn loses_wheel(rider: Rider, before: Team, after: Team) -> Bool {
-  after.is_dropped(rider) and not before.is_dropped(rider)
-}
-
-// `heard` has every wheel that the rider lost, up to the second `last`.
-spec fn reports_until(heard: [Incident], race: Race, rider: Rider, last: Int) -> Bool {
-  every second in 1..race.seconds.size {
-    if second <= last and loses_wheel(rider, race.seconds[second - 1], race.seconds[second]) {
-      any incident in heard {
-        incident.rider == rider
-          and incident.second == second
-          and incident.change is :lost_the_wheel(_, _)
-      }
-    }
+    else => is_racing
   }
 }
 
-spec fn is_true_of(race: Race, incident: Incident) -> Bool {
-  (rider, second) = (incident.rider, incident.second)
-  0 < second < race.seconds.size
-    and incident.distance == race.seconds[second].distance_of(rider)
-    and happens(incident.change, rider, race.seconds[second - 1], race.seconds[second], race.road)
-}
-
-spec fn happens(change: Change, rider: Rider, before: Team, after: Team, road: Road) -> Bool {
-  (was_cracked, is_cracked) =
-    (before.cyclist(rider).legs.is_cracked, after.cyclist(rider).legs.is_cracked)
-  match change {
-    :cracked => is_cracked and not was_cracked
-    :recovered => was_cracked and not is_cracked
-    :lost_the_wheel(needed, had) => loses_wheel(rider, before, after)
-      and had == after.cyclist(rider).power
-      and needed > had
-      and is_the_need(needed, rider, before, after, road)
-    :rejoined => before.is_dropped(rider) and not after.is_dropped(rider)
-    :eased_for => after.pacing.eases_for == rider
-    :began_wait =>
-      after.pacing.is_waiting() and not before.pacing.is_waiting() and after.leader() == rider
-    :gave_up_wait =>
-      after.pacing.has_given_up() and not before.pacing.has_given_up() and after.leader() == rider
-  }
-}
-
-// In the conditions that the rider rode the second in, a watt less wouldn't have kept them up. This
-// much would, or else is just what holds the leader's speed.
-spec fn is_the_need(needed: Int, rider: Rider, before: Team, after: Team, road: Road) -> Bool {
-  if before.conditions(rider, road) returns conditions {
-    (speed, pace) = (before.cyclist(rider).speed, after.pace())
-    keeps_up = not takes_more_than(needed, rider, conditions, speed, pace)
-    just_holds = takes_more_than(needed - 1, rider, conditions, pace, pace)
-      and not takes_more_than(needed, rider, conditions, pace, pace)
-    takes_more_than(needed - 1, rider, conditions, speed, pace) and (keeps_up or just_holds)
-  }
-}
-
+// All that happened to a rider in one second, in the order that it's told.
 fn changes(race: Race, rider: Rider, before: Team, after: Team) -> List<Change> {
   proved require drops_fairly(before, after), drops_only_the_outpaced(before, after, race.road)
   claim every change in result { happens(change, rider, before, after, race.road) }
@@ -145,8 +94,10 @@ fn changes(race: Race, rider: Rider, before: Team, after: Team) -> List<Change> 
   }
 
   var found = List<Change>()
-  if after.pacing.is_waiting() and not before.pacing.is_waiting() and after.leader() == rider {
-    found.push(:began_wait)
+  if after.leader() == rider {
+    (was, now) = (before.pacing, after.pacing)
+    if now.has_given_up() and not was.has_given_up() { found.push(:gave_up_wait) }
+    if now.is_waiting() and not was.is_waiting() { found.push(:began_wait) }
   }
 
   legs = after.cyclist(rider).legs
@@ -165,5 +116,6 @@ fn changes(race: Race, rider: Rider, before: Team, after: Team) -> List<Change> 
     found.push(:lost_the_wheel(needed, had))
   }
 
+  if after.pacing.eases_for == rider { found.push(:eased_for) }
   found
 }

@@ -115,3 +115,24 @@ test "the radio has each wait, and the first easing for each rider on each stret
   expect heard.map(incident => (incident.second, incident.rider, incident.change))
     == expected.sorted_by(entry => (entry.0, Int(entry.1)))
 }
+
+test "within a second, giving up is told first, and then the riders' news in the team's order" {
+  giving_up = [
+    "stagger_left-150-C9E3A1F9D4B0-6",
+    "echelon_right-75-F5B1A0D9E1C3-6",
+    "stagger_left-155-C2D2A0B0F5E1",
+    "line-120-A7E0D1B5F3C2-5",
+  ]
+
+  expect radio_at(589, :harbor, giving_up) == [(:bastien, :gave_up_wait), (:anders, :rejoined)]
+
+  cracking = [
+    "line-70-B9E3F2C6D3A8",
+    "line-115-E8D1C2A8B1F9-4",
+    "line-160-F8A6C0B0E5D8-4",
+    "line-140-E1F0C0B3A5D1-6",
+  ]
+
+  expect radio_at(476, :harbor, cracking) == [(:dario, :cracked), (:dario, :eased_for)]
+  expect radio_at(573, :harbor, cracking) == [(:anders, :eased_for), (:eyob, :began_wait)]
+}
