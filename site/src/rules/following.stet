@@ -34,7 +34,6 @@ pub fn hold_spot(
   claim earns_speed(cyclist, result, conditions)
 
   // Nobody lets a gap grow while they have power to spare.
-  claim if gap >= 0 and result.speed < pace { result.power == cyclist.legs.power_left() }
   claim if gap >= 0 and result.speed < pace {
     result == cyclist.push(cyclist.legs.power_left(), conditions)
   }

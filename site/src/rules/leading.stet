@@ -4,8 +4,9 @@ import ./following
 import ./plan { Effort, Tactics, power_at }
 import ./riders { Rider }
 import ./road { Road, Speed }
-import ./rulebook { can_hold, enough_can_hold, holds_nothing_back }
+import ./rulebook { holds_nothing_back }
 import ./team { Team }
+import ./terms { can_hold, enough_can_hold }
 import ./timing { counting_place }
 
 const waiting_effort: Effort = 50

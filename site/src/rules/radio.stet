@@ -3,7 +3,7 @@ import ./physics { takes_more_than }
 import ./race { Race }
 import ./riders { Rider }
 import ./road { Millimeters, Road }
-import ./rulebook { drops_fairly, drops_only_the_outpaced }
+import ./rulebook { dropped_just_when_outpaced }
 import ./team { Team }
 
 part proofs/radio
@@ -87,7 +87,7 @@ fn is_news(race: Race, incident: Incident, told: [Incident]) -> Bool {
 
 // All that happened to a rider in one second, in the order that it's told.
 fn changes(race: Race, rider: Rider, before: Team, after: Team) -> List<Change> {
-  proved require drops_fairly(before, after), drops_only_the_outpaced(before, after, race.road)
+  proved require dropped_just_when_outpaced(before, after, race.road, race.plan)
   claim every change in result { happens(change, rider, before, after, race.road) }
   claim if loses_wheel(rider, before, after) {
     any change in result { change is :lost_the_wheel(_, _) }

@@ -8,12 +8,14 @@ import ./riders { PerRider, Rider }
 import ./road { Road, Speed }
 import ./rotation { Rotation }
 import ./rulebook {
-  behind_spot, can_hold, chosen_number, enough_can_hold, gives_chase, waits_as_told, leads_as_told,
-  falls_short, sets_the_pace, stays_together, cannot_keep_up, drops_fairly, drops_only_far_back,
-  drops_only_the_outpaced, drops_promptly, feels_the_road, fell_back_flat_out, holds_on,
-  is_far_back, nobody_overbrakes, nobody_rides_away, rides_honestly,
+  keeps_the_rules, leader_eases_just_enough, nobody_rides_away, riders_pay_for_their_speed,
+  waits_and_gives_up_on_time,
 }
 import ./team { Team, duty }
+import ./terms {
+  behind_spot, can_hold, cannot_keep_up, chosen_number, enough_can_hold, falls_short,
+  fell_back_flat_out, is_far_back,
+}
 
 part proofs/riding
 
@@ -26,17 +28,7 @@ const rejoining_gap = 3000
 const emergency_turn = 20
 
 pub fn next_second(before: Team, road: Road, plan: [Tactics]) -> Team {
-  claim rides_honestly(before, result)
-  claim feels_the_road(before, result, road)
-  claim nobody_rides_away(before, result)
-  claim nobody_overbrakes(before, result)
-  claim drops_fairly(before, result)
-  claim drops_only_the_outpaced(before, result, road)
-  claim drops_promptly(before, result, road, plan)
-  claim drops_only_far_back(before, result, road, plan)
-  claim leads_as_told(before, result, road, plan)
-  claim stays_together(before, result, plan)
-  claim result.stretch < plan.size and waits_as_told(before, result, plan[result.stretch])
+  claim keeps_the_rules(before, result, road, plan)
 
   var team = line_up(before, road, plan)
   spec lined_up = team
@@ -52,20 +44,11 @@ pub fn next_second(before: Team, road: Road, plan: [Tactics]) -> Team {
   prove every rider: Rider {
     if after.is_dropped(rider) and not before.is_dropped(rider) {
       cannot_keep_up(before, rider, after.pace(), road)
+        and not can_hold(lined_up, rider, after.pace(), road, tactics)
     }
   } by {
     if after.is_dropped(rider) and not before.is_dropped(rider) {
       was_outpaced(before, lined_up, pedaled, after, rider, road, tactics)
-    }
-  }
-
-  prove every rider: Rider {
-    if not before.is_dropped(rider) and can_hold(lined_up, rider, after.pace(), road, tactics) {
-      not after.is_dropped(rider)
-    }
-  } by {
-    if after.is_dropped(rider) and not before.is_dropped(rider) {
-      could_not_hold(before, lined_up, pedaled, after, rider, road, tactics)
     }
   }
 
@@ -109,14 +92,11 @@ fn take_turns(edit team: Team, tactics: Tactics) {
 fn pedal(edit team: Team, road: Road, tactics: Tactics) {
   require team.stretch < road.stretches.size
   claim team.rotation == old team.rotation and team.stretch == old team.stretch
-  claim rides_honestly(old team, team)
-  claim feels_the_road(old team, team, road)
+  claim riders_pay_for_their_speed(old team, team, road)
   claim nobody_rides_away(old team, team)
-  claim nobody_overbrakes(old team, team)
-  claim holds_on(old team, team, road, tactics)
+  claim waits_and_gives_up_on_time(old team, team, tactics)
+  claim leader_eases_just_enough(old team, team, road, tactics)
   claim gives_chase(old team, team, road, tactics)
-  claim sets_the_pace(old team, team, road, tactics)
-  claim waits_as_told(old team, team, tactics)
 
   lead = leading.lead(team, road, tactics)
   team.set_cyclists(ride_with(lead.cyclist, team, road, tactics))
@@ -145,13 +125,7 @@ fn ride_behind(team: Team, rider: Rider, pace: Speed, road: Road, tactics: Tacti
   claim earns_speed(team.cyclist(rider), result, team.conditions(rider, road))
   claim if not team.is_dropped(rider)
       and behind_spot(team, rider, team.rotation.place_of(rider), road, tactics) >= 0 {
-    result.speed >= pace or cannot_keep_up(team, rider, pace, road)
-  }
-
-  claim if not team.is_dropped(rider)
-      and behind_spot(team, rider, team.rotation.place_of(rider), road, tactics) >= 0 {
-    result.speed >= pace
-      or falls_short(team, rider, team.cyclist(rider).legs.power_left(), pace, road)
+    result.speed >= pace or is_outpaced(team, rider, pace, road)
   }
 
   claim if not team.is_dropped(rider)

@@ -7,6 +7,7 @@ import ./plan { Tactics }
 import ./riders { PerRider, Rider }
 import ./road { Millimeters, Road, Speed, Stretch }
 import ./rotation { Rotation }
+import ./rulebook { starts_fresh }
 import ./shelter { is_in_wake, shelter_at, wake_of }
 import ./timing { counting_place }
 
@@ -22,22 +23,9 @@ pub type Team {
   // Nobody ever rides on another's legs.
   claim every rider: Rider { @cyclists[Int(rider)].legs.rider == rider }
 
-// Everyone is fresh and at a walk, on the start line or at most five wheels behind it.
-pub spec fn is_at_the_start(team: Team) -> Bool {
-  every rider: Rider {
-    cyclist = team.cyclist(rider)
-    cyclist.legs.reserve == rider.reserve
-      and not cyclist.legs.is_cracked
-      and cyclist.speed == 1000
-      and -10_500 <= team.distance_of(rider) <= 0
-  }
-}
-
 // The team on the start line.
 pub fn Team.new(road: Road, tactics: Tactics) -> Team {
-  claim result.rotation.dropped.is_empty()
-  claim result.pacing.wait == :racing
-  claim is_at_the_start(result)
+  claim starts_fresh(result)
 
   var rotation = Rotation()
   rotation.arrange(rider => tactics.place_of(rider))

@@ -1,6 +1,15 @@
 // The lemmas that tie finishing times to the road, and follow a wait from second to second.
 part of race
 
+// This is all that the clock needs to know of the rules.
+spec fn only_goes_forward(seconds: [Team]) -> Bool {
+  seconds.size >= 1 and every rider: Rider {
+    seconds[0].distance_of(rider) <= 0 and every second in 1..seconds.size {
+      pays_and_moves(seconds[second - 1].cyclist(rider), seconds[second].cyclist(rider))
+    }
+  }
+}
+
 // A rider who gets to a point `part` milliseconds into a second is past it just from then on.
 proof fn crosses_once(
   seconds: [Team],
@@ -10,7 +19,7 @@ proof fn crosses_once(
   part: Int,
   moment: Int,
 ) {
-  require is_honest(seconds), 0 <= second < seconds.size - 1, 0 < part <= 1000
+  require only_goes_forward(seconds), 0 <= second < seconds.size - 1, 0 < part <= 1000
   require 0 < moment <= (seconds.size - 1) * 1000
 
   spec speed = seconds[second + 1].cyclist(rider).speed
@@ -27,7 +36,7 @@ proof fn crosses_once(
 }
 
 proof fn never_turns_back(seconds: [Team], rider: Rider, earlier: Int, later: Int) {
-  require is_honest(seconds), 0 <= earlier <= later < seconds.size
+  require only_goes_forward(seconds), 0 <= earlier <= later < seconds.size
   claim seconds[earlier].distance_of(rider) <= seconds[later].distance_of(rider)
 
   if earlier < later { never_turns_back(seconds, rider, earlier, later - 1) }
@@ -49,21 +58,21 @@ proof fn counts_by_rider(finishes: PerRider<Finish>, moment: Int) {
 }
 
 // The team's count of a wait is just how long it has really been waiting.
-proof fn counts_the_wait(seconds: [Team], plan: [Tactics], second: Int, length: Int) {
-  require is_patient(seconds, plan), 0 < second < seconds.size, length >= 0
+proof fn counts_the_wait(seconds: [Team], road: Road, plan: [Tactics], second: Int, length: Int) {
+  require is_by_the_book(seconds, road, plan), 0 < second < seconds.size, length >= 0
 
   spec waited = if seconds[second - 1].pacing.wait is :waiting(count) { count } else { 0 }
 
   claim (waited >= length) == has_waited(seconds, second, length)
 
   if second > 1 {
-    counts_the_wait(seconds, plan, second - 1, max(length - 1, 0))
+    counts_the_wait(seconds, road, plan, second - 1, max(length - 1, 0))
   }
 }
 
 // It has four when it gives up, and from then on it eases for them.
 proof fn keeps_its_four(seconds: [Team], road: Road, plan: [Tactics], second: Int) {
-  require is_patient(seconds, plan), is_loyal(seconds, road, plan), 0 < second < seconds.size
+  require is_by_the_book(seconds, road, plan), 0 < second < seconds.size
   claim races_on_with_four(seconds, second)
   claim if seconds[second].pacing.has_given_up() {
     chosen_number(plan[seconds[second].stretch]) > 4

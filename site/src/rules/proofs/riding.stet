@@ -1,5 +1,23 @@
-// The lemmas that join the stages of a second.
+// The stepping stones and lemmas that join the stages of a second.
 part of riding
+
+// Nobody in the line who is at or behind their spot loses ground if they can help it.
+spec fn gives_chase(before: Team, after: Team, road: Road, tactics: Tactics) -> Bool {
+  every rider: Rider {
+    if before.stretch < road.stretches.size
+        and not before.is_dropped(rider)
+        and behind_spot(before, rider, before.rotation.place_of(rider), road, tactics) >= 0
+        and after.cyclist(rider).speed < after.pace() {
+      is_outpaced(before, rider, after.pace(), road)
+    }
+  }
+}
+
+// The rule for drops counts this in power, and Keep together counts it in speed.
+spec fn is_outpaced(team: Team, rider: Rider, pace: Speed, road: Road) -> Bool {
+  cannot_keep_up(team, rider, pace, road)
+    and falls_short(team, rider, team.cyclist(rider).legs.power_left(), pace, road)
+}
 
 // A change of order changes nobody's conditions, and steering changes nobody's speed.
 proof fn only_pedaling_counts(
@@ -9,9 +27,9 @@ proof fn only_pedaling_counts(
   after: Team,
   road: Road,
 ) {
-  require lined_up.cyclists == before.cyclists, feels_the_road(lined_up, pedaled, road)
+  require lined_up.cyclists == before.cyclists, riders_pay_for_their_speed(lined_up, pedaled, road)
   require every rider: Rider { only_steers(pedaled.cyclist(rider), after.cyclist(rider)) }
-  claim feels_the_road(before, after, road)
+  claim riders_pay_for_their_speed(before, after, road)
 }
 
 // Those who rejoin are behind everyone who was in the line.
@@ -35,7 +53,7 @@ proof fn rejoining_moves_no_spot(
 }
 
 // A straggler who began the second at or behind their spot was trying to keep up. One who began
-// ahead of it has lost over 75 cm since, flat out, which is far more than rounding can explain.
+// ahead of it ended over 75 cm short of it, flat out, which is far more than rounding can explain.
 proof fn was_outpaced(
   before: Team,
   lined_up: Team,
@@ -50,25 +68,34 @@ proof fn was_outpaced(
     after.stretch == lined_up.stretch,
     after.stretch < road.stretches.size
   require every other: Rider { only_steers(pedaled.cyclist(other), after.cyclist(other)) }
-  require rides_honestly(before, after), feels_the_road(before, after, road)
-  require holds_on(lined_up, pedaled, road, tactics), not lined_up.is_dropped(rider)
+  require riders_pay_for_their_speed(lined_up, pedaled, road)
+  require gives_chase(lined_up, pedaled, road, tactics), not lined_up.is_dropped(rider)
   require fell_back_flat_out(before, after, rider)
   require is_far_back(lined_up.rotation, after, rider, road, tactics)
   claim cannot_keep_up(before, rider, after.pace(), road)
+  claim not can_hold(lined_up, rider, after.pace(), road, tactics)
 
-  if behind_spot(lined_up, rider, lined_up.rotation.place_of(rider), road, tactics) < 0 {
+  behind = behind_spot(lined_up, rider, lined_up.rotation.place_of(rider), road, tactics)
+  (cyclist, ridden) = (lined_up.cyclist(rider), pedaled.cyclist(rider))
+  all_they_have = cyclist.legs.power_left()
+  if behind < 0 {
     leader = after.leader()
 
     // The last spot is at most 10.5 m behind the leader, and the first is at least 1.25 m.
-    prove before.distance_of(leader) - before.distance_of(rider) < 10_500
     prove lined_up.rotation.place_of(leader) < lined_up.rotation.place_of(rider)
       and not after.is_dropped(leader)
     prove after.distance_of(leader) - after.distance_of(rider) > 11_250
-    prove after.pace() > after.cyclist(rider).speed + 750
-    if before.conditions(rider, road) returns conditions {
-      far_faster_is_beyond(before.cyclist(rider), after.cyclist(rider), conditions, after.pace())
+    prove after.pace() + behind > ridden.speed + 750
+    if lined_up.conditions(rider, road) returns conditions {
+      far_faster_is_beyond(cyclist, ridden, conditions, after.pace())
+      if cyclist.push(all_they_have, conditions) returns flat_out {
+        same_power_same_speed(cyclist, ridden, flat_out, conditions)
+      }
     }
   }
+
+  prove is_outpaced(lined_up, rider, after.pace(), road)
+  prove falls_short(lined_up, rider, all_they_have, after.pace() + behind, road)
 }
 
 proof fn far_faster_is_beyond(
@@ -80,47 +107,6 @@ proof fn far_faster_is_beyond(
   require earns_speed(before, after, conditions), after.power == before.legs.power_left()
   require pace > after.speed + 750
   claim is_beyond(before, pace, conditions)
-}
-
-// A straggler who began the second at or behind their spot would have matched the leader if they
-// could. One who began ahead of it ended over 75 cm short of it, flat out.
-proof fn could_not_hold(
-  before: Team,
-  lined_up: Team,
-  pedaled: Team,
-  after: Team,
-  rider: Rider,
-  road: Road,
-  tactics: Tactics,
-) {
-  require lined_up.cyclists == before.cyclists, pedaled.rotation == lined_up.rotation
-  require after.leader() == lined_up.leader(),
-    after.stretch == lined_up.stretch,
-    after.stretch < road.stretches.size
-  require every other: Rider { only_steers(pedaled.cyclist(other), after.cyclist(other)) }
-  require rides_honestly(before, after), feels_the_road(lined_up, pedaled, road)
-  require gives_chase(lined_up, pedaled, road, tactics), not lined_up.is_dropped(rider)
-  require fell_back_flat_out(before, after, rider)
-  require is_far_back(lined_up.rotation, after, rider, road, tactics)
-  claim not can_hold(lined_up, rider, after.pace(), road, tactics)
-
-  behind = behind_spot(lined_up, rider, lined_up.rotation.place_of(rider), road, tactics)
-  all_they_have = lined_up.cyclist(rider).legs.power_left()
-  if behind < 0 {
-    leader = after.leader()
-    prove lined_up.rotation.place_of(leader) < lined_up.rotation.place_of(rider)
-      and not after.is_dropped(leader)
-    prove after.distance_of(leader) - after.distance_of(rider) > 11_250
-    prove after.pace() + behind > pedaled.cyclist(rider).speed + 750
-    if lined_up.conditions(rider, road) returns conditions {
-      if lined_up.cyclist(rider).push(all_they_have, conditions) returns flat_out {
-        same_power_same_speed(lined_up.cyclist(rider), pedaled.cyclist(rider), flat_out, conditions)
-      }
-    }
-  }
-
-  prove falls_short(lined_up, rider, all_they_have, after.pace(), road)
-  prove falls_short(lined_up, rider, all_they_have, after.pace() + behind, road)
 }
 
 proof fn same_power_same_speed(
