@@ -5,6 +5,7 @@ import ./riders { Rider }
 import ./road { Millimeters, Road }
 import ./rulebook { dropped_just_when_outpaced }
 import ./team { Team }
+import ./terms { cannot_keep_up }
 
 part proofs/radio
 
@@ -51,16 +52,20 @@ fn running_order(incident: Incident) -> (Int, Int) {
 }
 
 fn incidents_of(race: Race, rider: Rider) -> List<Incident> {
+  spec last_raced = race.finishes[Int(rider)].time / 1000
   claim every incident in result { is_true_of(race, incident) }
-  claim reports_until(result, race, rider, race.finishes[Int(rider)].time / 1000)
+  claim reports_until(result, race, rider, last_raced)
 
   var told = List<Incident>()
   for second in 1..race.seconds.size {
-    (before, after) = (race.seconds[second - 1], race.seconds[second])
-    for change in changes(race, rider, before, after) {
-      incident = Incident { second, distance: after.distance_of(rider), rider, change }
-      if is_news(race, incident, told) { told.push(incident) }
-    }
+    invariant reports_until(told, race, rider, min(second - 1, last_raced))
+
+    happened = changes(race, rider, race.seconds[second - 1], race.seconds[second])
+    if happened.is_empty() { continue }
+    distance = race.seconds[second].distance_of(rider)
+    candidates = happened.map(change => Incident { second, distance, rider, change })
+    news = candidates.filter(incident => is_news(race, incident, told))
+    told.extend(news)
   }
 
   told
@@ -111,6 +116,7 @@ fn changes(race: Race, rider: Rider, before: Team, after: Team) -> List<Change> 
     needed = before.power_to_keep_up(rider, after.pace(), race.road)
 
     // The prover finds these itself, but only after a long search.
+    prove cannot_keep_up(before, rider, after.pace(), race.road)
     prove needed > had
     prove is_the_need(needed, rider, before, after, race.road)
     found.push(:lost_the_wheel(needed, had))
