@@ -98,7 +98,7 @@ view Gauges(ride: Frozen<Ride>) {
 }
 
 view Strips(ride: Frozen<Ride>) {
-  var press = Press.up
+  var pointer = Press.up
   live second = replay.clock / 1000
 
   task paint {
@@ -115,27 +115,27 @@ view Strips(ride: Frozen<Ride>) {
     replay.show_point((event.x / event.width * F64(ride.race.road.length())).to_int_clamped())
   }
 
+  // Only the main button scrubs. A slider leaves that to the browser.
+  fn begin(event: PointerEvent) {
+    if event.button == 0 { @pointer.begin(event) } else { @pointer.cancel() }
+  }
+
   fn follow(event: PointerEvent) {
-    @press.follow(event)
+    @pointer.follow(event)
 
     // From the plan, the replay opens only when the press ends.
-    if @press is :dragging and replay.watched is not none { scrub(event) }
+    if @pointer is :dragging and replay.watched is not none { scrub(event) }
   }
 
   <canvas
     id="strips"
     role="img"
     aria-label="Each rider's reserve along the course"
-    on.pointerdown={
-      @press = if event.button == 0 { :down(event.client_x, event.client_y) } else { :up }
-    }
+    on.pointerdown={begin(event)}
+    on.touchstart={@pointer.check_touch()}
     on.pointermove={follow(event)}
-    on.pointerup={
-      if @press is :down(_, _) | :dragging { scrub(event) }
-      @press = :up
-    }
-    on.pointercancel={@press = :up}
-    on.touchstart={if press.is_stray { @press = :up }}
+    on.pointercancel={@pointer.cancel()}
+    on.pointerup={if @pointer.end() is not none { scrub(event) }}
     on.touchend={cancel_click(event.handle)}
   ></canvas>
 }

@@ -118,6 +118,16 @@ test "a finger that taps a slider or slides along it sets it, as one step to und
   }
 }
 
+// It goes just far enough for the browser to tell of the move, but not so far as to be a slide.
+test "a tap that wobbles back onto a slider's present level leaves it there" {
+  tab = opened(phone)
+  thumb = (8.0 + (tab.bounding_box("Effort").width - 16.0) * 70.0 / 120.0).round()
+  tab.finger_down("Effort", thumb - 16.0, 8.0)
+  tab.finger_move("Effort", thumb, 8.0)
+  tab.finger_up()
+  expect tab.value("Effort") == "120" and tab.is_disabled("Undo")
+}
+
 test "the keys move a slider that a finger has just scrolled from" {
   tab = opened(phone)
   swipe_up(tab, "Effort", 0.25)
