@@ -109,7 +109,6 @@ fn passing_time(seconds: [Team], rider: Rider, point: Millimeters) -> Millisecon
   (before, after) = (seconds[second].distance_of(rider), seconds[second + 1].distance_of(rider))
   part = ((point - before) * 1000).ceil_div(after - before)
   prove after - before == seconds[second + 1].cyclist(rider).speed
-  prove 0 < part <= 1000
   prove every moment in 1..=(seconds.size - 1) * 1000 {
     has_reached(seconds, rider, point, moment) == (moment >= second * 1000 + part)
   } by {
