@@ -4,7 +4,7 @@ import ./plan { Plan, Tactics }
 import ./riders { PerRider, Rider }
 import ./riding { next_second }
 import ./road { Millimeters, Road }
-import ./rulebook { is_by_the_book, keeps_the_rules, races_on_with_four, waits_a_minute }
+import ./rulebook { is_by_the_book, races_on_with_four, waits_a_minute }
 import ./team { Team }
 import ./terms { chosen_number, has_reached, has_waited, passes_at }
 import ./timing { Finish, Milliseconds, counting_finish }
